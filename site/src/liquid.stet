@@ -1,0 +1,120 @@
+// All the liquid in the dish. Other modules can only change it through these methods, so its rules
+// hold whatever a student does.
+import ./cell { Cell, Form, Hops, exchange, is_paid_for }
+import ./grid { Index, around }
+import ./reaction
+
+pub const molecule_count = grid.cells_in_dish * cell.molecules_at_first
+
+// `conversions` and `fuel_poured` count from when the dish was filled.
+pub type Liquid {
+  pub readonly cells: List<Cell>,
+  pub readonly conversions: Int,
+  pub readonly fuel_poured: Int,
+} where cells.size == grid.size
+  // The three forms always add up to the same number of molecules.
+  claim @cells.sum(Cell.molecules) == molecule_count
+  // Each unit of fuel is still in the dish, or was spent on one conversion.
+  claim fuel_in(@cells) + @conversions == @fuel_poured
+
+// What a cell's surroundings are like. A cell that isn't open is beyond the rim or under a pebble.
+// `pace` scales the reaction. The current runs along the contours of `swirl`, as wind does along
+// those of a weather map, so it brings a cell as much as it takes away.
+pub data Site { is_open: Bool, pace: F32 = 1.0, swirl: i32 = 0 }
+
+spec fn fuel_in(cells: [Cell]) -> Int { cells.sum(each => each.fuel) }
+
+spec fn count_in(cells: [Cell], form: Form) -> Int { cells.sum(each => each.count(form)) }
+
+spec fn have_same_totals(a: [Cell], b: [Cell]) -> Bool {
+  count_in(a, :gold) == count_in(b, :gold)
+    and count_in(a, :rose) == count_in(b, :rose)
+    and count_in(a, :blue) == count_in(b, :blue)
+    and fuel_in(a) == fuel_in(b)
+}
+
+pub fn Liquid.new(take cells: List<Cell>) -> Liquid {
+  require cells.size == grid.size, cells.sum(Cell.molecules) == molecule_count
+
+  Liquid { fuel_poured: cells.sum(each => each.fuel), conversions: 0, cells }
+}
+
+// Runs a step of the reaction in each open cell. `dice` is the state of the random numbers.
+pub fn Liquid.react(edit self, sites: [Site], edit dice: u32) {
+  require sites.size == grid.size
+  claim every at in 0..grid.size { is_paid_for((old @cells)[at], @cells[at]) }
+
+  for at in 0..grid.size {
+    invariant fuel_in(@cells) + @conversions == @fuel_poured
+
+    if not sites[at].is_open { continue }
+    luck = F64(roll(edit dice)) / F64(certain)
+    @conversions += reaction.react(edit @cells[at], sites[at].pace, luck)
+  }
+}
+
+// Turns a cell blue, as far as its fuel allows.
+pub fn Liquid.quench(edit self, at: Index) {
+  claim every other in 0..grid.size { is_paid_for((old @cells)[other], @cells[other]) }
+
+  @conversions += reaction.quench(edit @cells[at])
+}
+
+pub fn Liquid.refuel(edit self, at: Index, wanted: Size) {
+  claim every form: Form { count_in(@cells, form) == count_in(old @cells, form) }
+  claim @conversions == old @conversions
+
+  @fuel_poured += @cells[at].refuel(wanted)
+}
+
+// Lets molecules and fuel hop between each pair of open neighbors.
+pub fn Liquid.hop(edit self, sites: [Site], edit dice: u32) {
+  require sites.size == grid.size
+
+  // Hopping converts nothing, and spends nothing.
+  claim have_same_totals(@cells, old @cells)
+
+  // Nothing leaks through the glass or under a pebble.
+  claim every at in 0..grid.size { sites[at].is_open or @cells[at] == (old @cells)[at] }
+
+  // Going by the cells as they were keeps the order of the loop from favoring any direction.
+  before = copy @cells
+  for at in grid.side..grid.size - grid.side {
+    invariant have_same_totals(@cells, before)
+
+    if not sites[at].is_open { continue }
+
+    // The other three neighbors have had their turn with this cell already.
+    for way in 1..4 {
+      invariant have_same_totals(@cells, before)
+
+      next = at + around[way]
+      if not sites[next].is_open { continue }
+      flow = Int(sites[at + around[way - 1]].swirl) - sites[at + around[way + 1]].swirl
+      hops = hops_between(before[at], before[next], flow, roll(edit dice))
+      @cells.edit_two(at, next, (edit from, edit to) => exchange(edit from, edit to, hops))
+    }
+  }
+}
+
+// Chances are counted in 65,536ths.
+const certain = 1 << 16
+const hop_chance = certain / 16
+
+// Each molecule has the same chance of hopping to a neighbor, which `flow` raises in one direction
+// and lowers in the other. These are the numbers that are left once the two ways have canceled.
+inline fn hops_between(from: Cell, to: Cell, flow: Int, luck: u16) -> Hops {
+  (out, back) = (hop_chance + flow, hop_chance - flow)
+  Hops {
+    gold: (from.gold * out - to.gold * back + luck) >> 16,
+    rose: (from.rose * out - to.rose * back + luck) >> 16,
+    blue: (from.blue * out - to.blue * back + luck) >> 16,
+    fuel: (from.fuel * out - to.fuel * back + luck) >> 16,
+  }
+}
+
+// This is called 130,000 times in a step, so it's about the cheapest generator that there is.
+inline fn roll(edit dice: u32) -> u16 {
+  dice = dice *% 1_664_525 +% 1_013_904_223
+  u16(dice >> 16)
+}
