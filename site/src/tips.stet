@@ -1,0 +1,94 @@
+// Finds the tips of the spirals. A tip is a corner of the honeycomb around which the colors make a
+// full cycle.
+import shading { Vec2, vec2 }
+import ./cell { Cell, Form }
+import ./grid { Index, around }
+import ./liquid { Site }
+
+pub type Spin = clockwise | counterclockwise
+
+// The three cells that meet at a corner, in clockwise order.
+pub data Corner { first: Index, second: Index, third: Index }
+
+pub data Tip { corner: Corner, spin: Spin }
+
+// Each cell has two of the corners to its name: 1 is at its southeast, and 2 is at its south.
+fn corner_of(at: Int, way: Int) -> Corner {
+  require 0 <= at < grid.size - grid.side, 1 <= way <= 2
+
+  Corner { first: at, second: at + around[way], third: at + around[way + 1] }
+}
+
+// Whether each color at a corner has its prey just ahead of it, going round the way that it spins.
+spec fn makes_full_cycle(cells: [Cell], sites: [Site], tip: Tip) -> Bool {
+  require cells.size == grid.size, sites.size == grid.size
+
+  Corner { first, second, third } = tip.corner
+  (a, b, c) = (cells[first].color(), cells[second].color(), cells[third].color())
+  sites[first].is_open and sites[second].is_open and sites[third].is_open and match tip.spin {
+    :clockwise => a.prey() == b and b.prey() == c and c.prey() == a
+    :counterclockwise => a.prey() == c and c.prey() == b and b.prey() == a
+  }
+}
+
+// Whether each full cycle at this cell's corners is among the tips.
+spec fn has_tips_of(at: Int, cells: [Cell], sites: [Site], tips: [Tip]) -> Bool {
+  require cells.size == grid.size, sites.size == grid.size, 0 <= at < grid.size - grid.side
+
+  every way in 1..3 {
+    every spin: Spin {
+      tip = Tip { corner: corner_of(at, way), spin }
+      if makes_full_cycle(cells, sites, tip) { tips.has(tip) }
+    }
+  }
+}
+
+pub fn find(cells: [Cell], sites: [Site]) -> List<Tip> {
+  require cells.size == grid.size, sites.size == grid.size
+
+  // A tip is found only where the colors make a full cycle, and wherever they do.
+  claim every tip in result { makes_full_cycle(cells, sites, tip) }
+  claim every at in 0..grid.size - grid.side { has_tips_of(at, cells, sites, result) }
+
+  // Nobody is shown a spiral in a dish that lacks one of the colors.
+  claim every form: Form {
+    if cells.all(each => each.color() != form) { result.is_empty() }
+  }
+
+  var tips = List<Tip>()
+  for at in 0..grid.size - grid.side {
+    if not sites[at].is_open { continue }
+    if tip_at(corner_of(at, 1), cells, sites) is some(tip) { tips.push(tip) }
+    if tip_at(corner_of(at, 2), cells, sites) is some(tip) { tips.push(tip) }
+  }
+
+  tips
+}
+
+inline fn tip_at(corner: Corner, cells: [Cell], sites: [Site]) -> Tip? {
+  Corner { first, second, third } = corner
+  (a, b, c) = (cells[first].color(), cells[second].color(), cells[third].color())
+  if a == b or b == c or c == a { return none }
+  if not (sites[second].is_open and sites[third].is_open) { return none }
+  Tip { corner, spin: if a.prey() == b { :clockwise } else { :counterclockwise } }
+}
+
+// A mark is never put farther than this from its corner.
+const most_offset: F32 = 1.0
+
+// Where to mark a tip. It's the point at which the three forms would be level if the cells blended
+// into each other, so the mark glides from one corner to the next.
+pub fn Tip.place(self, cells: [Cell]) -> Vec2 {
+  Corner { first, second, third } = @corner
+  (a, b, c) = (lean(cells[first]), lean(cells[second]), lean(cells[third]))
+  (at_a, at_b, at_c) = (grid.place_of(first), grid.place_of(second), grid.place_of(third))
+  middle = (at_a + at_b + at_c) / 3
+  area = (b - a).cross(c - a)
+  if area == 0 { return middle }
+
+  offset = (at_a * b.cross(c) + at_b * c.cross(a) + at_c * a.cross(b)) / area - middle
+  middle + offset * (most_offset / max(offset.length(), most_offset))
+}
+
+// How far a cell is from having as much of each form.
+fn lean(cell: Cell) -> Vec2 { vec2(F32(cell.gold - cell.blue), F32(cell.rose - cell.blue)) }

@@ -1,0 +1,41 @@
+import math { tau }
+import shading { direction }
+
+fn open_sites() -> List<Site> {
+  List.filled_by(grid.size, at => Site { is_open: grid.is_in_dish(at) })
+}
+
+// Gold lies to the east of the center. With a `turn` of 1, rose comes next going clockwise.
+fn pinwheel(center: Vec2, turn: F32) -> List<Cell> {
+  List.filled_by(grid.size, at => {
+    offset = grid.place_of(at) - center
+    lean = offset * (2000 / max(offset.length(), 4))
+    gold = 3333 + lean.x
+    rose = 3333 + lean.dot(direction(turn * tau / 3))
+    Cell(gold.to_int_clamped(0, 10_000), rose.to_int_clamped(0, 10_000))
+  })
+}
+
+test "a pinwheel has one tip, at its center" {
+  center = each(vec2(0.5, 0.3), vec2(-40.1, 22.7), vec2(13, -60.2))
+  cells = pinwheel(center, 1)
+  tips = find(cells, open_sites())
+  expect tips.size == 1
+  expect (tips[0].place(cells) - center).length() < 0.02
+}
+
+test "a spiral turns away from the rose that its gold front leaves behind" {
+  expect find(pinwheel(vec2(3, 4), 1), open_sites())[0].spin == :counterclockwise
+  expect find(pinwheel(vec2(3, 4), -1), open_sites())[0].spin == :clockwise
+}
+
+test "stripes of all three colors have no tips" {
+  bands = [Cell(9000, 500), Cell(500, 9000), Cell(500, 500)]
+  expect find(List.filled_by(grid.size, at => bands[at / grid.side % 3]), open_sites()).is_empty()
+}
+
+test "a spiral that's wound around a pebble has no tip" {
+  var sites = open_sites()
+  for at in grid.cells_near(vec2(3, 4), 3) { sites[at].is_open = false }
+  expect find(pinwheel(vec2(3, 4), 1), sites).is_empty()
+}
