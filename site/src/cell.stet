@@ -2,6 +2,9 @@
 // to a neighbor, or fuel is added. Other modules decide how much of each they'd like, and can't
 // break the rules here whatever they ask for.
 
+// The limit is far more than a cell ever holds. It spares the hot loops their tests for overflow.
+pub type Count = Int where 0 <= it <= 1_000_000_000
+
 pub const molecules_at_first = 10_000
 pub const full_fuel = 3_000_000
 
@@ -18,23 +21,23 @@ pub fn Form.prey(self) -> Form {
 }
 
 pub type Cell {
-  pub readonly gold: Size,
-  pub readonly rose: Size,
-  pub readonly blue: Size,
-  pub readonly fuel: Size,
+  pub readonly gold: Count,
+  pub readonly rose: Count,
+  pub readonly blue: Count,
+  pub readonly fuel: Count,
 }
 
 // What lies beyond the rim of the dish.
 pub const dry = Cell { gold: 0, rose: 0, blue: 0, fuel: 0 }
 
 // A freshly poured cell. Whatever isn't gold or rose is blue.
-pub fn Cell.new(gold: Size, rose: Size, fuel: Size = full_fuel) -> Cell {
+pub fn Cell.new(gold: Count, rose: Count, fuel: Count = full_fuel) -> Cell {
   require gold + rose <= molecules_at_first
 
   Cell { gold, rose, blue: molecules_at_first - gold - rose, fuel }
 }
 
-pub fn Cell.count(self, form: Form) -> Size {
+pub fn Cell.count(self, form: Form) -> Count {
   match form {
     :gold => @gold
     :rose => @rose
@@ -60,7 +63,7 @@ pub spec fn is_paid_for(before: Cell, after: Cell) -> Bool {
 }
 
 // Has a form convert up to `wanted` molecules of its prey, and returns how many it did convert.
-pub inline fn Cell.convert(edit self, form: Form, wanted: Size) -> Size {
+pub inline fn Cell.convert(edit self, form: Form, wanted: Count) -> Count {
   spec before = old self
   spec possible = if before.count(form) == 0 {
     0
@@ -104,14 +107,14 @@ pub inline fn exchange(edit from: Cell, edit to: Cell, hops: Hops) {
   move(edit from.fuel, edit to.fuel, hops.fuel)
 }
 
-inline fn move(edit from: Size, edit to: Size, wanted: Int) {
+inline fn move(edit from: Count, edit to: Count, wanted: Int) {
   moved = max(min(wanted, from), -to)
   from -= moved
   to += moved
 }
 
 // Adds up to `wanted` units of fuel, stopping when the cell is full, and returns how many it added.
-pub fn Cell.refuel(edit self, wanted: Size) -> Size {
+pub fn Cell.refuel(edit self, wanted: Count) -> Count {
   claim @fuel == old @fuel + result
   claim every form: Form { @count(form) == (old self).count(form) }
 

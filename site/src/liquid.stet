@@ -1,6 +1,6 @@
 // All the liquid in the dish. Other modules can only change it through these methods, so its rules
 // hold whatever a student does.
-import ./cell { Cell, Form, Hops, exchange, is_paid_for }
+import ./cell { Cell, Count, Form, Hops, exchange, is_paid_for }
 import ./grid { Index, around }
 import ./reaction
 
@@ -20,7 +20,7 @@ pub type Liquid {
 // What a cell's surroundings are like. A cell that isn't open is beyond the rim or under a pebble.
 // `pace` scales the reaction. The current runs along the contours of `swirl`, as wind does along
 // those of a weather map, so it brings a cell as much as it takes away.
-pub data Site { is_open: Bool, pace: F32 = 1.0, swirl: i32 = 0 }
+pub data Site { is_open: Bool, pace: F32 = 1.0, swirl: i16 = 0 }
 
 spec fn fuel_in(cells: [Cell]) -> Int { cells.sum(each => each.fuel) }
 
@@ -60,7 +60,7 @@ pub fn Liquid.quench(edit self, at: Index) {
   @conversions += reaction.quench(edit @cells[at])
 }
 
-pub fn Liquid.refuel(edit self, at: Index, wanted: Size) {
+pub fn Liquid.refuel(edit self, at: Index, wanted: Count) {
   claim every form: Form { count_in(@cells, form) == count_in(old @cells, form) }
   claim @conversions == old @conversions
 
@@ -90,7 +90,7 @@ pub fn Liquid.hop(edit self, sites: [Site], edit dice: u32) {
 
       next = at + around[way]
       if not sites[next].is_open { continue }
-      flow = Int(sites[at + around[way - 1]].swirl) - sites[at + around[way + 1]].swirl
+      flow = i32(sites[at + around[way - 1]].swirl) - sites[at + around[way + 1]].swirl
       hops = hops_between(before[at], before[next], flow, roll(edit dice))
       @cells.edit_two(at, next, (edit from, edit to) => exchange(edit from, edit to, hops))
     }
@@ -103,8 +103,8 @@ const hop_chance = certain / 16
 
 // Each molecule has the same chance of hopping to a neighbor, which `flow` raises in one direction
 // and lowers in the other. These are the numbers that are left once the two ways have canceled.
-inline fn hops_between(from: Cell, to: Cell, flow: Int, luck: u16) -> Hops {
-  (out, back) = (hop_chance + flow, hop_chance - flow)
+inline fn hops_between(from: Cell, to: Cell, flow: i32, luck: u16) -> Hops {
+  (out, back) = (hop_chance + Int(flow), hop_chance - Int(flow))
   Hops {
     gold: (from.gold * out - to.gold * back + luck) >> 16,
     rose: (from.rose * out - to.rose * back + luck) >> 16,

@@ -15,7 +15,7 @@ pub fn poured(fill: fn(Vec2) -> Cell) -> Liquid {
 const middle = grid.size / 2
 
 // Blue, but for some gold in the middle cell.
-fn gold_drop(fuel: Size) -> Liquid {
+fn gold_drop(fuel: Count) -> Liquid {
   poured(place => Cell(if place.length() < 0.5 { 1600 } else { 0 }, 0, fuel: fuel))
 }
 
@@ -28,7 +28,10 @@ test "a sixteenth of a cell's molecules hop to each of its six neighbors" {
 
 test "a current carries more molecules downstream than up" {
   var liquid = gold_drop(0), sites = open_sites(), dice: u32 = 1
-  for at in 0..grid.size { sites[at].swirl = i32(at / grid.side * -1024) }
+  for at in 0..grid.size {
+    sites[at].swirl = i16((middle / grid.side - at / grid.side).clamp(-9, 9) * 1024)
+  }
+
   liquid.hop(sites, edit dice)
   expect (liquid.cells[middle - 1].gold, liquid.cells[middle + 1].gold) == (50, 150)
   expect liquid.cells[middle].molecules() == 10_000

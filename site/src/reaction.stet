@@ -1,6 +1,6 @@
 // How quickly each form converts its prey. The rates are tuned so that a cell flashes gold, cools
 // to rose, and rests at blue until the gold takes hold again.
-import ./cell { Cell, Form, full_fuel, is_paid_for, molecules_at_first }
+import ./cell { Cell, Count, Form, full_fuel, is_paid_for, molecules_at_first }
 
 // This many molecules of each form escape conversion, and are the seed of its next turn.
 pub const survivors = 120
@@ -32,13 +32,13 @@ pub inline fn react(edit cell: Cell, pace: F64, luck: F64) -> Int {
   cell.convert(:gold, gold) + cell.convert(:rose, rose) + cell.convert(:blue, blue)
 }
 
-inline fn wanted_by(form: Form, cell: Cell, speed: F64, luck: F64) -> Size {
+inline fn wanted_by(form: Form, cell: Cell, speed: F64, luck: F64) -> Count {
   prey = exposed(cell, form.prey())
   share = F64(cell.count(form)) * (1.0 / F64(molecules_at_first))
   (F64(prey) * appetite(form, share) * speed + luck).to_int_clamped(0, prey)
 }
 
-inline fn exposed(cell: Cell, form: Form) -> Size { max(cell.count(form) - survivors, 0) }
+inline fn exposed(cell: Cell, form: Form) -> Count { max(cell.count(form) - survivors, 0) }
 
 // Hurries a cell round the cycle to its resting blue, as a hot wire does, and returns how many
 // molecules that converted. It takes fuel like any other conversion.

@@ -1,5 +1,5 @@
 // The colors that a lone cell shows in turn, starting from rest.
-fn colors_shown(steps: Int, pace: F64, fuel: Size = full_fuel) -> List<Form> {
+fn colors_shown(steps: Int, pace: F64, fuel: cell.Count = full_fuel) -> List<Form> {
   var cell = Cell(survivors, survivors, fuel: fuel), colors: List<Form> = [:blue]
   for step in 0..steps {
     _ = react(edit cell, pace, F64(step * 37 % 100) / 100.0)

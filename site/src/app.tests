@@ -1,0 +1,36 @@
+import shading { Vec2, vec2 }
+import test_tabs { BrowserTab, TestColor, css, open_tab, wait }
+import ./grid
+import ./looking { brightness_at, color_at, form_at, look, open_dish }
+import ./recipes
+
+with test_tabs
+
+test "each form is drawn in its own color, where the dish has it" {
+  set_time_limit(120s)
+  tab = each(open_dish(), open_dish(390, 800))
+  look(tab)
+  cells = recipes.pour().cells
+  var seen = Set<Text>()
+  for k in 0..60 {
+    place = vec2(F32(k) * 2 - 50, F32(k) - 10)
+    cell = cells[grid.cell_at(place)]
+    if cell.count(cell.color()) < 9000 { continue }
+    expect form_at(tab, place) == cell.color()
+    seen.add(cell.color().name)
+  }
+
+  expect seen.size == 3
+}
+
+test "the dish has a glass rim, and stands on a dark bench" {
+  set_time_limit(120s)
+  tab = open_dish()
+  look(tab)
+  expect brightness_at(tab, vec2(-0.6, -0.8) * 98.5) > 450
+  expect color_at(tab, vec2(95, 95)) == TestColor { r: 11, g: 13, b: 22, a: 255 }
+}
+
+test "a browser with no GPU is told what's wrong" {
+  expect open_tab("/").is_visible("This page needs WebGPU.")
+}

@@ -1,0 +1,33 @@
+// The dish as a whole. The page runs this module as Wasm, and only holds a handle to a Dish.
+import shading { rgba }
+import ./cell { Cell, molecules_at_first }
+import ./grid
+import ./liquid { Liquid, Site }
+import ./reaction
+import ./recipes
+
+pub unique type Dish { liquid: Liquid, sites: List<Site>, dice: u32 }
+
+export fn Dish.new(seed: u32) -> Dish {
+  sites = List.filled_by(grid.size, at => Site { is_open: grid.is_in_dish(at) })
+  Dish { liquid: recipes.pour(), sites, dice: seed }
+}
+
+export fn Dish.advance(edit self, steps: Size) {
+  for _ in 0..steps {
+    @liquid.hop(@sites, edit @dice)
+    @liquid.react(@sites, edit @dice)
+  }
+}
+
+// Four bytes for each cell, for the GPU: its shares of gold, rose and blue, and its vigor. They're
+// all 0 where there's no liquid to be seen.
+export fn Dish.picture(self) -> List<u32> {
+  List.filled_by(grid.size, at => if @sites[at].is_open { bytes_of(@liquid.cells[at]) } else { 0 })
+}
+
+fn bytes_of(cell: Cell) -> u32 {
+  share = 1 / F32(molecules_at_first)
+  (gold, rose, blue) = (F32(cell.gold) * share, F32(cell.rose) * share, F32(cell.blue) * share)
+  rgba(gold, rose, blue, F32(reaction.vigor(cell))).to_bytes()
+}

@@ -1,0 +1,50 @@
+// The page's state, and the loop that steps the dish and draws it.
+import browser
+import gpu
+import graphics
+import ./dish { Dish }
+import ./look/scene
+
+const steps_per_second = 60.0
+
+// A hidden tab gets no frames, and a slow machine few, so no frame counts for longer than this.
+const longest_frame_ms = 70.0
+
+pub var has_gpu: Bool? = none
+var screen: HTMLCanvasElement? = none
+
+pub fn draw_on(canvas: HTMLCanvasElement) { @screen = canvas }
+
+// A browser may take its GPU away, as after a long sleep, and then have none for a while.
+task find_gpu {
+  loop {
+    @has_gpu = await gpu.start()
+    if @has_gpu == true {
+      await gpu.lost()
+      @has_gpu = none
+    }
+
+    await sleep(2s)
+  }
+}
+
+// None of the dish is kept on the GPU, so it just waits while there isn't one.
+task play {
+  run while @screen is some(canvas)
+
+  var dish = Dish(1)
+  var last_frame = await Window.next_frame(), steps_due = 0.5
+  loop {
+    now = await Window.next_frame()
+    seconds = min(now - last_frame, longest_frame_ms) / 1000.0
+    last_frame = now
+    if @has_gpu != true { continue }
+
+    steps_due += seconds * steps_per_second
+    steps = steps_due.to_int_clamped(0, 100)
+    steps_due -= F64(steps)
+    dish.advance(steps)
+    graphics.resize_to_display(canvas)
+    scene.draw(canvas, dish)
+  }
+}

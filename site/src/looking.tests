@@ -1,0 +1,46 @@
+// Helpers for the tests that look at the page.
+import shading { Vec2, vec2 }
+import test_tabs { BrowserTab, TestColor, css, open_blank_tab, wait }
+import ./cell { Form }
+
+// Drawing in software is slow, so it's only turned on by `look`.
+pub fn open_dish(width: Int = 1200, height: Int = 640) -> BrowserTab {
+  tab = open_blank_tab()
+  tab.add_gpu()
+  tab.resize(width, height)
+  tab.set_gpu_drawing(false)
+  tab.visit("/")
+  tab
+}
+
+pub fn look(tab: BrowserTab) {
+  tab.set_gpu_drawing(true)
+  wait(40ms)
+  tab.set_gpu_drawing(false)
+}
+
+// The dish is in the middle of the canvas, whose shorter side spans 212 cells.
+fn pixel_of(tab: BrowserTab, place: Vec2) -> (F64, F64) {
+  box = tab.bounding_box(css("canvas"))
+  scale = min(box.width, box.height) / 212.0
+  (box.width / 2.0 + F64(place.x) * scale, box.height / 2.0 + F64(place.y) * scale)
+}
+
+pub fn color_at(tab: BrowserTab, place: Vec2) -> TestColor {
+  (x, y) = pixel_of(tab, place)
+  tab.color_at(css("canvas"), x, y)
+}
+
+// The form that a person would say that they saw at a place.
+pub fn form_at(tab: BrowserTab, place: Vec2) -> Form? {
+  TestColor { r, g, b, .. } = color_at(tab, place)
+  if r > 200 and g > 140 and b < g - 30 { return :gold }
+  if r > 110 and r > 2 * g and r > b { return :rose }
+  if b > 50 and b > r + 20 and b > g + 20 { return :blue }
+  none
+}
+
+pub fn brightness_at(tab: BrowserTab, place: Vec2) -> Int {
+  color = color_at(tab, place)
+  color.r + color.g + color.b
+}
