@@ -1,7 +1,8 @@
 import shading { Vec2, vec2 }
 import test_tabs { BrowserTab, TestColor, css, open_tab, wait }
+import ./dish { Dish }
 import ./grid
-import ./looking { brightness_at, color_at, form_at, look, open_dish }
+import ./looking { brightness_at, color_at, form_at, ink_at, look, open_dish }
 import ./recipes
 
 with test_tabs
@@ -29,6 +30,22 @@ test "the dish has a glass rim, and stands on a dark bench" {
   look(tab)
   expect brightness_at(tab, vec2(-0.6, -0.8) * 98.5) > 450
   expect color_at(tab, vec2(95, 95)) == TestColor { r: 11, g: 13, b: 22, a: 255 }
+}
+
+test "each tip is marked in the ink of its spin, and leaves a path" {
+  set_time_limit(120s)
+  tab = open_dish(1200, 1000)
+  wait(1500ms)
+  look(tab)
+
+  var dish = Dish(1)
+  for _ in 0..92 { dish.advance(1) }
+  expect dish.marks().size == 2
+  for mark in dish.marks() {
+    expect ink_at(tab, mark.at) == mark.spin
+    path = dish.paths().filter(piece => piece.spin == mark.spin)
+    expect path.count(piece => ink_at(tab, piece.to) == mark.spin) > path.size * 2 / 3
+  }
 }
 
 test "a browser with no GPU is told what's wrong" {

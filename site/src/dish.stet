@@ -5,20 +5,42 @@ import ./grid
 import ./liquid { Liquid, Site }
 import ./reaction
 import ./recipes
+import ./tips
+import ./trails { Mark, Segment, Trails }
 
-pub unique type Dish { liquid: Liquid, sites: List<Site>, dice: u32 }
+pub const steps_per_second = 60
+
+// `age` counts the steps since the dish was poured.
+pub unique type Dish {
+  liquid: Liquid,
+  sites: List<Site>,
+  trails: Trails = Trails(),
+  age: Int = 0,
+  dice: u32,
+}
 
 export fn Dish.new(seed: u32) -> Dish {
   sites = List.filled_by(grid.size, at => Site { is_open: grid.is_in_dish(at) })
   Dish { liquid: recipes.pour(), sites, dice: seed }
 }
 
+// The tips are found once, at the end, so a caller should take just a few steps at a time.
 export fn Dish.advance(edit self, steps: Size) {
   for _ in 0..steps {
     @liquid.hop(@sites, edit @dice)
     @liquid.react(@sites, edit @dice)
+    @age += 1
   }
+
+  found = tips.find(@liquid.cells, @sites)
+  @trails.follow(found.map(tip => Mark { at: tip.place(@liquid.cells), spin: tip.spin }), @age)
 }
+
+export fn Dish.seconds(self) -> F64 { F64(@age) / steps_per_second }
+
+export fn Dish.marks(self) -> List<Mark> { @trails.marks() }
+
+export fn Dish.paths(self) -> List<Segment> { @trails.segments() }
 
 // Four bytes for each cell, for the GPU: its shares of gold, rose and blue, and its vigor. They're
 // all 0 where there's no liquid to be seen.

@@ -2,10 +2,8 @@
 import browser
 import gpu
 import graphics
-import ./dish { Dish }
+import ./dish { Dish, steps_per_second }
 import ./look/scene
-
-const steps_per_second = 60.0
 
 // A hidden tab gets no frames, and a slow machine few, so no frame counts for longer than this.
 const longest_frame_ms = 70.0

@@ -2,6 +2,7 @@
 import shading { Vec2, vec2 }
 import test_tabs { BrowserTab, TestColor, css, open_blank_tab, wait }
 import ./cell { Form }
+import ./tips { Spin }
 
 // Drawing in software is slow, so it's only turned on by `look`.
 pub fn open_dish(width: Int = 1200, height: Int = 640) -> BrowserTab {
@@ -37,6 +38,14 @@ pub fn form_at(tab: BrowserTab, place: Vec2) -> Form? {
   if r > 200 and g > 140 and b < g - 30 { return :gold }
   if r > 110 and r > 2 * g and r > b { return :rose }
   if b > 50 and b > r + 20 and b > g + 20 { return :blue }
+  none
+}
+
+// The spin whose ink is at a place: mint for clockwise, and white for counterclockwise.
+pub fn ink_at(tab: BrowserTab, place: Vec2) -> Spin? {
+  TestColor { r, g, b, .. } = color_at(tab, place)
+  if g > 150 and g > r + 30 and g > b { return :clockwise }
+  if min(r, min(g, b)) > 150 and (r - b).abs() < 30 { return :counterclockwise }
   none
 }
 

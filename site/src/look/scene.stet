@@ -2,31 +2,62 @@
 import browser
 import gpu
 import graphics { Frame, Texture }
-import shading { Rgb, Vec2, black, direction, tanh, transparent }
+import shading { Camera2d, Rgb, Vec2, black, direction, tanh, transparent }
 import ../dish { Dish }
+import ../trails { Segment }
 import ./camera
 import ./glass
+import ./marks
 import ./waves
 
 pub fn draw(canvas: HTMLCanvasElement, dish: Dish) {
   var frame = Frame.new(canvas)
-  square = camera.fitting(1, 1)
-  picture = gpu.Buffer.of(dish.picture())
-  mixes = frame.render_to_texture(512, 512, transparent, (edit pass) => {
-    pass.camera = square
-    pass.fill_with_alpha(:replace, pixel => waves.blend_cells(picture, pixel.position_2d()))
-  })
-
-  glow = frame.render_to_texture(128, 128, transparent, (edit pass) => {
-    pass.camera = square
-    pass.fill(pixel => glow_at(mixes, pixel.position_2d()))
-  })
-
   shown = camera.fitting(F32(frame.width), F32(frame.height))
   blur = shown.size.y / F32(frame.height)
+  seconds = F32(dish.seconds())
+  picture = gpu.Buffer.of(dish.picture())
+  mixes = render_mixes(edit frame, picture)
+  glow = render_glow(edit frame, mixes)
+  paths = render_paths(edit frame, dish.paths(), shown, blur)
+
   frame.render_to_screen(glass.bench, (edit pass) => {
     pass.camera = shown
     pass.fill(pixel => glass.color_at(mixes, glow, pixel.position_2d(), blur).map(tanh))
+    pass.fill_with_alpha(:premultiplied, pixel => paths.load(pixel.column(), pixel.row()))
+    pass.draw_quads(
+      gpu.Buffer.of(dish.marks()),
+      :premultiplied,
+      mark => marks.mark_quad(mark),
+      (pixel, mark) => marks.mark_color(mark, pixel.position_2d(), seconds, blur),
+    )
+  })
+}
+
+// Turns the honeycomb into an ordinary texture, which later passes can sample anywhere.
+fn render_mixes(edit frame: Frame, picture: gpu.Buffer<u32>) -> Texture {
+  frame.render_to_texture(512, 512, transparent, (edit pass) => {
+    pass.camera = camera.fitting(1, 1)
+    pass.fill_with_alpha(:replace, pixel => waves.blend_cells(picture, pixel.position_2d()))
+  })
+}
+
+fn render_glow(edit frame: Frame, mixes: Texture) -> Texture {
+  frame.render_to_texture(128, 128, transparent, (edit pass) => {
+    pass.camera = camera.fitting(1, 1)
+    pass.fill(pixel => glow_at(mixes, pixel.position_2d()))
+  })
+}
+
+// Segments overlap at their ends. On a layer of their own, :max joins them without a bead.
+fn render_paths(edit frame: Frame, segments: [Segment], shown: Camera2d, blur: F32) -> Texture {
+  frame.render_to_texture(frame.width, frame.height, transparent, (edit pass) => {
+    pass.camera = shown
+    pass.draw_quads(
+      gpu.Buffer.of(segments),
+      :max,
+      segment => marks.segment_quad(segment),
+      (pixel, segment) => marks.segment_color(segment, pixel.position_2d(), blur),
+    )
   })
 }
 
