@@ -1,6 +1,7 @@
 // The dish as a whole. The page runs this module as Wasm, and only holds a handle to a Dish.
 import shading { rgba }
 import ./cell { Cell, molecules_at_first }
+import ./current
 import ./grid
 import ./liquid { Liquid, Site }
 import ./reaction
@@ -20,8 +21,15 @@ pub unique type Dish {
 }
 
 export fn Dish.new(seed: u32) -> Dish {
-  sites = List.filled_by(grid.size, at => Site { is_open: grid.is_in_dish(at) })
-  Dish { liquid: recipes.pour(), sites, dice: seed }
+  Dish { liquid: recipes.pour(), sites: survey(0), dice: seed }
+}
+
+fn survey(seconds: F32) -> List<Site> {
+  List.filled_by(grid.size, at => {
+    if not grid.is_in_dish(at) { return Site { is_open: false } }
+    place = grid.place_of(at)
+    Site { is_open: true, swirl: current.swirl_at(place, seconds) }
+  })
 }
 
 // The tips are found once, at the end, so a caller should take just a few steps at a time.
@@ -30,6 +38,9 @@ export fn Dish.advance(edit self, steps: Size) {
     @liquid.hop(@sites, edit @dice)
     @liquid.react(@sites, edit @dice)
     @age += 1
+
+    // The current changes so slowly that once a second is enough.
+    if @age % steps_per_second == 0 { @sites = survey(F32(@seconds())) }
   }
 
   found = tips.find(@liquid.cells, @sites)

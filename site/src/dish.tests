@@ -15,3 +15,19 @@ test "passing waves take a place through the colors in order" {
 
   expect changes >= 6
 }
+
+fn Dish.run(edit self, seconds: Int) {
+  for _ in 0..seconds * 15 { @advance(4) }
+}
+
+test "the current carries the tips along, and piles no liquid up" {
+  var dish = Dish(1)
+  dish.run(1)
+  before = dish.marks()
+  dish.run(12)
+  expect dish.marks().size == 2
+  expect dish.marks().any(mark => before.all(start => (mark.at - start.at).length() > 8))
+  for at in grid.cells_near(vec2(0, 0), 100) {
+    expect 9800 < dish.liquid.cells[at].molecules() < 10_200
+  }
+}

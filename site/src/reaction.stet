@@ -11,8 +11,8 @@ const half_speed_fuel = full_fuel / 14
 // The share of its prey that a form converts in one step, when it makes up `share` of the cell. The
 // squared term, which is largest for gold, makes the swings grow where they'd otherwise die down.
 table appetite(form: Form, share: F64) -> F64 {
-  :gold | _ => share * (0.013 + 0.44 * share)
-  :rose | _ => share * (0.14 + 0.05 * share)
+  :gold | _ => share * (0.011 + 0.46 * share)
+  :rose | _ => share * (0.13 + 0.06 * share)
   :blue | _ => share * (0.04 + 0.05 * share)
 }
 
