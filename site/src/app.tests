@@ -2,7 +2,9 @@ import shading { Vec2, vec2 }
 import test_tabs { BrowserTab, TestColor, css, open_tab, wait }
 import ./dish { Dish }
 import ./grid
-import ./looking { brightness_at, color_at, form_at, ink_at, look, open_dish }
+import ./looking {
+  brightness_at, color_at, drag, pixel_of, point_at, form_at, ink_at, look, open_dish,
+}
 import ./recipes
 
 with test_tabs
@@ -46,6 +48,52 @@ test "each tip is marked in the ink of its spin, and leaves a path" {
     path = dish.paths().filter(piece => piece.spin == mark.spin)
     expect path.count(piece => ink_at(tab, piece.to) == mark.spin) > path.size * 2 / 3
   }
+}
+
+// Some places, well apart, at which the first dish has plenty of rose.
+fn rose_places() -> List<Vec2> {
+  cells = recipes.pour().cells
+  List
+    .filled_by(49, k => vec2(F32(k % 7 - 3), F32(k.floor_div(7) - 3)) * 24)
+    .filter(place => cells[grid.cell_at(place)].rose > 9500)
+}
+
+test "a drag wipes the waves that it crosses, and a pointer that's only passing doesn't" {
+  set_time_limit(120s)
+  tab = open_dish()
+  [wiped, .., passed] = rose_places() else panic("there should be rose")
+  drag(tab, wiped - vec2(0, 12), wiped + vec2(0, 12))
+  point_at(tab, passed)
+  look(tab)
+  expect (form_at(tab, wiped), form_at(tab, passed)) == (:blue, :rose)
+}
+
+test "two fingers each make a stroke of their own" {
+  set_time_limit(120s)
+  tab = open_dish()
+  places = rose_places()
+  ends = [places[0], places[places.size - 1]]
+  for finger, end in ends {
+    (x, y) = pixel_of(tab, end - vec2(0, 12))
+    tab.finger_down(css("canvas"), x, y, finger: finger + 1)
+  }
+
+  for finger, end in ends {
+    (x, y) = pixel_of(tab, end + vec2(0, 12))
+    tab.finger_move(css("canvas"), x, y, finger: finger + 1)
+  }
+
+  look(tab)
+  expect ends.all(end => form_at(tab, end) == :blue)
+  expect [0.3, 0.4, 0.5, 0.6].any(part => form_at(tab, ends[0].mix(ends[1], F32(part))) == :rose)
+}
+
+test "a ring round the pointer shows the tool's reach" {
+  set_time_limit(120s)
+  tab = open_dish()
+  point_at(tab, vec2(90, 90))
+  look(tab)
+  expect brightness_at(tab, vec2(99, 90)) > 200 and brightness_at(tab, vec2(95, 90)) < 60
 }
 
 test "a browser with no GPU is told what's wrong" {

@@ -7,6 +7,7 @@ import ./liquid { Liquid, Site }
 import ./reaction
 import ./recipes
 import ./tips
+import ./tools { Stroke }
 import ./trails { Mark, Segment, Trails }
 
 pub const steps_per_second = 60
@@ -45,6 +46,16 @@ export fn Dish.advance(edit self, steps: Size) {
 
   found = tips.find(@liquid.cells, @sites)
   @trails.follow(found.map(tip => Mark { at: tip.place(@liquid.cells), spin: tip.spin }), @age)
+}
+
+export fn Dish.apply(edit self, stroke: Stroke) {
+  match stroke.tool {
+    :cut => for at in @liquid_under(stroke) { @liquid.quench(at) }
+  }
+}
+
+fn Dish.liquid_under(self, stroke: Stroke) -> List<grid.Index> {
+  grid.cells_along(stroke.from, stroke.to, stroke.tool.reach).filter(at => @sites[at].is_open)
 }
 
 export fn Dish.seconds(self) -> F64 { F64(@age) / steps_per_second }

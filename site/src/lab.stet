@@ -3,6 +3,7 @@ import browser
 import gpu
 import graphics
 import ./dish { Dish, steps_per_second }
+import ./hand
 import ./look/scene
 
 // A hidden tab gets no frames, and a slow machine few, so no frame counts for longer than this.
@@ -36,6 +37,7 @@ task play {
     now = await Window.next_frame()
     seconds = min(now - last_frame, longest_frame_ms) / 1000.0
     last_frame = now
+    for stroke in hand.take_strokes() { dish.apply(stroke) }
     if @has_gpu != true { continue }
 
     steps_due += seconds * steps_per_second
@@ -43,6 +45,6 @@ task play {
     steps_due -= F64(steps)
     dish.advance(steps)
     graphics.resize_to_display(canvas)
-    scene.draw(canvas, dish)
+    scene.draw(canvas, dish, hand.hovering, hand.tool)
   }
 }

@@ -21,7 +21,7 @@ pub fn look(tab: BrowserTab) {
 }
 
 // The dish is in the middle of the canvas, whose shorter side spans 212 cells.
-fn pixel_of(tab: BrowserTab, place: Vec2) -> (F64, F64) {
+pub fn pixel_of(tab: BrowserTab, place: Vec2) -> (F64, F64) {
   box = tab.bounding_box(css("canvas"))
   scale = min(box.width, box.height) / 212.0
   (box.width / 2.0 + F64(place.x) * scale, box.height / 2.0 + F64(place.y) * scale)
@@ -52,4 +52,16 @@ pub fn ink_at(tab: BrowserTab, place: Vec2) -> Spin? {
 pub fn brightness_at(tab: BrowserTab, place: Vec2) -> Int {
   color = color_at(tab, place)
   color.r + color.g + color.b
+}
+
+pub fn point_at(tab: BrowserTab, place: Vec2) {
+  (x, y) = pixel_of(tab, place)
+  tab.point_at(css("canvas"), x, y)
+}
+
+pub fn drag(tab: BrowserTab, from: Vec2, to: Vec2) {
+  point_at(tab, from)
+  tab.pointer_down()
+  point_at(tab, to)
+  tab.pointer_up()
 }

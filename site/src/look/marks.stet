@@ -1,4 +1,6 @@
-// The mark on each spiral's tip, and the path that it leaves.
+// The lines that are drawn over the dish: the tips, their paths, and the reach of a tool.
+import gpu
+import graphics { RenderPass }
 import shading { Quad, Rgb, Rgba, Vec2, abs, direction, rgb, smoothstep, vec2 }
 import ../grid { distance_to_line }
 import ../tips { Spin }
@@ -22,18 +24,33 @@ fn inked(color: Rgb, outside: F32, blur: F32) -> Rgba {
   (color * cover).with_alpha(max(cover, smoothstep(edge, 0, outside) * 0.7))
 }
 
-pub fn segment_quad(segment: Segment) -> Quad { Quad.stroke(segment.from, segment.to, 1) }
+// Segments overlap at their ends. :max joins them without a bead, but needs a layer of its own.
+pub fn draw_paths(edit pass: RenderPass, segments: [Segment], blur: F32) {
+  pass.draw_quads(
+    gpu.Buffer.of(segments),
+    :max,
+    segment => Quad.stroke(segment.from, segment.to, 1),
+    (pixel, segment) => segment_color(segment, pixel.position_2d(), blur),
+  )
+}
 
-pub fn segment_color(segment: Segment, place: Vec2, blur: F32) -> Rgba {
+fn segment_color(segment: Segment, place: Vec2, blur: F32) -> Rgba {
   half_width = 0.07 + segment.freshness * 0.11
   outside = distance_to_line(place, segment.from, segment.to) - half_width
   inked(ink(segment.spin), outside, blur) * smoothstep(0, 0.9, segment.freshness)
 }
 
-pub fn mark_quad(mark: Mark) -> Quad { Quad.square(mark.at, ring_radius + 2) }
+pub fn draw_tips(edit pass: RenderPass, marks: [Mark], seconds: F32, blur: F32) {
+  pass.draw_quads(
+    gpu.Buffer.of(marks),
+    :premultiplied,
+    mark => Quad.square(mark.at, ring_radius + 2),
+    (pixel, mark) => mark_color(mark, pixel.position_2d(), seconds, blur),
+  )
+}
 
 // A mark is a dot, with two arrows that circle it the way that the spiral turns.
-pub fn mark_color(mark: Mark, place: Vec2, seconds: F32, blur: F32) -> Rgba {
+fn mark_color(mark: Mark, place: Vec2, seconds: F32, blur: F32) -> Rgba {
   mirror = vec2(1, if mark.spin == :clockwise { 1 } else { -1 })
   offset = ((place - mark.at) * mirror).rotate(direction(seconds * -2))
   dot = offset.length() - 1
@@ -47,4 +64,17 @@ fn arrow(offset: Vec2) -> F32 {
   head = max(off_ring * 0.9 + along * 0.42 - 0.55, -along)
   tail = max(off_ring - 0.2 - along * 0.04, abs(along + 2.5) - 2.5)
   min(head, tail)
+}
+
+pub fn draw_reach(edit pass: RenderPass, pointer: Vec2, reach: F32, blur: F32) {
+  pass.draw_quads(
+    gpu.Buffer.of([pointer]),
+    :premultiplied,
+    at => Quad.square(at, reach + 1),
+    (pixel, at) => inked(
+      shading.white,
+      abs((pixel.position_2d() - at).length() - reach) - 0.1,
+      blur,
+    ) * 0.6,
+  )
 }

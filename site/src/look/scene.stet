@@ -4,17 +4,17 @@ import gpu
 import graphics { Frame, Texture }
 import shading { Camera2d, Rgb, Vec2, black, direction, tanh, transparent }
 import ../dish { Dish }
+import ../tools { Tool }
 import ../trails { Segment }
 import ./camera
 import ./glass
 import ./marks
 import ./waves
 
-pub fn draw(canvas: HTMLCanvasElement, dish: Dish) {
+pub fn draw(canvas: HTMLCanvasElement, dish: Dish, pointer: Vec2?, tool: Tool) {
   var frame = Frame.new(canvas)
   shown = camera.fitting(F32(frame.width), F32(frame.height))
   blur = shown.size.y / F32(frame.height)
-  seconds = F32(dish.seconds())
   picture = gpu.Buffer.of(dish.picture())
   mixes = render_mixes(edit frame, picture)
   glow = render_glow(edit frame, mixes)
@@ -24,12 +24,8 @@ pub fn draw(canvas: HTMLCanvasElement, dish: Dish) {
     pass.camera = shown
     pass.fill(pixel => glass.color_at(mixes, glow, pixel.position_2d(), blur).map(tanh))
     pass.fill_with_alpha(:premultiplied, pixel => paths.load(pixel.column(), pixel.row()))
-    pass.draw_quads(
-      gpu.Buffer.of(dish.marks()),
-      :premultiplied,
-      mark => marks.mark_quad(mark),
-      (pixel, mark) => marks.mark_color(mark, pixel.position_2d(), seconds, blur),
-    )
+    marks.draw_tips(edit pass, dish.marks(), F32(dish.seconds()), blur)
+    if pointer is some(at) { marks.draw_reach(edit pass, at, tool.reach, blur) }
   })
 }
 
@@ -48,16 +44,10 @@ fn render_glow(edit frame: Frame, mixes: Texture) -> Texture {
   })
 }
 
-// Segments overlap at their ends. On a layer of their own, :max joins them without a bead.
 fn render_paths(edit frame: Frame, segments: [Segment], shown: Camera2d, blur: F32) -> Texture {
   frame.render_to_texture(frame.width, frame.height, transparent, (edit pass) => {
     pass.camera = shown
-    pass.draw_quads(
-      gpu.Buffer.of(segments),
-      :max,
-      segment => marks.segment_quad(segment),
-      (pixel, segment) => marks.segment_color(segment, pixel.position_2d(), blur),
-    )
+    marks.draw_paths(edit pass, segments, blur)
   })
 }
 

@@ -1,0 +1,39 @@
+// The pointers that are on the dish, and the strokes that they've made since the last frame.
+import shading { Vec2, vec2 }
+import ./look/camera
+import ./tools { Stroke, Tool }
+
+pub var tool = Tool.cut
+
+// Where to show the tool's reach.
+pub var hovering: Vec2? = none
+
+// Several students can have a finger on the dish at once, so each pointer has its own entry.
+var held = Map<Int, Vec2>()
+var strokes: List<Stroke> = []
+
+fn place_of(event: PointerEvent) -> Vec2 {
+  size = vec2(F32(max(event.width, 1.0)), F32(max(event.height, 1.0)))
+  shown = camera.fitting(size.x, size.y)
+  shown.top_left + shown.size * vec2(F32(event.x), F32(event.y)) / size
+}
+
+pub fn press(event: PointerEvent) {
+  if event.button != 0 { return }
+  @held[event.id] = place_of(event)
+  move(event)
+}
+
+pub fn move(event: PointerEvent) {
+  to = place_of(event)
+  @hovering = to
+  from = @held.get(event.id) else return
+  @strokes.push(Stroke { tool: @tool, from, to })
+  @held[event.id] = to
+}
+
+pub fn release(event: PointerEvent) { _ = @held.swap_remove(event.id) }
+
+pub fn leave() { @hovering = none }
+
+pub fn take_strokes() -> List<Stroke> { replace(edit @strokes, []) }
