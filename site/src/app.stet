@@ -1,13 +1,29 @@
-// The page.
+// The page: the dish in the middle, with its controls on one side and its readings on the other.
 import browser
 import site
+import ./gauges { Gauges }
 import ./hand
 import ./lab
 
 const config = site.Config { wasm: ["site/src/dish"] }
 
 view Page() {
-  <main>
+  <main class="dark">
+    <header>
+      <h1>"Spirals in a Dish"</h1>
+      <p class="muted">
+        "Three forms of one substance chase each other round, until the fuel runs out."
+      </p>
+    </header>
+    <Stage/>
+    <aside class="readings" aria-label="Readings">
+      if lab.readings is some(readings) { <Gauges readings={readings}/> }
+    </aside>
+  </main>
+}
+
+view Stage() {
+  <div class="stage">
     <canvas
       role="img"
       aria-label="A dish in which waves of gold, rose and blue wind into spirals."
@@ -18,6 +34,7 @@ view Page() {
       on.pointercancel={hand.release(event)}
       on.pointerleave={hand.leave()}
     ></canvas>
-    if lab.has_gpu == false { <p>"This page needs WebGPU."</p> }
-  </main>
+    <p class="hint" role="status">{hand.tool.hint}</p>
+    if lab.has_gpu == false { <p class="notice" role="alert">"This page needs WebGPU."</p> }
+  </div>
 }

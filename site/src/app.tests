@@ -5,6 +5,7 @@ import ./grid
 import ./looking {
   brightness_at, color_at, drag, pixel_of, point_at, form_at, ink_at, look, open_dish,
 }
+import ./readings { Readings }
 import ./recipes
 
 with test_tabs
@@ -94,6 +95,26 @@ test "a ring round the pointer shows the tool's reach" {
   point_at(tab, vec2(90, 90))
   look(tab)
   expect brightness_at(tab, vec2(99, 90)) > 200 and brightness_at(tab, vec2(95, 90)) < 60
+}
+
+test "the panel counts the molecules, the fuel and the tips" {
+  set_time_limit(120s)
+  tab = open_dish()
+  wait(3s)
+
+  // The panel lags by up to a fifth of a second, so run a second dish up to the step that it shows.
+  shown = tab.texts(css("#fuel dd"))[1].replace(",", "").to_int() else panic("not a number")
+  var dish = Dish(1)
+  while dish.readings().conversions < shown { dish.advance(1) }
+  expect 2.75 <= dish.seconds() <= 3.0
+
+  Readings { gold, rose, blue, conversions, .. } = dish.readings()
+  expect tab.texts(css("#molecules dt"))
+    == ["gold converts blue", "rose converts gold", "blue converts rose", "Always in all"]
+  expect tab.texts(css("#molecules dd"))
+    == [gold, rose, blue, 333_970_000].map(n => n.with_commas())
+  expect tab.texts(css("#fuel dd")) == ["99.2%", conversions.with_commas()]
+  expect tab.texts(css("#tips dd")) == ["1", "1"]
 }
 
 test "a browser with no GPU is told what's wrong" {

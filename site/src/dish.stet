@@ -5,6 +5,7 @@ import ./current
 import ./grid
 import ./liquid { Liquid, Site }
 import ./reaction
+import ./readings { Readings, measure }
 import ./recipes
 import ./tips
 import ./tools { Stroke }
@@ -59,6 +60,8 @@ fn Dish.liquid_under(self, stroke: Stroke) -> List<grid.Index> {
 }
 
 export fn Dish.seconds(self) -> F64 { F64(@age) / steps_per_second }
+
+export fn Dish.readings(self) -> Readings { measure(@liquid, @marks()) }
 
 export fn Dish.marks(self) -> List<Mark> { @trails.marks() }
 

@@ -5,10 +5,15 @@ import graphics
 import ./dish { Dish, steps_per_second }
 import ./hand
 import ./look/scene
+import ./readings { Readings }
 
 // A hidden tab gets no frames, and a slow machine few, so no frame counts for longer than this.
 const longest_frame_ms = 70.0
 
+// Figures that changed on every frame couldn't be read.
+const reading_interval_ms = 200.0
+
+pub var readings: Readings? = none
 pub var has_gpu: Bool? = none
 var screen: HTMLCanvasElement? = none
 
@@ -32,7 +37,7 @@ task play {
   run while @screen is some(canvas)
 
   var dish = Dish(1)
-  var last_frame = await Window.next_frame(), steps_due = 0.5
+  var last_frame = await Window.next_frame(), steps_due = 0.5, next_reading = 0.0
   loop {
     now = await Window.next_frame()
     seconds = min(now - last_frame, longest_frame_ms) / 1000.0
@@ -44,6 +49,11 @@ task play {
     steps = steps_due.to_int_clamped(0, 100)
     steps_due -= F64(steps)
     dish.advance(steps)
+    if now >= next_reading {
+      @readings = dish.readings()
+      next_reading = now + reading_interval_ms
+    }
+
     graphics.resize_to_display(canvas)
     scene.draw(canvas, dish, hand.hovering, hand.tool)
   }

@@ -1,0 +1,25 @@
+.gold { color: #fbc84f; }
+.rose { color: #f0568a; }
+.blue { color: #4f8df0; }
+.fuel { color: #b9c4dd; }
+.clockwise { color: #61ffc4; }
+.counterclockwise { color: white; }
+
+.bar {
+  display: flex;
+  gap: 2px;
+  height: 0.5rem;
+  margin-bottom: 0.6rem;
+  overflow: hidden;
+  border-radius: 1rem;
+  background: #ffffff14;
+}
+
+.bar span { background: currentColor; }
+
+dl { display: grid; gap: 0.25rem; margin: 0; }
+dl div { display: flex; justify-content: space-between; gap: 0.5rem; }
+dt { color: var(--muted-foreground); font-size: inherit; font-weight: normal; }
+dt b { text-transform: capitalize; }
+dd { margin: 0; font-variant-numeric: tabular-nums; }
+.total { padding-top: 0.3rem; border-top: 1px solid var(--border); }

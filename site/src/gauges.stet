@@ -1,0 +1,63 @@
+// The panel of readings.
+import icons { Icon }
+import ./cell { Form }
+import ./readings { Readings }
+
+pub view Gauges(readings: Readings) {
+  <Molecules readings={readings}/>
+  <Fuel readings={readings}/>
+  <Tips readings={readings}/>
+}
+
+view Molecules(readings: Readings) {
+  <section id="molecules">
+    <h2>"Molecules"</h2>
+    <div class="bar" aria-hidden="true">
+      <span class="gold" style.flex-grow="{readings.gold}"></span>
+      <span class="rose" style.flex-grow="{readings.rose}"></span>
+      <span class="blue" style.flex-grow="{readings.blue}"></span>
+    </div>
+    <dl>
+      <FormRow form={:gold} count={readings.gold}/>
+      <FormRow form={:rose} count={readings.rose}/>
+      <FormRow form={:blue} count={readings.blue}/>
+      <div class="total"><dt>"Always in all"</dt><dd>{readings.molecules().with_commas()}</dd></div>
+    </dl>
+  </section>
+}
+
+view FormRow(form: Form, count: Int) {
+  <div>
+    <dt><b class={form.name}>{form.name}</b>" converts {form.prey().name}"</dt>
+    <dd>{count.with_commas()}</dd>
+  </div>
+}
+
+view Fuel(readings: Readings) {
+  <section id="fuel">
+    <h2>"Fuel"</h2>
+    <div class="bar" aria-hidden="true">
+      <span class="fuel" style.width="{readings.fuel_percent()}%"></span>
+    </div>
+    <dl>
+      <div><dt>"Left"</dt><dd>"{readings.fuel_percent().to_fixed(1)}%"</dd></div>
+      <div><dt>"Conversions"</dt><dd>{readings.conversions.with_commas()}</dd></div>
+    </dl>
+  </section>
+}
+
+view Tips(readings: Readings) {
+  <section id="tips">
+    <h2>"Spiral tips"</h2>
+    <dl>
+      <div>
+        <dt><Icon name={icons.rotate_cw} class="clockwise"/>" Clockwise"</dt>
+        <dd>{readings.clockwise}</dd>
+      </div>
+      <div>
+        <dt><Icon name={icons.rotate_ccw} class="counterclockwise"/>" Counterclockwise"</dt>
+        <dd>{readings.counterclockwise}</dd>
+      </div>
+    </dl>
+  </section>
+}

@@ -1,0 +1,49 @@
+// The figures that the page shows beside the dish.
+import ./cell { Cell, full_fuel }
+import ./grid
+import ./liquid { Liquid, molecule_count }
+import ./trails { Mark }
+
+pub data Readings {
+  gold: Int,
+  rose: Int,
+  blue: Int,
+  fuel: Int,
+  conversions: Int,
+  clockwise: Int,
+  counterclockwise: Int,
+}
+
+// Everything is counted afresh from the cells, so a class can see the rules being kept.
+pub fn measure(liquid: Liquid, marks: [Mark]) -> Readings {
+  claim result.gold + result.rose + result.blue == molecule_count
+  claim result.fuel + result.conversions == liquid.fuel_poured
+
+  var gold = 0, rose = 0, blue = 0, fuel = 0
+  for done, cell in liquid.cells {
+    invariant gold + rose + blue == liquid.cells[..done].sum(Cell.molecules)
+    invariant fuel == liquid.cells[..done].sum(each => each.fuel)
+
+    gold += cell.gold
+    rose += cell.rose
+    blue += cell.blue
+    fuel += cell.fuel
+  }
+
+  clockwise = marks.count(mark => mark.spin == :clockwise)
+  Readings {
+    gold,
+    rose,
+    blue,
+    fuel,
+    conversions: liquid.conversions,
+    clockwise,
+    counterclockwise: marks.size - clockwise,
+  }
+}
+
+pub fn Readings.molecules(self) -> Int { @gold + @rose + @blue }
+
+pub fn Readings.fuel_percent(self) -> F64 {
+  100.0 * F64(@fuel) / F64(grid.cells_in_dish * full_fuel)
+}
