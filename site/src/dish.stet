@@ -1,9 +1,9 @@
 // The dish as a whole. The page runs this module as Wasm, and only holds a handle to a Dish.
-import shading { rgba }
+import shading { Vec2, rgba }
 import ./cell { Cell, molecules_at_first }
-import ./current
 import ./grid
 import ./liquid { Liquid, Site }
+import ./props { Kind, Prop, Props }
 import ./reaction
 import ./readings { Readings, measure }
 import ./recipes
@@ -13,45 +13,65 @@ import ./trails { Mark, Segment, Trails }
 
 pub const steps_per_second = 60
 
-// `age` counts the steps since the dish was poured.
+// `age` counts the steps since the dish was poured. `needs_survey` is set when `sites` is out of
+// date, so that many strokes in one frame cost a single survey.
 pub unique type Dish {
   liquid: Liquid,
+  props: Props,
   sites: List<Site>,
+  needs_survey: Bool = false,
   trails: Trails = Trails(),
   age: Int = 0,
   dice: u32,
 }
 
 export fn Dish.new(seed: u32) -> Dish {
-  Dish { liquid: recipes.pour(), sites: survey(0), dice: seed }
-}
-
-fn survey(seconds: F32) -> List<Site> {
-  List.filled_by(grid.size, at => {
-    if not grid.is_in_dish(at) { return Site { is_open: false } }
-    place = grid.place_of(at)
-    Site { is_open: true, swirl: current.swirl_at(place, seconds) }
-  })
+  props = Props()
+  Dish { liquid: recipes.pour(), sites: props.survey(0), props, dice: seed }
 }
 
 // The tips are found once, at the end, so a caller should take just a few steps at a time.
 export fn Dish.advance(edit self, steps: Size) {
+  if replace(edit @needs_survey, false) { @survey() }
   for _ in 0..steps {
     @liquid.hop(@sites, edit @dice)
     @liquid.react(@sites, edit @dice)
     @age += 1
 
     // The current changes so slowly that once a second is enough.
-    if @age % steps_per_second == 0 { @sites = survey(F32(@seconds())) }
+    if @age % steps_per_second == 0 { @survey() }
   }
 
   found = tips.find(@liquid.cells, @sites)
   @trails.follow(found.map(tip => Mark { at: tip.place(@liquid.cells), spin: tip.spin }), @age)
 }
 
+fn Dish.survey(edit self) { @sites = @props.survey(F32(@seconds())) }
+
 export fn Dish.apply(edit self, stroke: Stroke) {
   match stroke.tool {
     :cut => for at in @liquid_under(stroke) { @liquid.quench(at) }
+    :lamp => @put(:lamp, stroke.to, stroke.tool.reach)
+    :pebble => @lay_pebbles(stroke)
+    :speck => @put(:speck, stroke.to, stroke.tool.reach)
+    :lift => {
+      @props.lift(stroke.from, stroke.to, stroke.tool.reach)
+      @needs_survey = true
+    }
+  }
+}
+
+fn Dish.put(edit self, kind: Kind, at: Vec2, radius: F32) {
+  @props.add(Prop { kind, at, radius })
+  @needs_survey = true
+}
+
+// This offers a pebble at each cell along the stroke, and those that have room are kept.
+fn Dish.lay_pebbles(edit self, stroke: Stroke) {
+  offers = (stroke.to - stroke.from).length().to_int_clamped(1, 1000)
+  for k in 0..=offers {
+    at = stroke.from.mix(stroke.to, F32(k) / F32(offers))
+    @put(:pebble, at, stroke.tool.reach * (0.85 + 0.3 * shading.random(grid.cell_at(at))))
   }
 }
 
@@ -62,6 +82,8 @@ fn Dish.liquid_under(self, stroke: Stroke) -> List<grid.Index> {
 export fn Dish.seconds(self) -> F64 { F64(@age) / steps_per_second }
 
 export fn Dish.readings(self) -> Readings { measure(@liquid, @marks()) }
+
+export fn Dish.placed(self) -> List<Prop> { @props.all }
 
 export fn Dish.marks(self) -> List<Mark> { @trails.marks() }
 

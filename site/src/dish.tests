@@ -1,7 +1,10 @@
 import shading { Vec2, vec2 }
 import ./cell { Count, Form }
+import ./tools { Tool }
 
-fn Dish.color_at(self, place: Vec2) -> Form { @liquid.cells[grid.cell_at(place)].color() }
+fn Dish.cell_at(self, place: Vec2) -> Cell { @liquid.cells[grid.cell_at(place)] }
+
+fn Dish.color_at(self, place: Vec2) -> Form { @cell_at(place).color() }
 
 test "passing waves take a place through the colors in order" {
   var dish = Dish(1), changes = 0
@@ -43,6 +46,44 @@ test "a stroke breaks a front into a pair of spirals that turn opposite ways, an
   [north, south] = dish.marks() else panic("there should be two tips")
   expect north.at.y < 0 < south.at.y
   expect (north.spin, south.spin) == (:clockwise, :counterclockwise)
+}
+
+fn Dish.press(edit self, tool: Tool, at: Vec2) { @apply(Stroke { tool, from: at, to: at }) }
+
+// How far east the gold front has come along this line.
+fn Dish.front_at(self, y: F32) -> Int {
+  List.filled_by(60, x => @color_at(vec2(F32(x), y))).find_last_where(color => color == :gold)
+    else -1
+}
+
+test "a front falls behind under the lamp" {
+  var dish = straight_front()
+  dish.press(:lamp, vec2(5, 20))
+  dish.advance(80)
+  expect 0 < dish.front_at(20) < dish.front_at(-20) - 4
+}
+
+test "a quick drag lays a wall of pebbles that a front can't cross, until it's lifted" {
+  is_lifted = each(false, true)
+  var dish = straight_front()
+  wall = Stroke { tool: :pebble, from: vec2(8, -200), to: vec2(8, 200) }
+  dish.apply(wall)
+  if is_lifted { dish.apply(Stroke { ..wall, tool: :lift }) }
+  dish.advance(90)
+
+  // The liquid far from the front is getting ready to flash too, so compare with that.
+  far_gold = dish.cell_at(vec2(60, 0)).gold
+  crossed = List
+    .filled_by(100, y => dish.cell_at(vec2(16, F32(y - 50))))
+    .count(beyond => beyond.gold > far_gold + 100)
+  expect crossed == if is_lifted { 100 } else { 0 }
+}
+
+test "a speck flashes before the liquid around it" {
+  var dish = straight_front()
+  dish.press(:speck, vec2(60, 0))
+  while dish.color_at(vec2(60, 0)) == :blue { dish.advance(4) }
+  expect dish.age < 80 and dish.color_at(vec2(60, 20)) == :blue
 }
 
 test "without fuel, not even a cut converts anything" {

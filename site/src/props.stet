@@ -1,0 +1,104 @@
+// The things that can be put in the dish or over it, and what they do to the cells around them.
+import shading { Vec2, saturate, smoothstep }
+import ./current
+import ./grid { around }
+import ./liquid { Site }
+
+// When there are more than `most` of a kind, the oldest is taken away.
+pub table Kind | most: Int {
+  pebble       | 200
+  speck        | 12
+  lamp         | 1
+}
+
+// `radius` is how far its effect reaches.
+pub data Prop { kind: Kind, at: Vec2, radius: F32 }
+
+// A lamp leaves the reaction this much of its pace, and a speck adds this much to it.
+const pace_in_light: F32 = 0.35
+const speck_boost: F32 = 0.85
+
+// The current dies away over this many cells as it nears a pebble.
+const sheltered = 45
+
+pub type Props { pub readonly all: List<Prop> = [] }
+
+pub fn Props.new() -> Props { Props {} }
+
+// Nothing can be put outside the dish, or on top of a pebble or a speck of its own kind.
+pub fn Props.add(edit self, prop: Prop) {
+  if prop.at.length() >= grid.radius or @all.any(other => crowds(other, prop)) { return }
+  @all.push(prop)
+  if @all.count(other => other.kind == prop.kind) <= prop.kind.most { return }
+  oldest = @all.find_where(other => other.kind == prop.kind) else panic("one was just added")
+  _ = @all.remove(oldest)
+}
+
+// Pebbles may overlap by half, so that a row of them makes a wall with no gaps.
+fn crowds(placed: Prop, added: Prop) -> Bool {
+  placed.kind == added.kind
+    and added.kind != :lamp
+    and (placed.at - added.at).length() < placed.radius * 1.2
+}
+
+// Takes away whatever comes within reach of the line from one place to another.
+pub fn Props.lift(edit self, from: Vec2, to: Vec2, reach: F32) {
+  @all.retain(prop => grid.distance_to_line(prop.at, from, to) > reach + prop.visible_radius())
+}
+
+// A speck is tiny, though it works on the liquid well around it.
+pub fn Prop.visible_radius(self) -> F32 {
+  if @kind == :speck { 2 } else { @radius }
+}
+
+// How brightly a lamp lights a place, from 0.0 to 1.0.
+pub fn Prop.light_at(self, place: Vec2) -> F32 {
+  smoothstep(@radius, @radius * 0.55, (place - @at).length())
+}
+
+// Works out each cell's surroundings, with the current as it is at this time.
+pub fn Props.survey(self, seconds: F32) -> List<Site> {
+  var sites = List.filled_by(grid.size, at => Site { is_open: grid.is_in_dish(at) })
+  for prop in @all {
+    for at in grid.cells_near(prop.at, prop.radius) {
+      prop.act_on(edit sites[at], grid.place_of(at))
+    }
+  }
+
+  for at, steps in steps_to_a_pebble(sites) {
+    if not sites[at].is_open { continue }
+    exposure = saturate(F32(steps - 1) / (sheltered - 1))
+    sites[at].swirl = current.swirl_at(grid.place_of(at), seconds, exposure)
+  }
+
+  sites
+}
+
+fn Prop.act_on(self, edit site: Site, place: Vec2) {
+  match @kind {
+    :pebble => site.is_open = false
+    :speck =>
+      site.pace *= 1 + speck_boost * (1 - (place - @at).length_squared() / (@radius * @radius))
+    :lamp => site.pace *= shading.mix(1, pace_in_light, @light_at(place))
+  }
+}
+
+// How many cells away the nearest pebble is, up to `sheltered`. One sweep carries the counts down
+// the grid, and another carries them back up.
+fn steps_to_a_pebble(sites: [Site]) -> List<Int> {
+  var steps = List.filled_by(grid.size, at => if grid.is_in_dish(at) and not sites[at].is_open {
+    0
+  } else {
+    sheltered
+  })
+
+  for at in grid.side..grid.size {
+    for way in 1..4 { steps[at] = min(steps[at], steps[at - around[way]] + 1) }
+  }
+
+  for at in reverse 0..grid.size - grid.side {
+    for way in 1..4 { steps[at] = min(steps[at], steps[at + around[way]] + 1) }
+  }
+
+  steps
+}

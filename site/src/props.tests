@@ -1,0 +1,55 @@
+import shading { vec2 }
+
+fn Props.put(edit self, kind: Kind, x: F32, y: F32 = 0) {
+  @add(Prop { kind, at: vec2(x, y), radius: 10 })
+}
+
+fn Props.site_at(self, x: F32) -> Site { @survey(0)[grid.cell_at(vec2(x, 0))] }
+
+test "a pebble closes the cells under it, and no others" {
+  var props = Props()
+  props.put(:pebble, 20)
+  expect not props.site_at(11).is_open and props.site_at(9).is_open
+}
+
+test "a lamp slows the cells under it, and a speck quickens those around it" {
+  var props = Props()
+  props.put(:lamp, -30)
+  props.put(:speck, 30)
+  expect 0.34 < props.site_at(-30).pace < 0.36
+  expect props.site_at(0).pace == 1
+  expect 1.84 < props.site_at(30).pace < 1.86
+}
+
+test "no current runs into a pebble or the rim" {
+  var props = Props()
+  props.put(:pebble, 20, y: -30)
+  sites = props.survey(0)
+  expect sites.any(site => site.swirl > 1000)
+  for at in grid.cells_near(vec2(0, 0), 100) {
+    if around.any(step => not sites[at + step].is_open) { expect sites[at].swirl == 0 }
+  }
+}
+
+test "there's one lamp, which moves however little it's asked to" {
+  var props = Props()
+  props.put(:pebble, 0)
+  props.put(:lamp, 0)
+  props.put(:lamp, 1)
+  expect props.all.map(prop => (prop.kind, prop.at.x)) == [(:pebble, 0), (:lamp, 1)]
+}
+
+test "a pebble isn't put on another, or outside the dish" {
+  var props = Props()
+  for x in [0, 5, 13, 97] { props.put(:pebble, F32(x)) }
+  expect props.all.map(prop => prop.at.x) == [0, 13]
+}
+
+test "lifting takes away what's touched, and leaves the rest" {
+  var props = Props()
+  props.put(:pebble, 0, y: 11)
+  props.put(:speck, 20, y: 11)
+  props.put(:lamp, 40)
+  props.lift(vec2(-10, 0), vec2(50, 0), 3)
+  expect props.all.map(prop => prop.kind) == [:speck]
+}
