@@ -1,6 +1,7 @@
 // The page: the dish in the middle, with its controls on one side and its readings on the other.
 import browser
 import site
+import ./controls
 import ./gauges { Gauges }
 import ./hand
 import ./lab
@@ -16,6 +17,9 @@ view Page() {
       </p>
     </header>
     <Stage/>
+    <aside class="controls" aria-label="Controls">
+      <controls.Tools/>
+    </aside>
     <aside class="readings" aria-label="Readings">
       if lab.readings is some(readings) { <Gauges readings={readings}/> }
     </aside>

@@ -3,7 +3,7 @@ import test_tabs { BrowserTab, TestColor, css, open_tab, wait }
 import ./dish { Dish }
 import ./grid
 import ./looking {
-  brightness_at, color_at, drag, pixel_of, point_at, form_at, ink_at, look, open_dish,
+  brightness_at, color_at, drag, pixel_of, point_at, use_tool, form_at, ink_at, look, open_dish,
 }
 import ./readings { Readings }
 import ./recipes
@@ -95,6 +95,30 @@ test "a ring round the pointer shows the tool's reach" {
   point_at(tab, vec2(90, 90))
   look(tab)
   expect brightness_at(tab, vec2(99, 90)) > 200 and brightness_at(tab, vec2(95, 90)) < 60
+}
+
+fn is_stone(color: TestColor) -> Bool {
+  60 < color.g < 180 and (color.r - color.g).abs() < 16 and (color.b - color.g).abs() < 16
+}
+
+fn is_green(color: TestColor) -> Bool { color.g > color.r + 30 and color.r > color.b + 20 }
+
+test "pebbles, specks and light show where they're put, until they're lifted" {
+  set_time_limit(120s)
+  tab = open_dish()
+  [pebble, speck, .., lamp] = rose_places() else panic("there should be rose")
+  use_tool(tab, "Pebble", pebble)
+  expect tab.has_text(css(".hint"), "Drop a pebble")
+  expect tab.texts(css(".tools [aria-pressed=true]")) == ["Pebble"]
+  use_tool(tab, "Speck", speck)
+  use_tool(tab, "Light", lamp)
+  look(tab)
+  expect is_stone(color_at(tab, pebble)) and is_green(color_at(tab, speck))
+  expect brightness_at(tab, lamp) > 480
+
+  for place in [pebble, speck, lamp] { use_tool(tab, "Lift", place) }
+  look(tab)
+  for place in [pebble, speck, lamp] { expect form_at(tab, place) == :rose }
 }
 
 test "the panel counts the molecules, the fuel and the tips" {

@@ -12,6 +12,8 @@ pub var hovering: Vec2? = none
 var held = Map<Int, Vec2>()
 var strokes: List<Stroke> = []
 
+pub fn pick_up(chosen: Tool) { @tool = chosen }
+
 fn place_of(event: PointerEvent) -> Vec2 {
   size = vec2(F32(max(event.width, 1.0)), F32(max(event.height, 1.0)))
   shown = camera.fitting(size.x, size.y)

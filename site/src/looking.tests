@@ -65,3 +65,8 @@ pub fn drag(tab: BrowserTab, from: Vec2, to: Vec2) {
   point_at(tab, to)
   tab.pointer_up()
 }
+
+pub fn use_tool(tab: BrowserTab, label: Str, place: Vec2) {
+  tab.click(label)
+  drag(tab, place, place)
+}

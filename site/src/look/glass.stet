@@ -8,7 +8,7 @@ import ./waves { read_at, toward_light }
 // This is the page's background too, so the canvas has no visible edge.
 pub const bench = shading.srgb(0x0b0d16)
 
-const inside: F32 = grid.radius - 0.3
+pub const inside: F32 = grid.radius - 0.3
 const outside: F32 = grid.radius + 3
 const sheen = rgb(0.7, 0.82, 1)
 

@@ -4,11 +4,13 @@ import gpu
 import graphics { Frame, Texture }
 import shading { Camera2d, Rgb, Vec2, black, direction, tanh, transparent }
 import ../dish { Dish }
+import ../props { Prop }
 import ../tools { Tool }
 import ../trails { Segment }
 import ./camera
 import ./glass
 import ./marks
+import ./objects
 import ./waves
 
 pub fn draw(canvas: HTMLCanvasElement, dish: Dish, pointer: Vec2?, tool: Tool) {
@@ -19,14 +21,25 @@ pub fn draw(canvas: HTMLCanvasElement, dish: Dish, pointer: Vec2?, tool: Tool) {
   mixes = render_mixes(edit frame, picture)
   glow = render_glow(edit frame, mixes)
   paths = render_paths(edit frame, dish.paths(), shown, blur)
+  props = dish.placed()
+  lamp: Prop? = props.first_where(prop => prop.kind == :lamp)
 
   frame.render_to_screen(glass.bench, (edit pass) => {
     pass.camera = shown
-    pass.fill(pixel => glass.color_at(mixes, glow, pixel.position_2d(), blur).map(tanh))
+    pass.fill(pixel => dish_at(mixes, glow, lamp, pixel.position_2d(), blur))
     pass.fill_with_alpha(:premultiplied, pixel => paths.load(pixel.column(), pixel.row()))
+    objects.draw_solids(edit pass, props, glow, blur)
     marks.draw_tips(edit pass, dish.marks(), F32(dish.seconds()), blur)
     if pointer is some(at) { marks.draw_reach(edit pass, at, tool.reach, blur) }
   })
+}
+
+fn dish_at(mixes: Texture, glow: Texture, lamp: Prop?, place: Vec2, blur: F32) -> Rgb {
+  var color = glass.color_at(mixes, glow, place, blur)
+  if lamp is some(lit) { color = objects.lit_by(lit, color, place) }
+
+  // This lets the brightest colors fade gently toward white.
+  color.map(tanh)
 }
 
 // Turns the honeycomb into an ordinary texture, which later passes can sample anywhere.

@@ -1,0 +1,27 @@
+// The panel of tools.
+import icons { Drawing, Icon }
+import ./hand
+import ./tools { Tool }
+
+fn icon_of(tool: Tool) -> Drawing {
+  match tool {
+    :cut => icons.slice
+    :lamp => icons.flashlight
+    :pebble => icons.stone
+    :speck => icons.sparkle
+    :lift => icons.hand
+  }
+}
+
+pub view Tools() {
+  <section>
+    <h2>"Tools"</h2>
+    <div class="tools">
+      for tool in Tool.all {
+        <button aria-pressed={hand.tool == tool} on.click={hand.pick_up(tool)}>
+          <Icon name={icon_of(tool)}/>{tool.label}
+        </button>
+      }
+    </div>
+  </section>
+}
