@@ -24,12 +24,22 @@ test "a tip doesn't continue a trail that's far away, or that spins the other wa
   expect trails.spans().is_empty()
 }
 
-test "a path outlasts its tip, and then fades away" {
+test "the old end of a path fades over a minute" {
   var trails = Trails()
   trails.follow([mark(0)], 0)
   trails.follow([mark(1)], 0)
-  trails.follow([], 1350)
+  trails.follow([mark(2)], 1800)
+  expect trails.segments().map(piece => piece.freshness) == [0.5, 1]
+  trails.follow([mark(3)], 3600)
+  expect trails.spans() == [(2, 3)]
+}
+
+test "a path outlasts its tip by a few seconds" {
+  var trails = Trails()
+  trails.follow([mark(0)], 0)
+  trails.follow([mark(1)], 0)
+  trails.follow([], 100)
   expect trails.segments().map(piece => piece.freshness) == [0.5]
-  trails.follow([], 2700)
+  trails.follow([], 200)
   expect trails.segments().is_empty()
 }
