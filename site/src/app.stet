@@ -19,6 +19,7 @@ view Page() {
     <Stage/>
     <aside class="controls" aria-label="Controls">
       <controls.Tools/>
+      <controls.Recipes/>
     </aside>
     <aside class="readings" aria-label="Readings">
       if lab.readings is some(readings) { <Gauges readings={readings}/> }

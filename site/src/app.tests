@@ -6,7 +6,7 @@ import ./looking {
   brightness_at, color_at, drag, pixel_of, point_at, use_tool, form_at, ink_at, look, open_dish,
 }
 import ./readings { Readings }
-import ./recipes
+import ./recipes { Recipe }
 
 with test_tabs
 
@@ -14,7 +14,7 @@ test "each form is drawn in its own color, where the dish has it" {
   set_time_limit(120s)
   tab = each(open_dish(), open_dish(390, 800))
   look(tab)
-  cells = recipes.pour().cells
+  cells = Recipe.pair.liquid(1).cells
   var seen = Set<Text>()
   for k in 0..60 {
     place = vec2(F32(k) * 2 - 50, F32(k) - 10)
@@ -41,7 +41,7 @@ test "each tip is marked in the ink of its spin, and leaves a path" {
   wait(1500ms)
   look(tab)
 
-  var dish = Dish(1)
+  var dish = Dish(:pair, 1)
   for _ in 0..92 { dish.advance(1) }
   expect dish.marks().size == 2
   for mark in dish.marks() {
@@ -53,7 +53,7 @@ test "each tip is marked in the ink of its spin, and leaves a path" {
 
 // Some places, well apart, at which the first dish has plenty of rose.
 fn rose_places() -> List<Vec2> {
-  cells = recipes.pour().cells
+  cells = Recipe.pair.liquid(1).cells
   List
     .filled_by(49, k => vec2(F32(k % 7 - 3), F32(k.floor_div(7) - 3)) * 24)
     .filter(place => cells[grid.cell_at(place)].rose > 9500)
@@ -128,7 +128,7 @@ test "the panel counts the molecules, the fuel and the tips" {
 
   // The panel lags by up to a fifth of a second, so run a second dish up to the step that it shows.
   shown = tab.texts(css("#fuel dd"))[1].replace(",", "").to_int() else panic("not a number")
-  var dish = Dish(1)
+  var dish = Dish(:pair, 1)
   while dish.readings().conversions < shown { dish.advance(1) }
   expect 2.75 <= dish.seconds() <= 3.0
 
@@ -139,6 +139,18 @@ test "the panel counts the molecules, the fuel and the tips" {
     == [gold, rose, blue, 333_970_000].map(n => n.with_commas())
   expect tab.texts(css("#fuel dd")) == ["99.2%", conversions.with_commas()]
   expect tab.texts(css("#tips dd")) == ["1", "1"]
+}
+
+test "pouring a fresh dish replaces the liquid and all that was in it" {
+  set_time_limit(120s)
+  tab = open_dish()
+  use_tool(tab, "Pebble", vec2(50, 0))
+  wait(1s)
+  tab.click("One spiral")
+  look(tab)
+  expect tab.texts(css("#tips dd")) == ["1", "0"]
+  expect tab.texts(css("#fuel dd"))[0] == "100.0%"
+  expect ink_at(tab, vec2(0, 0)) == :clockwise and not is_stone(color_at(tab, vec2(50, 0)))
 }
 
 test "a browser with no GPU is told what's wrong" {

@@ -6,7 +6,7 @@ import ./liquid { Liquid, Site }
 import ./props { Kind, Prop, Props }
 import ./reaction
 import ./readings { Readings, measure }
-import ./recipes
+import ./recipes { Recipe }
 import ./tips
 import ./tools { Stroke }
 import ./trails { Mark, Segment, Trails }
@@ -25,9 +25,9 @@ pub unique type Dish {
   dice: u32,
 }
 
-export fn Dish.new(seed: u32) -> Dish {
-  props = Props()
-  Dish { liquid: recipes.pour(), sites: props.survey(0), props, dice: seed }
+export fn Dish.new(recipe: Recipe, seed: u32) -> Dish {
+  props = recipe.props(seed)
+  Dish { liquid: recipe.liquid(seed), sites: props.survey(0), props, dice: seed }
 }
 
 // The tips are found once, at the end, so a caller should take just a few steps at a time.

@@ -7,7 +7,7 @@ fn Dish.cell_at(self, place: Vec2) -> Cell { @liquid.cells[grid.cell_at(place)] 
 fn Dish.color_at(self, place: Vec2) -> Form { @cell_at(place).color() }
 
 test "passing waves take a place through the colors in order" {
-  var dish = Dish(1), changes = 0
+  var dish = Dish(:pair, 1), changes = 0
   for _ in 0..140 {
     before = dish.color_at(vec2(-60, 20))
     dish.advance(4)
@@ -25,7 +25,7 @@ fn Dish.run(edit self, seconds: Int) {
 
 // A dish with one straight gold front, which runs down the middle and is heading east.
 fn straight_front(fuel: Count = cell.full_fuel) -> Dish {
-  var dish = Dish(1)
+  var dish = Dish(:single, 1)
   dish.liquid = Liquid(List.filled_by(grid.size, at => {
     x = grid.place_of(at).x
     if not grid.is_in_dish(at) { return cell.dry }
@@ -94,7 +94,7 @@ test "without fuel, not even a cut converts anything" {
 }
 
 test "the current carries the tips along, and piles no liquid up" {
-  var dish = Dish(1)
+  var dish = Dish(:pair, 1)
   dish.run(1)
   before = dish.marks()
   dish.run(12)
@@ -103,4 +103,11 @@ test "the current carries the tips along, and piles no liquid up" {
   for at in grid.cells_near(vec2(0, 0), 100) {
     expect 9800 < dish.liquid.cells[at].molecules() < 10_200
   }
+}
+
+test "each recipe settles into the spirals that it was poured with" {
+  (recipe, spirals) = each((Recipe.rings, 0), (:single, 1), (:gaps, 0), (:storm, 16))
+  var dish = Dish(recipe, 1)
+  dish.run(4)
+  expect dish.marks().size == spirals
 }

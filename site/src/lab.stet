@@ -6,6 +6,7 @@ import ./dish { Dish, steps_per_second }
 import ./hand
 import ./look/scene
 import ./readings { Readings }
+import ./recipes { Recipe }
 
 // A hidden tab gets no frames, and a slow machine few, so no frame counts for longer than this.
 const longest_frame_ms = 70.0
@@ -15,9 +16,16 @@ const reading_interval_ms = 200.0
 
 pub var readings: Readings? = none
 pub var has_gpu: Bool? = none
+pub var recipe = Recipe.pair
+var pourings: u32 = 1
 var screen: HTMLCanvasElement? = none
 
 pub fn draw_on(canvas: HTMLCanvasElement) { @screen = canvas }
+
+pub fn pour(chosen: Recipe) {
+  @recipe = chosen
+  @pourings += 1
+}
 
 // A browser may take its GPU away, as after a long sleep, and then have none for a while.
 task find_gpu {
@@ -35,8 +43,9 @@ task find_gpu {
 // None of the dish is kept on the GPU, so it just waits while there isn't one.
 task play {
   run while @screen is some(canvas)
+  restart on @pourings
 
-  var dish = Dish(1)
+  var dish = Dish(@recipe, @pourings)
   var last_frame = await Window.next_frame(), steps_due = 0.5, next_reading = 0.0
   loop {
     now = await Window.next_frame()
