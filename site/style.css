@@ -40,6 +40,7 @@ canvas { width: 100%; height: 100%; cursor: crosshair; touch-action: none; }
   padding: 1rem 1.5rem;
   border-radius: 1rem;
   background: #0b0d16d0;
+  pointer-events: none;
   text-align: center;
 }
 

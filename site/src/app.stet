@@ -40,6 +40,10 @@ view Stage() {
       on.pointerleave={hand.leave()}
     ></canvas>
     <p class="hint" role="status">{hand.tool.hint}</p>
-    if lab.has_gpu == false { <p class="notice" role="alert">"This page needs WebGPU."</p> }
+    if lab.has_gpu == false {
+      <p class="notice" role="alert">"This page needs WebGPU."</p>
+    } else if lab.readings?.supply == :spent {
+      <p class="notice" role="status">"The dish has faded. Add some fuel, or pour a fresh one."</p>
+    }
   </div>
 }

@@ -153,6 +153,30 @@ test "pouring a fresh dish replaces the liquid and all that was in it" {
   expect ink_at(tab, vec2(0, 0)) == :clockwise and not is_stone(color_at(tab, vec2(50, 0)))
 }
 
+fn brightest_near(tab: BrowserTab, place: Vec2) -> Int {
+  List.filled_by(9, k => brightness_at(tab, place + vec2(F32(k - 4) * 3, 0))).max() else 0
+}
+
+test "the dish fades as its fuel runs out, and a drop of fuel revives just a patch" {
+  set_time_limit(400s)
+  tab = open_dish()
+  tab.set_frame_rate(15)
+  tab.click("Last drops")
+  wait(1s)
+  expect tab.texts(css("#fuel dt"))[0] == "Running low"
+  expect tab.count(css(".notice")) == 0
+
+  wait(90s)
+  expect tab.is_visible("The dish has faded. Add some fuel, or pour a fresh one.")
+
+  tab.set_frame_rate(60)
+  use_tool(tab, "Fuel", vec2(0, 0))
+  wait(300ms)
+  look(tab)
+  expect brightest_near(tab, vec2(0, 0)) > 220 and brightest_near(tab, vec2(0, 60)) < 170
+  expect tab.count(css(".notice")) == 0
+}
+
 test "a browser with no GPU is told what's wrong" {
   expect open_tab("/").is_visible("This page needs WebGPU.")
 }

@@ -11,6 +11,7 @@ fn icon_of(tool: Tool) -> Drawing {
     :lamp => icons.flashlight
     :pebble => icons.stone
     :speck => icons.sparkle
+    :fuel => icons.pipette
     :lift => icons.hand
   }
 }

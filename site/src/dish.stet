@@ -1,6 +1,6 @@
 // The dish as a whole. The page runs this module as Wasm, and only holds a handle to a Dish.
 import shading { Vec2, rgba }
-import ./cell { Cell, molecules_at_first }
+import ./cell { Cell, full_fuel, molecules_at_first }
 import ./grid
 import ./liquid { Liquid, Site }
 import ./props { Kind, Prop, Props }
@@ -54,10 +54,19 @@ export fn Dish.apply(edit self, stroke: Stroke) {
     :lamp => @put(:lamp, stroke.to, stroke.tool.reach)
     :pebble => @lay_pebbles(stroke)
     :speck => @put(:speck, stroke.to, stroke.tool.reach)
+    :fuel => @add_fuel(stroke)
     :lift => {
       @props.lift(stroke.from, stroke.to, stroke.tool.reach)
       @needs_survey = true
     }
+  }
+}
+
+fn Dish.add_fuel(edit self, stroke: Stroke) {
+  for at in @liquid_under(stroke) {
+    distance = grid.distance_to_line(grid.place_of(at), stroke.from, stroke.to)
+    share = shading.smoothstep(stroke.tool.reach, 0, distance)
+    @liquid.refuel(at, (share * full_fuel).to_int_clamped(0, full_fuel))
   }
 }
 
@@ -81,7 +90,7 @@ fn Dish.liquid_under(self, stroke: Stroke) -> List<grid.Index> {
 
 export fn Dish.seconds(self) -> F64 { F64(@age) / steps_per_second }
 
-export fn Dish.readings(self) -> Readings { measure(@liquid, @marks()) }
+export fn Dish.readings(self) -> Readings { measure(@liquid, @sites, @marks()) }
 
 export fn Dish.placed(self) -> List<Prop> { @props.all }
 

@@ -40,7 +40,10 @@ view Fuel(readings: Readings) {
       <span class="fuel" style.width="{readings.fuel_percent()}%"></span>
     </div>
     <dl>
-      <div><dt>"Left"</dt><dd>"{readings.fuel_percent().to_fixed(1)}%"</dd></div>
+      <div>
+        if readings.supply == :plenty { <dt>"Left"</dt> } else { <dt class="gold">"Running low"</dt> }
+        <dd>"{readings.fuel_percent().to_fixed(1)}%"</dd>
+      </div>
       <div><dt>"Conversions"</dt><dd>{readings.conversions.with_commas()}</dd></div>
     </dl>
   </section>

@@ -1,25 +1,30 @@
 // The figures that the page shows beside the dish.
 import ./cell { Cell, full_fuel }
 import ./grid
-import ./liquid { Liquid, molecule_count }
+import ./liquid { Liquid, Site, molecule_count }
 import ./trails { Mark }
+
+const full_dish = grid.cells_in_dish * full_fuel
+
+pub type Supply = plenty | low | spent
 
 pub data Readings {
   gold: Int,
   rose: Int,
   blue: Int,
   fuel: Int,
+  supply: Supply,
   conversions: Int,
   clockwise: Int,
   counterclockwise: Int,
 }
 
 // Everything is counted afresh from the cells, so a class can see the rules being kept.
-pub fn measure(liquid: Liquid, marks: [Mark]) -> Readings {
+pub fn measure(liquid: Liquid, sites: [Site], marks: [Mark]) -> Readings {
   claim result.gold + result.rose + result.blue == molecule_count
   claim result.fuel + result.conversions == liquid.fuel_poured
 
-  var gold = 0, rose = 0, blue = 0, fuel = 0
+  var gold = 0, rose = 0, blue = 0, fuel = 0, usable_fuel = 0
   for done, cell in liquid.cells {
     invariant gold + rose + blue == liquid.cells[..done].sum(Cell.molecules)
     invariant fuel == liquid.cells[..done].sum(each => each.fuel)
@@ -28,6 +33,7 @@ pub fn measure(liquid: Liquid, marks: [Mark]) -> Readings {
     rose += cell.rose
     blue += cell.blue
     fuel += cell.fuel
+    if sites[done].is_open { usable_fuel += cell.fuel }
   }
 
   clockwise = marks.count(mark => mark.spin == :clockwise)
@@ -36,14 +42,24 @@ pub fn measure(liquid: Liquid, marks: [Mark]) -> Readings {
     rose,
     blue,
     fuel,
+    supply: supply_of(usable_fuel),
     conversions: liquid.conversions,
     clockwise,
     counterclockwise: marks.size - clockwise,
   }
 }
 
+// The fuel that's shut under pebbles doesn't count, since it can't keep the waves going.
+fn supply_of(usable_fuel: Int) -> Supply {
+  if usable_fuel < full_dish / 200 {
+    :spent
+  } else if usable_fuel < full_dish / 8 {
+    :low
+  } else {
+    :plenty
+  }
+}
+
 pub fn Readings.molecules(self) -> Int { @gold + @rose + @blue }
 
-pub fn Readings.fuel_percent(self) -> F64 {
-  100.0 * F64(@fuel) / F64(grid.cells_in_dish * full_fuel)
-}
+pub fn Readings.fuel_percent(self) -> F64 { 100.0 * F64(@fuel) / F64(full_dish) }

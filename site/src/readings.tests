@@ -1,13 +1,24 @@
 import shading { vec2 }
+import ./cell { Count }
 import ./tips { Spin }
 
+fn measure_even(fuel: Count, spins: [Spin], is_open: Bool = true) -> Readings {
+  alike = Cell(1000, 2000, fuel: fuel)
+  cells = List.filled_by(grid.size, at => if grid.is_in_dish(at) { alike } else { cell.dry })
+  sites = List.filled(grid.size, Site { is_open })
+  measure(Liquid(cells), sites, spins.map(spin => Mark { at: vec2(0, 0), spin }))
+}
+
 test "each form, and each spin, is counted by itself" {
-  alike = Cell(1000, 2000, fuel: 750_000)
-  liquid =
-    Liquid(List.filled_by(grid.size, at => if grid.is_in_dish(at) { alike } else { cell.dry }))
-  spins = [Spin.clockwise, Spin.counterclockwise, Spin.clockwise]
-  found = measure(liquid, spins.map(spin => Mark { at: vec2(0, 0), spin }))
+  found = measure_even(750_000, [:clockwise, :counterclockwise, :clockwise])
   expect (found.gold, found.rose, found.blue) == (33_397_000, 66_794_000, 233_779_000)
   expect (found.clockwise, found.counterclockwise) == (2, 1)
   expect found.fuel_percent() == 25.0
+}
+
+test "the supply goes by the fuel that isn't under a pebble" {
+  expect measure_even(750_000, []).supply == :plenty
+  expect measure_even(300_000, []).supply == :low
+  expect measure_even(10_000, []).supply == :spent
+  expect measure_even(750_000, [], is_open: false).supply == :spent
 }

@@ -1,7 +1,7 @@
 // The patterns that a dish can be poured with.
 import math { tau }
 import shading { Vec2, direction, fract, random, smoothstep, sqrt, vec2 }
-import ./cell { Cell, Count, molecules_at_first }
+import ./cell { Cell, Count, full_fuel, molecules_at_first }
 import ./grid
 import ./liquid { Liquid }
 import ./props { Prop, Props }
@@ -16,6 +16,7 @@ pub table Recipe | label: Str {
   single         | "One spiral"
   gaps           | "Two gaps"
   storm          | "Storm"
+  dregs          | "Last drops"
 }
 
 // A place that waves spread from. With no `arms` it makes rings, and with 1 or -1 a spiral.
@@ -29,6 +30,7 @@ fn Recipe.sources(self, seed: u32) -> List<Source> {
     :rings => [source(-34, -22), source(42, 34)]
     :single => [source(0, 0, arms: -1)]
     :gaps => [source(-64, 0)]
+    :dregs => [source(-32, 12, arms: 1), source(32, -12, arms: -1)]
     :storm => List.filled_by(storm_spirals, k => storm_source(k, seed))
   }
 }
@@ -47,9 +49,10 @@ fn storm_source(k: Int, seed: u32) -> Source {
 
 pub fn Recipe.liquid(self, seed: u32) -> Liquid {
   sources = @sources(seed)
+  fuel: Count = if self == :dregs { full_fuel / 10 } else { full_fuel }
   Liquid(List.filled_by(grid.size, at => {
     if not grid.is_in_dish(at) { return cell.dry }
-    cell_in(phase_at(grid.place_of(at), sources))
+    cell_in(phase_at(grid.place_of(at), sources), fuel)
   }))
 }
 
@@ -88,11 +91,11 @@ fn phase_at(place: Vec2, sources: [Source]) -> F32 {
 }
 
 // A cell as it is at this phase of a passing wave.
-fn cell_in(phase: F32) -> Cell {
+fn cell_in(phase: F32, fuel: Count) -> Cell {
   has_flashed = smoothstep(0, 0.08, phase)
   has_cooled = smoothstep(0.14, 0.3, phase)
   has_rested = smoothstep(0.4, 0.7, phase)
-  Cell(molecules_of(has_flashed - has_cooled), molecules_of(has_cooled - has_rested))
+  Cell(molecules_of(has_flashed - has_cooled), molecules_of(has_cooled - has_rested), fuel: fuel)
 }
 
 fn molecules_of(share: F32) -> Count {

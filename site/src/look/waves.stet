@@ -11,6 +11,8 @@ const coral = rgb(1.0, 0.09, 0.06)
 const crimson = rgb(0.5, 0.012, 0.1)
 const plum = rgb(0.1, 0.006, 0.11)
 const midnight = rgb(0.002, 0.012, 0.08)
+const ghost = rgb(0.22, 0.28, 0.5)
+const spent = rgb(0.009, 0.012, 0.026)
 const teal = rgb(0.0, 0.17, 0.5)
 
 // The mix of forms at a place, blended from the cells around it. r, g and b are the shares of gold,
@@ -34,9 +36,16 @@ pub fn read_at(texture: Texture, place: Vec2) -> Rgba {
   texture.sample(place / (2 * camera.reach) + 0.5)
 }
 
+// The colors drain away to a cold ghost of themselves as the fuel runs low.
+pub fn tint(mix: Rgba) -> Rgb {
+  fresh = fresh_tint(mix)
+  drained = (ghost * (fresh.r + fresh.b)).mix(fresh, smoothstep(0.1, 0.75, mix.a))
+  spent.mix(drained, 0.03 + 0.97 * smoothstep(0, 0.7, mix.a))
+}
+
 // Each color is brightest where it's fresh. The edge of a gold front is kept sharp, and the others
 // are left soft.
-pub fn tint(mix: Rgba) -> Rgb {
+fn fresh_tint(mix: Rgba) -> Rgb {
   (gold, rose, blue) = (mix.r, mix.g, mix.b)
   resting = midnight + teal * smoothstep(0.012, 0.45, gold).pow(0.7)
   cooling = crimson.mix(plum, sqrt(saturate((blue - gold) * 1.9))).mix(coral, saturate(gold * 2))
