@@ -19,6 +19,7 @@ view Page() {
     <Stage/>
     <aside class="controls" aria-label="Controls">
       <controls.Tools/>
+      <controls.Settings/>
       <controls.Recipes/>
     </aside>
     <aside class="readings" aria-label="Readings">

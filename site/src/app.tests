@@ -49,6 +49,10 @@ test "each tip is marked in the ink of its spin, and leaves a path" {
     path = dish.paths().filter(piece => piece.spin == mark.spin)
     expect path.count(piece => ink_at(tab, piece.to) == mark.spin) > path.size * 2 / 3
   }
+
+  tab.click("Trace the tips")
+  look(tab)
+  expect dish.paths().all(piece => ink_at(tab, piece.to) is none)
 }
 
 // Some places, well apart, at which the first dish has plenty of rose.
@@ -124,20 +128,22 @@ test "pebbles, specks and light show where they're put, until they're lifted" {
 test "the panel counts the molecules, the fuel and the tips" {
   set_time_limit(120s)
   tab = open_dish()
+  tab.type("Stirring", "200")
   wait(3s)
 
   // The panel lags by up to a fifth of a second, so run a second dish up to the step that it shows.
-  shown = tab.texts(css("#fuel dd"))[1].replace(",", "").to_int() else panic("not a number")
+  shown = conversions(tab)
   var dish = Dish(:pair, 1)
+  dish.stir(2)
   while dish.readings().conversions < shown { dish.advance(1) }
   expect 2.75 <= dish.seconds() <= 3.0
 
-  Readings { gold, rose, blue, conversions, .. } = dish.readings()
+  Readings { gold, rose, blue, .. } = dish.readings()
   expect tab.texts(css("#molecules dt"))
     == ["gold converts blue", "rose converts gold", "blue converts rose", "Always in all"]
   expect tab.texts(css("#molecules dd"))
     == [gold, rose, blue, 333_970_000].map(n => n.with_commas())
-  expect tab.texts(css("#fuel dd")) == ["99.2%", conversions.with_commas()]
+  expect tab.texts(css("#fuel dd")) == ["99.2%", shown.with_commas()]
   expect tab.texts(css("#tips dd")) == ["1", "1"]
 }
 
@@ -175,6 +181,30 @@ test "the dish fades as its fuel runs out, and a drop of fuel revives just a pat
   look(tab)
   expect brightest_near(tab, vec2(0, 0)) > 220 and brightest_near(tab, vec2(0, 60)) < 170
   expect tab.count(css(".notice")) == 0
+}
+
+fn conversions(tab: BrowserTab) -> Int {
+  tab.texts(css("#fuel dd"))[1].replace(",", "").to_int() else panic("it should be a number")
+}
+
+// Each wait is long enough for the panel to catch up.
+fn conversions_in_a_second(tab: BrowserTab) -> Int {
+  wait(300ms)
+  before = conversions(tab)
+  wait(1s)
+  conversions(tab) - before
+}
+
+test "the dish can be paused, slowed and hurried" {
+  set_time_limit(120s)
+  tab = open_dish()
+  usual = conversions_in_a_second(tab)
+  tab.click("Pause")
+  expect conversions_in_a_second(tab) == 0
+  tab.click("Slow")
+  expect 0 < conversions_in_a_second(tab) < usual / 2
+  tab.click("Fast")
+  expect conversions_in_a_second(tab) > usual * 2
 }
 
 test "a browser with no GPU is told what's wrong" {

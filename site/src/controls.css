@@ -6,4 +6,10 @@ button[aria-pressed="true"] { color: #fbd77f; background: #fbc84f1f; border-colo
 .tools button { flex-direction: column; gap: 0.3rem; height: 3.9rem; padding: 0; font-size: 0.8rem; }
 .tools :global(svg) { width: 1.3rem; height: 1.3rem; }
 
+.speeds { display: flex; gap: 0.4rem; }
+.speeds button { flex: auto; padding-inline: 0.4rem; }
+
+.settings label { display: flex; align-items: center; justify-content: space-between; gap: 1rem; margin-top: 0.6rem; }
+.settings [type="range"] { flex: 1; min-width: 0; }
+
 .recipes { display: grid; grid-template-columns: 1fr 1fr; gap: 0.4rem; }

@@ -2,6 +2,7 @@
 import icons { Drawing, Icon }
 import ./hand
 import ./lab
+import ./pacing { Speed }
 import ./recipes { Recipe }
 import ./tools { Tool }
 
@@ -26,6 +27,40 @@ pub view Tools() {
         </button>
       }
     </div>
+  </section>
+}
+
+pub view Settings() {
+  <section class="settings">
+    <h2>"The dish"</h2>
+    <div class="speeds">
+      <button aria-label="Pause" aria-pressed={lab.is_paused} on.click={lab.toggle_pause()}>
+        <Icon name={icons.pause}/>
+      </button>
+      for speed in Speed.all {
+        <button
+          aria-pressed={lab.speed == speed and not lab.is_paused}
+          on.click={lab.run_at(speed)}
+        >
+          {speed.label}
+        </button>
+      }
+    </div>
+    <label>
+      "Stirring"
+      <input
+        type="range"
+        min="0"
+        max="250"
+        step="10"
+        value={lab.stirring}
+        on.input={lab.stir(value)}
+      />
+    </label>
+    <label>
+      "Trace the tips"
+      <input type="checkbox" role="switch" checked={lab.shows_tips} on.change={lab.toggle_tips()}/>
+    </label>
   </section>
 }
 

@@ -4,7 +4,7 @@ import shading { Vec2, saturate, sin, vec2 }
 import ./grid
 
 // This carries the liquid up to about a cell in a second. Much more would tear the waves.
-const strength: F32 = 4800
+const strength: F32 = 5800
 
 // The current's `swirl` at a place, times `scale`. It's level for two cells in from the rim, so no
 // liquid piles up against the glass.

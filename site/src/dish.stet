@@ -20,6 +20,7 @@ pub unique type Dish {
   props: Props,
   sites: List<Site>,
   needs_survey: Bool = false,
+  stirring: F32 = 1.0,
   trails: Trails = Trails(),
   age: Int = 0,
   dice: u32,
@@ -46,7 +47,12 @@ export fn Dish.advance(edit self, steps: Size) {
   @trails.follow(found.map(tip => Mark { at: tip.place(@liquid.cells), spin: tip.spin }), @age)
 }
 
-fn Dish.survey(edit self) { @sites = @props.survey(F32(@seconds())) }
+fn Dish.survey(edit self) { @sites = @props.survey(F32(@seconds()), stirring: @stirring) }
+
+// Sets the strength of the current, where 1.0 is its usual one.
+export fn Dish.stir(edit self, stirring: F32) {
+  if stirring != @stirring { (@stirring, @needs_survey) = (stirring, true) }
+}
 
 export fn Dish.apply(edit self, stroke: Stroke) {
   match stroke.tool {

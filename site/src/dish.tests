@@ -42,9 +42,14 @@ test "a stroke breaks a front into a pair of spirals that turn opposite ways, an
   var dish = straight_front()
   expect dish.marks().is_empty()
   dish.apply(across_the_front)
-  dish.run(each(1, 10))
+  dish.run(1)
+  expect dish.marks().map(mark => (mark.at.y < 0, mark.spin))
+    == [(true, :clockwise), (false, :counterclockwise)]
+
+  // By now the current has carried them both away from the stroke.
+  dish.run(9)
   [north, south] = dish.marks() else panic("there should be two tips")
-  expect north.at.y < 0 < south.at.y
+  expect south.at.y - north.at.y > 10
   expect (north.spin, south.spin) == (:clockwise, :counterclockwise)
 }
 
@@ -103,6 +108,16 @@ test "the current carries the tips along, and piles no liquid up" {
   for at in grid.cells_near(vec2(0, 0), 100) {
     expect 9800 < dish.liquid.cells[at].molecules() < 10_200
   }
+}
+
+test "in still liquid a tip stays on a small circle" {
+  var dish = Dish(:pair, 1)
+  dish.stir(0)
+  dish.run(3)
+  before = dish.marks()
+  dish.run(10)
+  expect dish.marks().size == 2
+  expect dish.marks().all(mark => before.any(start => (mark.at - start.at).length() < 4))
 }
 
 test "each recipe settles into the spirals that it was poured with" {

@@ -41,7 +41,11 @@ view Fuel(readings: Readings) {
     </div>
     <dl>
       <div>
-        if readings.supply == :plenty { <dt>"Left"</dt> } else { <dt class="gold">"Running low"</dt> }
+        if readings.supply == :plenty {
+          <dt>"Left"</dt>
+        } else {
+          <dt class="gold">"Running low"</dt>
+        }
         <dd>"{readings.fuel_percent().to_fixed(1)}%"</dd>
       </div>
       <div><dt>"Conversions"</dt><dd>{readings.conversions.with_commas()}</dd></div>

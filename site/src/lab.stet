@@ -2,25 +2,38 @@
 import browser
 import gpu
 import graphics
-import ./dish { Dish, steps_per_second }
+import ./dish { Dish }
 import ./hand
-import ./look/scene
+import ./look/scene { Overlay }
+import ./pacing { Pacer, Speed }
 import ./readings { Readings }
 import ./recipes { Recipe }
-
-// A hidden tab gets no frames, and a slow machine few, so no frame counts for longer than this.
-const longest_frame_ms = 70.0
 
 // Figures that changed on every frame couldn't be read.
 const reading_interval_ms = 200.0
 
 pub var readings: Readings? = none
 pub var has_gpu: Bool? = none
-pub var recipe = Recipe.pair
+pub var is_paused = false
+pub var speed = Speed.normal
+pub var shows_tips = true
+
+// The strength of the current, as a percentage of its usual one.
+pub var stirring = 100
+
+var recipe = Recipe.pair
 var pourings: u32 = 1
 var screen: HTMLCanvasElement? = none
 
 pub fn draw_on(canvas: HTMLCanvasElement) { @screen = canvas }
+
+pub fn toggle_pause() { @is_paused = not @is_paused }
+
+pub fn toggle_tips() { @shows_tips = not @shows_tips }
+
+pub fn run_at(chosen: Speed) { (@speed, @is_paused) = (chosen, false) }
+
+pub fn stir(percent: Int) { @stirring = percent }
 
 pub fn pour(chosen: Recipe) {
   @recipe = chosen
@@ -46,24 +59,27 @@ task play {
   restart on @pourings
 
   var dish = Dish(@recipe, @pourings)
-  var last_frame = await Window.next_frame(), steps_due = 0.5, next_reading = 0.0
+  var pacer = Pacer {}, next_reading = 0.0
+  var last_frame = await Window.next_frame()
   loop {
     now = await Window.next_frame()
-    seconds = min(now - last_frame, longest_frame_ms) / 1000.0
+    steps = pacer.steps_for(now - last_frame, @speed)
     last_frame = now
     for stroke in hand.take_strokes() { dish.apply(stroke) }
     if @has_gpu != true { continue }
 
-    steps_due += seconds * steps_per_second
-    steps = steps_due.to_int_clamped(0, 100)
-    steps_due -= F64(steps)
-    dish.advance(steps)
+    dish.stir(F32(@stirring) / 100)
+    dish.advance(if @is_paused { 0 } else { steps })
     if now >= next_reading {
       @readings = dish.readings()
       next_reading = now + reading_interval_ms
     }
 
     graphics.resize_to_display(canvas)
-    scene.draw(canvas, dish, hand.hovering, hand.tool)
+    scene.draw(canvas, dish, Overlay {
+      pointer: hand.hovering,
+      tool: hand.tool,
+      shows_tips: @shows_tips,
+    })
   }
 }

@@ -57,7 +57,7 @@ pub fn Prop.light_at(self, place: Vec2) -> F32 {
 }
 
 // Works out each cell's surroundings, with the current as it is at this time.
-pub fn Props.survey(self, seconds: F32) -> List<Site> {
+pub fn Props.survey(self, seconds: F32, stirring: F32 = 1.0) -> List<Site> {
   var sites = List.filled_by(grid.size, at => Site { is_open: grid.is_in_dish(at) })
   for prop in @all {
     for at in grid.cells_near(prop.at, prop.radius) {
@@ -68,7 +68,7 @@ pub fn Props.survey(self, seconds: F32) -> List<Site> {
   for at, steps in steps_to_a_pebble(sites) {
     if not sites[at].is_open { continue }
     exposure = saturate(F32(steps - 1) / (sheltered - 1))
-    sites[at].swirl = current.swirl_at(grid.place_of(at), seconds, exposure)
+    sites[at].swirl = current.swirl_at(grid.place_of(at), seconds, exposure * stirring)
   }
 
   sites

@@ -13,7 +13,10 @@ import ./marks
 import ./objects
 import ./waves
 
-pub fn draw(canvas: HTMLCanvasElement, dish: Dish, pointer: Vec2?, tool: Tool) {
+// What's drawn over the dish.
+pub data Overlay { pointer: Vec2?, tool: Tool, shows_tips: Bool }
+
+pub fn draw(canvas: HTMLCanvasElement, dish: Dish, overlay: Overlay) {
   var frame = Frame.new(canvas)
   shown = camera.fitting(F32(frame.width), F32(frame.height))
   blur = shown.size.y / F32(frame.height)
@@ -27,10 +30,16 @@ pub fn draw(canvas: HTMLCanvasElement, dish: Dish, pointer: Vec2?, tool: Tool) {
   frame.render_to_screen(glass.bench, (edit pass) => {
     pass.camera = shown
     pass.fill(pixel => dish_at(mixes, glow, lamp, pixel.position_2d(), blur))
-    pass.fill_with_alpha(:premultiplied, pixel => paths.load(pixel.column(), pixel.row()))
+    if overlay.shows_tips {
+      pass.fill_with_alpha(:premultiplied, pixel => paths.load(pixel.column(), pixel.row()))
+    }
+
     objects.draw_solids(edit pass, props, glow, blur)
-    marks.draw_tips(edit pass, dish.marks(), F32(dish.seconds()), blur)
-    if pointer is some(at) { marks.draw_reach(edit pass, at, tool.reach, blur) }
+    if overlay.shows_tips {
+      marks.draw_tips(edit pass, dish.marks(), F32(dish.seconds()), blur)
+    }
+
+    if overlay.pointer is some(at) { marks.draw_reach(edit pass, at, overlay.tool.reach, blur) }
   })
 }
 
