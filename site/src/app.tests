@@ -7,6 +7,7 @@ import ./looking {
 }
 import ./readings { Readings }
 import ./recipes { Recipe }
+import ./cell { Form }
 
 with test_tabs
 
@@ -205,6 +206,29 @@ test "the dish can be paused, slowed and hurried" {
   expect 0 < conversions_in_a_second(tab) < usual / 2
   tab.click("Fast")
   expect conversions_in_a_second(tab) > usual * 2
+}
+
+test "the lens shows a tip eight times as far from its middle, with a cell of each color around it" {
+  set_time_limit(120s)
+  tab = open_dish(1400, 900)
+  tab.click("Pause")
+  var dish = Dish(:pair, 1)
+  dish.advance(0)
+  tip = dish.corners()[0]
+  center = tip.at - vec2(1, 0.5)
+  use_tool(tab, "Lens", center)
+  look(tab)
+  expect ink_at(tab, center + vec2(8, 4)) == tip.spin
+  expect ink_at(tab, tip.at) is none
+
+  // No dot reaches the far corner of a cell, so the cell's own color shows there.
+  cells = Recipe.pair.liquid(1).cells
+  for at in grid.cells_near(tip.at, 0.7) {
+    far_corner = tip.at.mix(grid.place_of(at), 1.86)
+    TestColor { r, g, b, .. } = color_at(tab, center + (far_corner - center) * 8)
+    seen = if b > r { Form.blue } else if g > b { :gold } else { :rose }
+    expect seen == cells[at].color()
+  }
 }
 
 test "a browser with no GPU is told what's wrong" {

@@ -4,6 +4,7 @@ button[aria-pressed="true"] { color: #fbd77f; background: #fbc84f1f; border-colo
 
 .tools { display: grid; grid-template-columns: repeat(4, minmax(0, 1fr)); gap: 0.4rem; }
 .tools button { flex-direction: column; gap: 0.3rem; height: 3.9rem; padding: 0; font-size: 0.8rem; }
+.tools button:first-child { grid-column: span 2; }
 .tools :global(svg) { width: 1.3rem; height: 1.3rem; }
 
 .speeds { display: flex; gap: 0.4rem; }

@@ -13,6 +13,7 @@ fn icon_of(tool: Tool) -> Drawing {
     :pebble => icons.stone
     :speck => icons.sparkle
     :fuel => icons.pipette
+    :lens => icons.search
     :lift => icons.hand
   }
 }

@@ -7,7 +7,7 @@ import ./props { Kind, Prop, Props }
 import ./reaction
 import ./readings { Readings, measure }
 import ./recipes { Recipe }
-import ./tips
+import ./tips { Tip }
 import ./tools { Stroke }
 import ./trails { Mark, Segment, Trails }
 
@@ -21,6 +21,7 @@ pub unique type Dish {
   sites: List<Site>,
   needs_survey: Bool = false,
   stirring: F32 = 1.0,
+  found: List<Tip> = [],
   trails: Trails = Trails(),
   age: Int = 0,
   dice: u32,
@@ -43,8 +44,8 @@ export fn Dish.advance(edit self, steps: Size) {
     if @age % steps_per_second == 0 { @survey() }
   }
 
-  found = tips.find(@liquid.cells, @sites)
-  @trails.follow(found.map(tip => Mark { at: tip.place(@liquid.cells), spin: tip.spin }), @age)
+  @found = tips.find(@liquid.cells, @sites)
+  @trails.follow(@found.map(tip => Mark { at: tip.place(@liquid.cells), spin: tip.spin }), @age)
 }
 
 fn Dish.survey(edit self) { @sites = @props.survey(F32(@seconds()), stirring: @stirring) }
@@ -61,6 +62,7 @@ export fn Dish.apply(edit self, stroke: Stroke) {
     :pebble => @lay_pebbles(stroke)
     :speck => @put(:speck, stroke.to, stroke.tool.reach)
     :fuel => @add_fuel(stroke)
+    :lens => {}
     :lift => {
       @props.lift(stroke.from, stroke.to, stroke.tool.reach)
       @needs_survey = true
@@ -101,6 +103,10 @@ export fn Dish.readings(self) -> Readings { measure(@liquid, @sites, @marks()) }
 export fn Dish.placed(self) -> List<Prop> { @props.all }
 
 export fn Dish.marks(self) -> List<Mark> { @trails.marks() }
+
+export fn Dish.corners(self) -> List<Mark> {
+  @found.map(tip => Mark { at: tip.corner.place(), spin: tip.spin })
+}
 
 export fn Dish.paths(self) -> List<Segment> { @trails.segments() }
 

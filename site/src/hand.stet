@@ -8,6 +8,9 @@ pub var tool = Tool.cut
 // Where to show the tool's reach.
 pub var hovering: Vec2? = none
 
+// The lens stays where it was last put.
+pub var lens_at = vec2(0, 0)
+
 // Several students can have a finger on the dish at once, so each pointer has its own entry.
 var held = Map<Int, Vec2>()
 var strokes: List<Stroke> = []
@@ -32,6 +35,7 @@ pub fn move(event: PointerEvent) {
   from = @held.get(event.id) else return
   @strokes.push(Stroke { tool: @tool, from, to })
   @held[event.id] = to
+  if @tool == :lens { @lens_at = to }
 }
 
 pub fn release(event: PointerEvent) { _ = @held.swap_remove(event.id) }

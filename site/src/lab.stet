@@ -79,6 +79,7 @@ task play {
     scene.draw(canvas, dish, Overlay {
       pointer: hand.hovering,
       tool: hand.tool,
+      lens_at: hand.lens_at,
       shows_tips: @shows_tips,
     })
   }

@@ -73,6 +73,10 @@ inline fn tip_at(corner: Corner, cells: [Cell], sites: [Site]) -> Tip? {
   Tip { corner, spin: if a.prey() == b { :clockwise } else { :counterclockwise } }
 }
 
+pub fn Corner.place(self) -> Vec2 {
+  (grid.place_of(@first) + grid.place_of(@second) + grid.place_of(@third)) / 3
+}
+
 // A mark is never put farther than this from its corner.
 const most_offset: F32 = 1.0
 
@@ -82,7 +86,7 @@ pub fn Tip.place(self, cells: [Cell]) -> Vec2 {
   Corner { first, second, third } = @corner
   (a, b, c) = (lean(cells[first]), lean(cells[second]), lean(cells[third]))
   (at_a, at_b, at_c) = (grid.place_of(first), grid.place_of(second), grid.place_of(third))
-  middle = (at_a + at_b + at_c) / 3
+  middle = @corner.place()
   area = (b - a).cross(c - a)
   if area == 0 { return middle }
 

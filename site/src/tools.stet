@@ -8,6 +8,7 @@ pub table Tool | label: Str | reach: F32 | hint: Str {
   pebble       | "Pebble"   | 6.0        | "Drop a pebble, or drag out a wall. Drop one on a tip, and the spiral winds around it."
   speck        | "Speck"    | 13.0       | "Drop a speck of catalyst. The liquid there runs ahead of the rest, and sends out rings."
   fuel         | "Fuel"     | 24.0       | "Press or drag to add fuel. It brings a faded dish back to life."
+  lens         | "Lens"     | 0.0        | "Press or drag to look at the cells. A tip is a corner where all three colors meet."
   lift         | "Lift"     | 3.0        | "Touch a pebble, a speck or the lamp's light to take it away."
 }
 

@@ -9,12 +9,13 @@ import ../tools { Tool }
 import ../trails { Segment }
 import ./camera
 import ./glass
+import ./lens
 import ./marks
 import ./objects
 import ./waves
 
 // What's drawn over the dish.
-pub data Overlay { pointer: Vec2?, tool: Tool, shows_tips: Bool }
+pub data Overlay { pointer: Vec2?, tool: Tool, lens_at: Vec2, shows_tips: Bool }
 
 pub fn draw(canvas: HTMLCanvasElement, dish: Dish, overlay: Overlay) {
   var frame = Frame.new(canvas)
@@ -24,6 +25,7 @@ pub fn draw(canvas: HTMLCanvasElement, dish: Dish, overlay: Overlay) {
   mixes = render_mixes(edit frame, picture)
   glow = render_glow(edit frame, mixes)
   paths = render_paths(edit frame, dish.paths(), shown, blur)
+  seconds = F32(dish.seconds())
   props = dish.placed()
   lamp: Prop? = props.first_where(prop => prop.kind == :lamp)
 
@@ -35,11 +37,13 @@ pub fn draw(canvas: HTMLCanvasElement, dish: Dish, overlay: Overlay) {
     }
 
     objects.draw_solids(edit pass, props, glow, blur)
-    if overlay.shows_tips {
-      marks.draw_tips(edit pass, dish.marks(), F32(dish.seconds()), blur)
-    }
+    if overlay.shows_tips { marks.draw_tips(edit pass, dish.marks(), seconds, blur) }
 
-    if overlay.pointer is some(at) { marks.draw_reach(edit pass, at, overlay.tool.reach, blur) }
+    if overlay.tool == :lens {
+      lens.draw(edit pass, overlay.lens_at, picture, dish.corners(), seconds, blur)
+    } else if overlay.pointer is some(at) {
+      marks.draw_reach(edit pass, at, overlay.tool.reach, blur)
+    }
   })
 }
 
