@@ -23,7 +23,7 @@ view Page() {
       <controls.Recipes/>
     </aside>
     <aside class="readings" aria-label="Readings">
-      if lab.readings is some(readings) { <Gauges readings={readings}/> }
+      if lab.readings is some(readings) { <Gauges readings={readings} watched={lab.watched}/> }
     </aside>
   </main>
 }

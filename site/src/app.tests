@@ -231,6 +231,22 @@ test "the lens shows a tip eight times as far from its middle, with a cell of ea
   }
 }
 
+test "the chart has a line for each form in the cell under the lens" {
+  set_time_limit(120s)
+  tab = open_dish()
+  tab.click("Pause")
+  place = grid.place_of(grid.cell_at(rose_places()[0]))
+  use_tool(tab, "Lens", place)
+  tab.click("A pair")
+  wait(100ms)
+
+  watched = Recipe.pair.liquid(1).cells[grid.cell_at(place)]
+  for form in Form.all {
+    y = 80.0 - F64(watched.count(form)) * 0.008
+    expect tab.attribute(css("polyline.{form.name}"), "points") == "240.0,{y.to_fixed(1)}"
+  }
+}
+
 test "a browser with no GPU is told what's wrong" {
   expect open_tab("/").is_visible("This page needs WebGPU.")
 }

@@ -1,6 +1,6 @@
 // The dish as a whole. The page runs this module as Wasm, and only holds a handle to a Dish.
 import shading { Vec2, rgba }
-import ./cell { Cell, full_fuel, molecules_at_first }
+import ./cell { Cell, Form, full_fuel, molecules_at_first }
 import ./grid
 import ./liquid { Liquid, Site }
 import ./props { Kind, Prop, Props }
@@ -99,6 +99,11 @@ fn Dish.liquid_under(self, stroke: Stroke) -> List<grid.Index> {
 export fn Dish.seconds(self) -> F64 { F64(@age) / steps_per_second }
 
 export fn Dish.readings(self) -> Readings { measure(@liquid, @sites, @marks()) }
+
+// How many molecules of each form the cell at a place has.
+export fn Dish.counts_at(self, place: Vec2) -> List<Int> {
+  Form.all.map(form => Int(@liquid.cells[grid.cell_at(place)].count(form)))
+}
 
 export fn Dish.placed(self) -> List<Prop> { @props.all }
 

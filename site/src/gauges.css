@@ -23,3 +23,6 @@ dt { color: var(--muted-foreground); font-size: inherit; font-weight: normal; }
 dt b { text-transform: capitalize; }
 dd { margin: 0; font-variant-numeric: tabular-nums; }
 .total { padding-top: 0.3rem; border-top: 1px solid var(--border); }
+
+#chart svg { display: block; width: 100%; margin-bottom: 0.5rem; overflow: visible; border-bottom: 1px solid var(--border); }
+polyline { fill: none; stroke: currentColor; stroke-width: 1.6; stroke-linejoin: round; }

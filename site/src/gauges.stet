@@ -1,12 +1,14 @@
 // The panel of readings.
 import icons { Icon }
 import ./cell { Form }
+import ./history { History, height, width }
 import ./readings { Readings }
 
-pub view Gauges(readings: Readings) {
+pub view Gauges(readings: Readings, watched: History) {
   <Molecules readings={readings}/>
   <Fuel readings={readings}/>
   <Tips readings={readings}/>
+  <Chart watched={watched}/>
 }
 
 view Molecules(readings: Readings) {
@@ -66,5 +68,21 @@ view Tips(readings: Readings) {
         <dd>{readings.counterclockwise}</dd>
       </div>
     </dl>
+  </section>
+}
+
+view Chart(watched: History) {
+  <section id="chart">
+    <h2>"One cell"</h2>
+    <svg
+      viewBox="0 0 {width} {height}"
+      role="img"
+      aria-label="A chart of the three forms in one cell"
+    >
+      for form in Form.all {
+        <polyline class={form.name} points={watched.points(form)}/>
+      }
+    </svg>
+    <small class="muted">"Its last ten seconds. Move the lens to watch another."</small>
   </section>
 }

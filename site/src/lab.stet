@@ -4,6 +4,7 @@ import gpu
 import graphics
 import ./dish { Dish }
 import ./hand
+import ./history { History }
 import ./look/scene { Overlay }
 import ./pacing { Pacer, Speed }
 import ./readings { Readings }
@@ -13,6 +14,7 @@ import ./recipes { Recipe }
 const reading_interval_ms = 200.0
 
 pub var readings: Readings? = none
+pub var watched = History()
 pub var has_gpu: Bool? = none
 pub var is_paused = false
 pub var speed = Speed.normal
@@ -58,6 +60,7 @@ task play {
   run while @screen is some(canvas)
   restart on @pourings
 
+  @watched = History()
   var dish = Dish(@recipe, @pourings)
   var pacer = Pacer {}, next_reading = 0.0
   var last_frame = await Window.next_frame()
@@ -73,6 +76,10 @@ task play {
     if now >= next_reading {
       @readings = dish.readings()
       next_reading = now + reading_interval_ms
+    }
+
+    if @watched.is_due(dish.seconds()) {
+      @watched.record(dish.seconds(), dish.counts_at(hand.lens_at))
     }
 
     graphics.resize_to_display(canvas)
