@@ -13,7 +13,7 @@ main {
 }
 
 main > header { grid-area: title; padding: 1.75rem 1.5rem 0; }
-main > header p { margin: 0.5rem 0 0; }
+main > header > p { margin: 0.5rem 0 0; }
 h1 { margin: 0; font: italic 1.75rem/1.15 Georgia, "Times New Roman", serif; color: #fbe3a8; }
 
 aside { display: grid; gap: 1.5rem; padding: 1.5rem; overflow-y: auto; }
@@ -56,3 +56,7 @@ canvas { width: 100%; height: 100%; cursor: crosshair; touch-action: none; }
   main { grid-template: "title" "stage" "controls" "readings" / 100%; }
   .controls, .readings { padding-top: 0.5rem; }
 }
+
+dialog { width: 38rem; }
+dialog h2 { outline: none; }
+dialog p { margin: 0; }

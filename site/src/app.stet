@@ -4,17 +4,19 @@ import site
 import ./controls
 import ./gauges { Gauges }
 import ./hand
+import ./help { Help }
 import ./lab
 
 const config = site.Config { wasm: ["site/src/dish"] }
 
 view Page() {
-  <main class="dark">
+  <main class="dark" on.keydown={help.press(event)}>
     <header>
       <h1>"Spirals in a Dish"</h1>
       <p class="muted">
         "Three forms of one substance chase each other round, until the fuel runs out."
       </p>
+      <Help/>
     </header>
     <Stage/>
     <aside class="controls" aria-label="Controls">

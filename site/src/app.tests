@@ -247,6 +247,30 @@ test "the chart has a line for each form in the cell under the lens" {
   }
 }
 
+test "keys pick up a tool, pause, hide the tips and open the help" {
+  tab = open_tab("/")
+  for key in ["2", "p", "t"] { tab.press(key) }
+  expect tab.texts(css(".tools [aria-pressed=true]")) == ["Light"]
+  expect tab.attribute("Pause", "aria-pressed") == "true" and not tab.is_checked("Trace the tips")
+
+  each(tab.press("?"), tab.click("How it works"))
+  expect tab.has_text(css("dialog"), "Each conversion spends a unit of fuel.")
+  expect tab.has_text(css("dialog"), "Pause, or go on")
+  tab.click("Close")
+  expect tab.count(css("dialog")) == 0
+}
+
+test "the dish is still there when a lost GPU comes back" {
+  set_time_limit(120s)
+  tab = open_dish()
+  use_tool(tab, "Speck", vec2(60, 0))
+  look(tab)
+  tab.lose_gpu()
+  wait(8s)
+  look(tab)
+  expect is_green(color_at(tab, vec2(60, 0))) and tab.count(css(".notice")) == 0
+}
+
 test "a browser with no GPU is told what's wrong" {
   expect open_tab("/").is_visible("This page needs WebGPU.")
 }

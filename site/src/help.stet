@@ -1,0 +1,63 @@
+// The keyboard's shortcuts, and the sheet that explains them and the dish.
+import widgets/dialog
+import widgets/shortcuts { Command }
+import ./hand
+import ./lab
+import ./tools { Tool }
+
+type Order = pick_up(Tool) | pause | trace_tips | explain
+
+fn commands() -> List<Command<Order>> {
+  var all = Tool.all.map(tool => Command {
+    id: Order.pick_up(tool),
+    label: tool.label,
+    keys: "{Int(tool) + 1}",
+  })
+
+  all.push(Command { id: :pause, label: "Pause, or go on", keys: "p" })
+  all.push(Command { id: :trace_tips, label: "Show or hide the tips", keys: "t" })
+  all.push(Command { id: :explain, label: "Open this sheet", keys: "?" })
+  all
+}
+
+var listener = shortcuts.Listener()
+var is_open = false
+
+pub fn press(event: KeyEvent) {
+  order = @listener.press(event, commands()) else return
+  match order {
+    :pick_up(tool) => hand.pick_up(tool)
+    :pause => lab.toggle_pause()
+    :trace_tips => lab.toggle_tips()
+    :explain => @is_open = true
+  }
+}
+
+pub view Help() {
+  <button class="link" on.click={@is_open = true}>"How it works"</button>
+  if @is_open {
+    <dialog.Dialog aria-label="About the dish" on.close={@is_open = false}>
+      <div class="stack">
+        <Explanation/>
+        <shortcuts.Sheet commands={commands()}/>
+        <button on.click={@is_open = false}>"Close"</button>
+      </div>
+    </dialog.Dialog>
+  }
+}
+
+view Explanation() {
+  <h2 tabindex="-1" autofocus>"About the dish"</h2>
+  <p>
+    "It's a honeycomb of cells, with about 10,000 molecules in each. Gold converts blue, rose "
+    "converts gold, and blue converts rose. Each conversion spends a unit of fuel."
+  </p>
+  <p>
+    "Molecules hop between cells, so one that flashes gold sets off its neighbors, and a wave "
+    "travels. Nothing can flash again until it has rested, so two waves that meet both end."
+  </p>
+  <p>
+    "The loose end of a cut wave curls in behind itself, and becomes a spiral. Its tip is a point "
+    "with all three colors around it."
+  </p>
+}
