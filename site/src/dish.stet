@@ -34,6 +34,10 @@ export fn Dish.new(recipe: Recipe, seed: u32) -> Dish {
 
 // The tips are found once, at the end, so a caller should take just a few steps at a time.
 export fn Dish.advance(edit self, steps: Size) {
+  // The tips are those of the liquid as it is now, and there's one mark for each.
+  claim @found == tips.find(@liquid.cells, @sites)
+  claim @marks().size == @found.size
+
   if replace(edit @needs_survey, false) { @survey() }
   for _ in 0..steps {
     @liquid.hop(@sites, edit @dice)

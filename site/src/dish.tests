@@ -1,3 +1,4 @@
+import random
 import shading { Vec2, vec2 }
 import ./cell { Count, Form }
 import ./tools { Tool }
@@ -125,4 +126,40 @@ test "each recipe settles into the spirals that it was poured with" {
   var dish = Dish(recipe, 1)
   dish.run(4)
   expect dish.marks().size == spirals
+}
+
+test "a stroke that takes half a second makes a pair too" {
+  way = each(1, -1)
+  var dish = straight_front()
+  for k in -15..15 {
+    dish.apply(Stroke { tool: :cut, from: vec2(F32(k * way), 0), to: vec2(F32((k + 1) * way), 0) })
+    dish.advance(1)
+  }
+
+  dish.run(5)
+  expect dish.marks().size == 2
+}
+
+test "a spiral goes on turning around a pebble that's dropped on its tip" {
+  var dish = Dish(:single, 1)
+  dish.press(:pebble, vec2(0, 0))
+  dish.run(6)
+  expect dish.marks().is_empty()
+  ring = List.filled_by(63, k => dish.color_at(shading.direction(F32(k) / 10) * 9))
+  expect Form.all.all(form => ring.has(form))
+}
+
+test "a dish stands up to a class that uses every tool everywhere, at full stirring" {
+  var dish = Dish(:storm, 7), luck = random.new(7)
+  dish.stir(2.5)
+  for _ in 0..200 {
+    [from, to] = List.filled_by(2, _ => vec2(F32(luck.float()), F32(luck.float())) * 300 - 150)
+      else panic("there are two")
+    dish.apply(Stroke { tool: Tool.all[luck.below(Tool.all.size)], from, to })
+    dish.advance(3)
+  }
+
+  for at, each in dish.liquid.cells {
+    expect if grid.is_in_dish(at) { 9800 < each.molecules() < 10_200 } else { each == cell.dry }
+  }
 }

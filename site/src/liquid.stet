@@ -44,6 +44,11 @@ pub fn Liquid.react(edit self, sites: [Site], edit dice: u32) {
   require sites.size == grid.size
   claim every at in 0..grid.size { is_paid_for((old @cells)[at], @cells[at]) }
 
+  // A cell with no fuel doesn't change at all.
+  claim every at, before in old @cells {
+    if before.fuel == 0 { @cells[at] == before }
+  }
+
   for at in 0..grid.size {
     invariant fuel_in(@cells) + @conversions == @fuel_poured
 

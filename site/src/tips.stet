@@ -19,6 +19,11 @@ fn corner_of(at: Int, way: Int) -> Corner {
   Corner { first: at, second: at + around[way], third: at + around[way + 1] }
 }
 
+// Whether the three cells are all neighbors of each other.
+spec fn Corner.is_real(self) -> Bool {
+  around.has(@second - @first) and around.has(@third - @second) and around.has(@first - @third)
+}
+
 // Whether each color at a corner has its prey just ahead of it, going round the way that it spins.
 spec fn makes_full_cycle(cells: [Cell], sites: [Site], tip: Tip) -> Bool {
   require cells.size == grid.size, sites.size == grid.size
@@ -47,7 +52,7 @@ pub fn find(cells: [Cell], sites: [Site]) -> List<Tip> {
   require cells.size == grid.size, sites.size == grid.size
 
   // A tip is found only where the colors make a full cycle, and wherever they do.
-  claim every tip in result { makes_full_cycle(cells, sites, tip) }
+  claim every tip in result { tip.corner.is_real() and makes_full_cycle(cells, sites, tip) }
   claim every at in 0..grid.size - grid.side { has_tips_of(at, cells, sites, result) }
 
   // Nobody is shown a spiral in a dish that lacks one of the colors.

@@ -39,3 +39,11 @@ test "a spiral that's wound around a pebble has no tip" {
   for at in grid.cells_near(vec2(3, 4), 3) { sites[at].is_open = false }
   expect find(pinwheel(vec2(3, 4), 1), sites).is_empty()
 }
+
+test "a mark is within a cell's width of its corner" (a: (u8, u8), b: (u8, u8), c: (u8, u8)) {
+  tip = Tip { corner: corner_of(0, 1), spin: :clockwise }
+  var cells = List.filled(grid.side + 1, Cell(Int(a.0) * 19, Int(a.1) * 19))
+  cells[1] = Cell(Int(b.0) * 19, Int(b.1) * 19)
+  cells[grid.side] = Cell(Int(c.0) * 19, Int(c.1) * 19)
+  expect (tip.place(cells) - tip.corner.place()).length() < 1.001
+}
