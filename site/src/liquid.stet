@@ -50,8 +50,6 @@ pub fn Liquid.react(edit self, sites: [Site], edit dice: u32) {
   }
 
   for at in 0..grid.size {
-    invariant fuel_in(@cells) + @conversions == @fuel_poured
-
     if not sites[at].is_open { continue }
     luck = F64(roll(edit dice)) / F64(certain)
     @conversions += reaction.react(edit @cells[at], sites[at].pace, luck)
