@@ -56,6 +56,22 @@ test "each tip is marked in the ink of its spin, and leaves a path" {
   expect dish.paths().all(piece => ink_at(tab, piece.to) is none)
 }
 
+test "a mark's arrows point the way that its spiral turns" {
+  set_time_limit(120s)
+  tab = open_dish(1800, 1300)
+  tab.click("Pause")
+  look(tab)
+
+  // Going clockwise, the arrow on the right points down, so its long tail is above it.
+  var dish = Dish(:pair, 1)
+  dish.advance(0)
+  for mark in dish.marks() {
+    (above, below) = (mark.at + vec2(5.18, -1.86), mark.at + vec2(5.18, 1.86))
+    (tail, ahead) = if mark.spin == :clockwise { (above, below) } else { (below, above) }
+    expect ink_at(tab, tail) == mark.spin and ink_at(tab, ahead) is none
+  }
+}
+
 // Some places, well apart, at which the first dish has plenty of rose.
 fn rose_places() -> List<Vec2> {
   cells = Recipe.pair.liquid(1).cells
@@ -146,6 +162,11 @@ test "the panel counts the molecules, the fuel and the tips" {
     == [gold, rose, blue, 333_970_000].map(n => n.with_commas())
   expect tab.texts(css("#fuel dd")) == ["99.2%", shown.with_commas()]
   expect tab.texts(css("#tips dd")) == ["1", "1"]
+
+  bar = tab.bounding_box(css("#fuel .bar")).width
+  shares = [gold, rose, blue].map(count => F64(count) / 333_970_000.0) + [0.992]
+  widths = tab.bounding_boxes(css(".bar span")).map(box => box.width)
+  for k, share in shares { expect (widths[k] / bar - share).abs() < 0.02 }
 }
 
 test "pouring a fresh dish replaces the liquid and all that was in it" {
@@ -208,7 +229,7 @@ test "the dish can be paused, slowed and hurried" {
   expect conversions_in_a_second(tab) > usual * 2
 }
 
-test "the lens shows a tip eight times as far from its middle, with a cell of each color around it" {
+test "the lens shows a tip eight times as far out, with a cell of each color around it" {
   set_time_limit(120s)
   tab = open_dish(1400, 900)
   tab.click("Pause")
@@ -229,6 +250,18 @@ test "the lens shows a tip eight times as far from its middle, with a cell of ea
     seen = if b > r { Form.blue } else if g > b { :gold } else { :rose }
     expect seen == cells[at].color()
   }
+}
+
+test "over a band of rose, the lens shows mostly rose molecules" {
+  set_time_limit(120s)
+  tab = open_dish(1400, 900)
+  place = rose_places().min_by(each => each.length()) else panic("there should be rose")
+  use_tool(tab, "Lens", place)
+  look(tab)
+
+  // A dot is much brighter than the cell behind it.
+  colors = List.filled_by(30, k => color_at(tab, place + shading.direction(F32(k)) * 3))
+  expect colors.count(color => color.r > 200) > 3 + 2 * colors.count(color => color.b > 200)
 }
 
 test "the chart has a line for each form in the cell under the lens" {
