@@ -44,15 +44,26 @@ canvas { width: 100%; height: 100%; cursor: crosshair; touch-action: none; }
   text-align: center;
 }
 
-/* A narrow window has the dish on top, and the panels below it. */
-@media (max-width: 62rem) {
+/* A small, wide window has both panels on one side, where they scroll past the dish. */
+@media (max-width: 72rem) and (orientation: landscape) {
+  main {
+    grid-template: "title stage" "controls stage" "readings stage" 1fr / 18.5rem minmax(0, 1fr);
+    height: auto;
+  }
+
+  .stage { position: sticky; top: 0; height: 100dvh; }
+  .readings { padding-top: 0; }
+}
+
+/* An upright window has the dish on top, and the panels below it. */
+@media (orientation: portrait) {
   main { grid-template: "title title" "stage stage" "controls readings" / 1fr 1fr; height: auto; }
   main > header { padding-top: 1rem; text-align: center; }
   .stage { height: calc(min(100vw, 75dvh) + 3rem); }
   .readings { padding-top: 1.5rem; }
 }
 
-@media (max-width: 38rem) {
+@media (max-width: 38rem) and (orientation: portrait) {
   main { grid-template: "title" "stage" "controls" "readings" / 100%; }
   .controls, .readings { padding-top: 0.5rem; }
 }
