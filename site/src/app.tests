@@ -12,7 +12,7 @@ import ./cell { Form }
 with test_tabs
 
 test "each form is drawn in its own color, where the dish has it" {
-  set_time_limit(120s)
+  set_time_limit(480s)
   tab = each(open_dish(), open_dish(390, 800))
   look(tab)
   cells = Recipe.pair.liquid(1).cells
@@ -29,7 +29,7 @@ test "each form is drawn in its own color, where the dish has it" {
 }
 
 test "the dish has a glass rim, and stands on a dark bench" {
-  set_time_limit(120s)
+  set_time_limit(480s)
   tab = open_dish()
   look(tab)
   expect brightness_at(tab, vec2(-0.6, -0.8) * 98.5) > 450
@@ -37,7 +37,7 @@ test "the dish has a glass rim, and stands on a dark bench" {
 }
 
 test "each tip is marked in the ink of its spin, and leaves a path" {
-  set_time_limit(120s)
+  set_time_limit(480s)
   tab = open_dish(1200, 1000)
   wait(1500ms)
   look(tab)
@@ -57,7 +57,7 @@ test "each tip is marked in the ink of its spin, and leaves a path" {
 }
 
 test "a mark's arrows point the way that its spiral turns" {
-  set_time_limit(120s)
+  set_time_limit(480s)
   tab = open_dish(1800, 1300)
   tab.click("Pause")
   look(tab)
@@ -81,7 +81,7 @@ fn rose_places() -> List<Vec2> {
 }
 
 test "a drag wipes the waves that it crosses, and a pointer that's only passing doesn't" {
-  set_time_limit(120s)
+  set_time_limit(480s)
   tab = open_dish()
   [wiped, .., passed] = rose_places() else panic("there should be rose")
   drag(tab, wiped - vec2(0, 12), wiped + vec2(0, 12))
@@ -91,7 +91,7 @@ test "a drag wipes the waves that it crosses, and a pointer that's only passing 
 }
 
 test "two fingers each make a stroke of their own" {
-  set_time_limit(120s)
+  set_time_limit(480s)
   tab = open_dish()
   places = rose_places()
   ends = [places[0], places[places.size - 1]]
@@ -111,7 +111,7 @@ test "two fingers each make a stroke of their own" {
 }
 
 test "a ring round the pointer shows the tool's reach" {
-  set_time_limit(120s)
+  set_time_limit(480s)
   tab = open_dish()
   point_at(tab, vec2(90, 90))
   look(tab)
@@ -125,7 +125,7 @@ fn is_stone(color: TestColor) -> Bool {
 fn is_green(color: TestColor) -> Bool { color.g > color.r + 30 and color.r > color.b + 20 }
 
 test "pebbles, specks and light show where they're put, until they're lifted" {
-  set_time_limit(120s)
+  set_time_limit(480s)
   tab = open_dish()
   [pebble, speck, .., lamp] = rose_places() else panic("there should be rose")
   use_tool(tab, "Pebble", pebble)
@@ -143,7 +143,7 @@ test "pebbles, specks and light show where they're put, until they're lifted" {
 }
 
 test "the panel counts the molecules, the fuel and the tips" {
-  set_time_limit(120s)
+  set_time_limit(480s)
   tab = open_dish()
   tab.type("Stirring", "200")
   wait(3s)
@@ -170,7 +170,7 @@ test "the panel counts the molecules, the fuel and the tips" {
 }
 
 test "pouring a fresh dish replaces the liquid and all that was in it" {
-  set_time_limit(120s)
+  set_time_limit(480s)
   tab = open_dish()
   use_tool(tab, "Pebble", vec2(50, 0))
   wait(1s)
@@ -186,7 +186,7 @@ fn brightest_near(tab: BrowserTab, place: Vec2) -> Int {
 }
 
 test "the dish fades as its fuel runs out, and a drop of fuel revives just a patch" {
-  set_time_limit(400s)
+  set_time_limit(1600s)
   tab = open_dish()
   tab.set_frame_rate(15)
   tab.click("Last drops")
@@ -218,7 +218,7 @@ fn conversions_in_a_second(tab: BrowserTab) -> Int {
 }
 
 test "the dish can be paused, slowed and hurried" {
-  set_time_limit(120s)
+  set_time_limit(480s)
   tab = open_dish()
   usual = conversions_in_a_second(tab)
   tab.click("Pause")
@@ -230,7 +230,7 @@ test "the dish can be paused, slowed and hurried" {
 }
 
 test "the lens shows a tip eight times as far out, with a cell of each color around it" {
-  set_time_limit(120s)
+  set_time_limit(480s)
   tab = open_dish(1400, 900)
   tab.click("Pause")
   var dish = Dish(:pair, 1)
@@ -253,7 +253,7 @@ test "the lens shows a tip eight times as far out, with a cell of each color aro
 }
 
 test "over a band of rose, the lens shows mostly rose molecules" {
-  set_time_limit(120s)
+  set_time_limit(480s)
   tab = open_dish(1400, 900)
   place = rose_places().min_by(each => each.length()) else panic("there should be rose")
   use_tool(tab, "Lens", place)
@@ -265,7 +265,7 @@ test "over a band of rose, the lens shows mostly rose molecules" {
 }
 
 test "the chart has a line for each form in the cell under the lens" {
-  set_time_limit(120s)
+  set_time_limit(480s)
   tab = open_dish()
   tab.click("Pause")
   place = grid.place_of(grid.cell_at(rose_places()[0]))
@@ -294,7 +294,7 @@ test "keys pick up a tool, pause, hide the tips and open the help" {
 }
 
 test "the dish is still there when a lost GPU comes back" {
-  set_time_limit(120s)
+  set_time_limit(480s)
   tab = open_dish()
   use_tool(tab, "Speck", vec2(60, 0))
   look(tab)

@@ -8,6 +8,7 @@ fn Dish.cell_at(self, place: Vec2) -> Cell { @liquid.cells[grid.cell_at(place)] 
 fn Dish.color_at(self, place: Vec2) -> Form { @cell_at(place).color() }
 
 test "passing waves take a place through the colors in order" {
+  set_time_limit(120s)
   var dish = Dish(:pair, 1), changes = 0
   for _ in 0..140 {
     before = dish.color_at(vec2(-60, 20))
@@ -40,6 +41,7 @@ fn straight_front(fuel: Count = cell.full_fuel) -> Dish {
 const across_the_front = Stroke { tool: :cut, from: vec2(-20, 0), to: vec2(20, 0) }
 
 test "a stroke breaks a front into a pair of spirals that turn opposite ways, and last" {
+  set_time_limit(120s)
   var dish = straight_front()
   expect dish.marks().is_empty()
   dish.apply(across_the_front)
@@ -100,6 +102,7 @@ test "without fuel, not even a cut converts anything" {
 }
 
 test "the current carries the tips along, and piles no liquid up" {
+  set_time_limit(120s)
   var dish = Dish(:pair, 1)
   dish.run(1)
   before = dish.marks()
@@ -112,6 +115,7 @@ test "the current carries the tips along, and piles no liquid up" {
 }
 
 test "in still liquid a tip stays on a small circle" {
+  set_time_limit(120s)
   var dish = Dish(:pair, 1)
   dish.stir(0)
   dish.run(3)
@@ -122,6 +126,7 @@ test "in still liquid a tip stays on a small circle" {
 }
 
 test "each recipe settles into the spirals that it was poured with" {
+  set_time_limit(120s)
   (recipe, spirals) = each((Recipe.rings, 0), (:single, 1), (:gaps, 0), (:storm, 16))
   var dish = Dish(recipe, 1)
   dish.run(4)
@@ -129,6 +134,7 @@ test "each recipe settles into the spirals that it was poured with" {
 }
 
 test "a stroke that takes half a second makes a pair too" {
+  set_time_limit(120s)
   way = each(1, -1)
   var dish = straight_front()
   for k in -15..15 {
@@ -141,6 +147,7 @@ test "a stroke that takes half a second makes a pair too" {
 }
 
 test "a spiral goes on turning around a pebble that's dropped on its tip" {
+  set_time_limit(120s)
   var dish = Dish(:single, 1)
   dish.press(:pebble, vec2(0, 0))
   dish.run(6)
@@ -150,6 +157,7 @@ test "a spiral goes on turning around a pebble that's dropped on its tip" {
 }
 
 test "a dish stands up to a class that uses every tool everywhere, at full stirring" {
+  set_time_limit(120s)
   var dish = Dish(:storm, 7), luck = random.new(7)
   dish.stir(2.5)
   for _ in 0..200 {
