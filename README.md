@@ -1,6 +1,6 @@
 # Spirals in a Dish
 
-An oscillating reaction in a glass dish, written in Stet and drawn by WebGPU. One substance has three forms: gold converts blue, rose converts gold, and blue converts rose. Molecules hop between 33,397 hexagonal cells, so the colors travel as waves. Each spiral's tip is marked, and leaves a looping path as slow eddies carry it along. After six or seven minutes the fuel runs out, and the dish fades.
+An oscillating reaction in a glass dish, written in Stet and drawn by WebGPU. One substance has three forms: gold converts blue, rose converts gold, and blue converts rose. Molecules hop between 33,397 hexagonal cells, so the colors travel as waves. Each spiral's tip is marked, and leaves a looping path as slow eddies carry it along. Now and then an eddy tears a wave, and makes new spirals. After six or seven minutes the fuel runs out, and the dish fades.
 
     stet run     # serves it at http://127.0.0.1:8080, for a browser that has WebGPU
     stet prove
@@ -34,7 +34,7 @@ These are only tested:
 - The current carries the tips, and piles no liquid up. Each path follows its own tip.
 - All that's on the page: the waves, marks, paths, pebbles, specks, light, lens, chart and figures, and the fading.
 
-It has only been run on Chromium's software GPU, so its frame rate on a real one is unknown. A step takes about 3 ms of one core, and there are 60 in a second.
+It has only been run on Chromium's software GPU, so its frame rate on a real one is unknown. A step took 3 to 6 ms of one core, and there are 60 in a second.
 
 ## The code
 
