@@ -63,7 +63,10 @@ export fn Dish.apply(edit self, stroke: Stroke) {
   match stroke.tool {
     :cut => for at in @liquid_under(stroke) { @liquid.quench(at) }
     :lamp => @put(:lamp, stroke.to, stroke.tool.reach)
-    :pebble => @lay_pebbles(stroke)
+    :pebble => {
+      @props.lay_wall(stroke.from, stroke.to, stroke.tool.reach)
+      @needs_survey = true
+    }
     :speck => @put(:speck, stroke.to, stroke.tool.reach)
     :fuel => @add_fuel(stroke)
     :lens => {}
@@ -85,15 +88,6 @@ fn Dish.add_fuel(edit self, stroke: Stroke) {
 fn Dish.put(edit self, kind: Kind, at: Vec2, radius: F32) {
   @props.add(Prop { kind, at, radius })
   @needs_survey = true
-}
-
-// This offers a pebble at each cell along the stroke, and those that have room are kept.
-fn Dish.lay_pebbles(edit self, stroke: Stroke) {
-  offers = (stroke.to - stroke.from).length().to_int_clamped(1, 1000)
-  for k in 0..=offers {
-    at = stroke.from.mix(stroke.to, F32(k) / F32(offers))
-    @put(:pebble, at, stroke.tool.reach * (0.85 + 0.3 * shading.random(grid.cell_at(at))))
-  }
 }
 
 fn Dish.liquid_under(self, stroke: Stroke) -> List<grid.Index> {

@@ -1,3 +1,4 @@
+import math { tau }
 import random
 import shading { Vec2, vec2 }
 import ./cell { Count, Form }
@@ -85,6 +86,102 @@ test "a quick drag lays a wall of pebbles that a front can't cross, until it's l
     .filled_by(100, y => dish.cell_at(vec2(16, F32(y - 50))))
     .count(beyond => beyond.gold > far_gold + 100)
   expect crossed == if is_lifted { 100 } else { 0 }
+}
+
+// Moves the pointer from one place to another in this many strokes.
+fn Dish.drag(edit self, tool: Tool, from: Vec2, to: Vec2, moves: Int = 1) {
+  places = List.filled_by(moves + 1, k => from.mix(to, F32(k) / F32(moves)))
+  for k in 0..moves { @apply(Stroke { tool, from: places[k], to: places[k + 1] }) }
+}
+
+// Whether two open neighbors lie on opposite sides of a border, so that molecules can hop across.
+fn Dish.leaks(edit self, is_inside: fn(Vec2) -> Bool) -> Bool {
+  @advance(0)
+  for at, site in @sites {
+    if not site.is_open or not is_inside(grid.place_of(at)) { continue }
+    for step in grid.around {
+      if @sites[at + step].is_open and not is_inside(grid.place_of(at + step)) { return true }
+    }
+  }
+
+  false
+}
+
+fn Dish.leaks_across(edit self, from: Vec2, to: Vec2) -> Bool {
+  @leaks(place => (to - from).cross(place - from) > 0)
+}
+
+test "a slanting wall meets the glass, so a speck on one side changes nothing on the other" {
+  set_time_limit(120s)
+  (from, to) = (vec2(95.8, 45.7), vec2(-106, -4.8))
+  far_side =
+    grid.cells_near(vec2(0, 0), 100).filter(at => (to - from).cross(grid.place_of(at) - from) > 0)
+  [plain, specked] = [false, true].map(has_speck => {
+    var dish = Dish(:single, 1)
+    dish.drag(:pebble, from, to)
+
+    // It's near the wall's end, but too far off to reach over the wall by itself.
+    if has_speck { dish.press(:speck, vec2(-90, 14)) }
+    dish.run(3)
+    dish.liquid.cells
+  }) else panic("there are two")
+
+  expect plain != specked
+  expect far_side.count(at => plain[at] != specked[at]) == 0
+}
+
+test "a wall from rim to rim has no gap, at any angle and however fast it's dragged" {
+  set_time_limit(120s)
+  moves = each(1, 150)
+  var dish = Dish(:single, 1), leaky = List<Int>()
+  for k in 0..180 {
+    along = shading.direction(F32(k) * tau / 180)
+    middle = vec2(-along.y, along.x) * (shading.random(k) * 190 - 95)
+    (from, to) = (middle - along * 110, middle + along * 110)
+    dish.drag(:pebble, from, to, moves: moves)
+    if dish.leaks_across(from, to) { leaky.push(k) }
+    dish.drag(:lift, from, to)
+    expect dish.placed().is_empty()
+  }
+
+  expect leaky == []
+}
+
+test "a wall has no gap where it meets a pebble that was there already" {
+  set_time_limit(120s)
+  (from, to) = (vec2(-110, 3), vec2(110, 3))
+  var leaky = List<Int>()
+  for k in 0..24 {
+    var dish = Dish(:single, 1)
+    dish.press(:pebble, vec2(F32(k), F32(k % 3) * 2))
+    dish.press(:pebble, vec2(93, 3))
+    expect dish.leaks_across(from, to)
+    dish.drag(:pebble, from, to)
+    if dish.leaks_across(from, to) { leaky.push(k) }
+  }
+
+  expect leaky == []
+}
+
+test "a ring of pebbles has no gap where it ends" {
+  set_time_limit(120s)
+  var leaky = List<Int>()
+  for radius in 20..44 {
+    var dish = Dish(:single, 1)
+    ring = List.filled_by(121, k => shading.direction(F32(k) * tau / 120) * F32(radius))
+    for k in 0..120 { dish.drag(:pebble, ring[k], ring[k + 1]) }
+    if dish.leaks(place => place.length() < F32(radius)) { leaky.push(radius) }
+  }
+
+  expect leaky == []
+}
+
+test "a press drops one pebble where it's made, and none on that one or beyond the glass" {
+  var dish = Dish(:single, 1)
+  place = each(vec2(0.5, 0.29), vec2(-40.2, 17.7), vec2(0, -95.9))
+  for at in [place, place + 1, vec2(98, 0)] { dish.press(:pebble, at) }
+  [pebble] = dish.placed() else panic("there should be one pebble")
+  expect (pebble.at - place).length() < 1
 }
 
 test "a speck flashes before the liquid around it" {

@@ -34,11 +34,33 @@ pub fn Props.add(edit self, prop: Prop) {
   _ = @all.remove(oldest)
 }
 
-// Pebbles may overlap by half, so that a row of them makes a wall with no gaps.
+// A pebble keeps others only from the ground that it covers, or a wall would have a gap beside it.
 fn crowds(placed: Prop, added: Prop) -> Bool {
-  placed.kind == added.kind
-    and added.kind != :lamp
-    and (placed.at - added.at).length() < placed.radius * 1.2
+  match added.kind {
+    :pebble => placed.is_pebble_over(added.at)
+    :speck => placed.kind == :speck and (placed.at - added.at).length() < placed.radius * 1.2
+    :lamp => false
+  }
+}
+
+fn Prop.is_pebble_over(self, place: Vec2) -> Bool {
+  @kind == :pebble and (place - @at).length() < @radius
+}
+
+// Puts pebbles of about this radius over all the cells along a line. Whatever hops across the line
+// starts or lands within half a cell of it, so that leaves no gap.
+pub fn Props.lay_wall(edit self, from: Vec2, to: Vec2, radius: F32) {
+  ahead = (to - from).normalize_or_zero() * 2
+  for at in grid.cells_along(from, to, 1).sorted_by(each => (grid.place_of(each) - from).length()) {
+    place = grid.place_of(at)
+    if @all.any(prop => prop.is_pebble_over(place)) { continue }
+    pebble = Prop { kind: :pebble, at: place, radius: radius * (0.85 + 0.3 * shading.random(at)) }
+
+    // Dropping it a little ahead spaces the wall out. If there's no room there, it goes on the
+    // cell.
+    @add(Prop { ..pebble, at: place + ahead })
+    @add(pebble)
+  }
 }
 
 // Takes away whatever comes within reach of the line from one place to another.
