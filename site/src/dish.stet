@@ -38,7 +38,7 @@ export fn Dish.advance(edit self, steps: Size) {
   claim @found == tips.find(@liquid.cells, @sites)
   claim @marks().size == @found.size
 
-  if replace(edit @needs_survey, false) { @survey() }
+  if @needs_survey { @survey() }
   for _ in 0..steps {
     @liquid.hop(@sites, edit @dice)
     @liquid.react(@sites, edit @dice)
@@ -52,7 +52,10 @@ export fn Dish.advance(edit self, steps: Size) {
   @trails.follow(@found.map(tip => Mark { at: tip.place(@liquid.cells), spin: tip.spin }), @age)
 }
 
-fn Dish.survey(edit self) { @sites = @props.survey(F32(@seconds()), stirring: @stirring) }
+fn Dish.survey(edit self) {
+  @sites = @props.survey(F32(@seconds()), stirring: @stirring)
+  @needs_survey = false
+}
 
 // Sets the strength of the current, where 1.0 is its usual one.
 export fn Dish.stir(edit self, stirring: F32) {
@@ -90,7 +93,9 @@ fn Dish.put(edit self, kind: Kind, at: Vec2, radius: F32) {
   @needs_survey = true
 }
 
-fn Dish.liquid_under(self, stroke: Stroke) -> List<grid.Index> {
+fn Dish.liquid_under(edit self, stroke: Stroke) -> List<grid.Index> {
+  // An earlier stroke in this frame may have dropped a pebble, or lifted one.
+  if @needs_survey { @survey() }
   grid.cells_along(stroke.from, stroke.to, stroke.tool.reach).filter(at => @sites[at].is_open)
 }
 

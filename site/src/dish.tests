@@ -184,6 +184,30 @@ test "a press drops one pebble where it's made, and none on that one or beyond t
   expect (pebble.at - place).length() < 1
 }
 
+// Each tool would change the cells at this place, which is in the gold front.
+const in_the_front = vec2(0, 0)
+
+test "a cut or a drop of fuel leaves the liquid under a pebble alone, even in the same frame" {
+  (tool, is_same_frame) = (each(Tool.cut, :fuel), each(false, true))
+  var dish = straight_front(fuel: 1_000_000)
+  before = copy dish.liquid.cells
+  dish.press(:pebble, in_the_front)
+  if not is_same_frame { dish.advance(0) }
+  dish.press(tool, in_the_front)
+  expect grid.cells_near(in_the_front, 5).all(at => dish.liquid.cells[at] == before[at])
+  expect grid.cells_near(in_the_front, 9).any(at => dish.liquid.cells[at] != before[at])
+}
+
+test "a cut or a drop of fuel reaches the liquid that a pebble was just lifted from" {
+  var dish = straight_front(fuel: 1_000_000)
+  dish.press(:pebble, in_the_front)
+  dish.advance(0)
+  before = dish.cell_at(in_the_front)
+  dish.press(:lift, in_the_front)
+  dish.press(each(Tool.cut, :fuel), in_the_front)
+  expect dish.cell_at(in_the_front) != before
+}
+
 test "a speck flashes before the liquid around it" {
   var dish = straight_front()
   dish.press(:speck, vec2(60, 0))
