@@ -21,12 +21,33 @@ const speck_boost: F32 = 0.85
 // The current dies away over this many cells as it nears a pebble.
 const sheltered = 45
 
+// `all` has the oldest first.
 pub type Props { pub readonly all: List<Prop> = [] }
+  claim how_many(@all, :pebble) <= 200 and how_many(@all, :speck) <= 12
+  claim how_many(@all, :lamp) <= 1
+
+spec fn how_many(props: [Prop], kind: Kind) -> Int { props.count(prop => prop.kind == kind) }
 
 pub fn Props.new() -> Props { Props {} }
 
 // Nothing can be put outside the dish, or on top of a pebble or a speck of its own kind.
 pub fn Props.add(edit self, prop: Prop) {
+  spec before = old @all
+  spec is_refused = prop.at.length() >= grid.radius or before.any(other => crowds(other, prop))
+  spec is_full = how_many(before, prop.kind) == prop.kind.most
+
+  claim if is_refused { identical(@all, before) }
+  claim if not is_refused and not is_full { identical(@all, before + [prop]) }
+
+  // The oldest of its kind makes room, and nothing else goes.
+  claim if not is_refused and is_full {
+    any k in 0..before.size {
+      before[k].kind == prop.kind
+        and before[..k].all(earlier => earlier.kind != prop.kind)
+        and identical(@all, before[..k] + before[k + 1..] + [prop])
+    }
+  }
+
   if prop.at.length() >= grid.radius or @all.any(other => crowds(other, prop)) { return }
   @all.push(prop)
   if @all.count(other => other.kind == prop.kind) <= prop.kind.most { return }

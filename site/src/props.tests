@@ -39,6 +39,27 @@ test "there's one lamp, which moves however little it's asked to" {
   expect props.all.map(prop => (prop.kind, prop.at.x)) == [(:pebble, 0), (:lamp, 1)]
 }
 
+test "past 200 pebbles or 12 specks, the oldest of that kind goes" {
+  (kind, most) = each((Kind.pebble, 200), (:speck, 12))
+  lamp = Prop { kind: :lamp, at: vec2(0, 0), radius: 10 }
+  added = List.filled_by(most + 2, k => Prop { kind, at: vec2(F32(k) / 4, 0), radius: 0.1 })
+  var props = Props()
+  props.add(lamp)
+  for prop in added[..most] { props.add(prop) }
+  expect props.all[0] == lamp and props.all[1..] == added[..most]
+
+  for prop in added[most..] { props.add(prop) }
+  expect props.all[0] == lamp and props.all[1..] == added[2..]
+}
+
+test "a speck keeps other specks away, but not a pebble or the light" {
+  var props = Props()
+  for x in [0, 11, 13] { props.put(:speck, F32(x)) }
+  for kind in [Kind.lamp, :pebble] { props.put(kind, 0) }
+  expect props.all.map(prop => (prop.kind, prop.at.x))
+    == [(:speck, 0), (:speck, 13), (:lamp, 0), (:pebble, 0)]
+}
+
 test "a pebble isn't put on another, or outside the dish" {
   var props = Props()
   for x in [0, 5, 13, 97] { props.put(:pebble, F32(x)) }
