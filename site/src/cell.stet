@@ -62,6 +62,23 @@ pub spec fn is_paid_for(before: Cell, after: Cell) -> Bool {
   }
 }
 
+// Whether all that has happened to a cell is that each form has converted this many molecules of its
+// own prey, at a unit of fuel for each.
+pub spec fn has_converted(before: Cell, after: Cell, gold: Int, rose: Int, blue: Int) -> Bool {
+  after.gold == before.gold + gold - rose
+    and after.rose == before.rose + rose - blue
+    and after.blue == before.blue + blue - gold
+    and after.fuel == before.fuel - (gold + rose + blue)
+    and can_convert(before.gold, gold)
+    and can_convert(before.rose, rose)
+    and can_convert(before.blue, blue)
+}
+
+// No conversion runs backward, and a form that isn't there converts nothing.
+spec fn can_convert(present: Int, converted: Int) -> Bool {
+  converted == 0 or (converted > 0 and present > 0)
+}
+
 // Has a form convert up to `wanted` molecules of its prey, and returns how many it did convert.
 pub inline fn Cell.convert(edit self, form: Form, wanted: Count) -> Count {
   spec before = old self

@@ -2,7 +2,7 @@
 // hold whatever a student does.
 import ./cell { Cell, Count, Form, Hops, exchange, is_paid_for }
 import ./grid { Index, around }
-import ./reaction
+import ./reaction { has_same_forms, is_quenched, is_step }
 
 pub const molecule_count = grid.cells_in_dish * cell.molecules_at_first
 
@@ -33,6 +33,11 @@ spec fn have_same_totals(a: [Cell], b: [Cell]) -> Bool {
     and fuel_in(a) == fuel_in(b)
 }
 
+spec fn has_reacted(before: Cell, after: Cell, pace: F64) -> Bool {
+  has_same_forms(before, after)
+    and any luck: F64 { 0.0 <= luck < 1.0 and is_step(before, after, pace, luck) }
+}
+
 pub fn Liquid.new(take cells: List<Cell>) -> Liquid {
   require cells.size == grid.size, cells.sum(Cell.molecules) == molecule_count
 
@@ -43,6 +48,15 @@ pub fn Liquid.new(take cells: List<Cell>) -> Liquid {
 pub fn Liquid.react(edit self, sites: [Site], edit dice: u32) {
   require sites.size == grid.size
   claim every at in 0..grid.size { is_paid_for((old @cells)[at], @cells[at]) }
+
+  // Each open cell takes one step at its own pace, and no other cell changes.
+  claim every at, before in old @cells {
+    if sites[at].is_open {
+      has_reacted(before, @cells[at], sites[at].pace)
+    } else {
+      @cells[at] == before
+    }
+  }
 
   // A cell with no fuel doesn't change at all.
   claim every at, before in old @cells {
@@ -59,6 +73,8 @@ pub fn Liquid.react(edit self, sites: [Site], edit dice: u32) {
 // Turns a cell blue, as far as its fuel allows.
 pub fn Liquid.quench(edit self, at: Index) {
   claim every other in 0..grid.size { is_paid_for((old @cells)[other], @cells[other]) }
+  claim is_quenched((old @cells)[at], @cells[at])
+  claim every other, before in old @cells { other == at or @cells[other] == before }
 
   @conversions += reaction.quench(edit @cells[at])
 }

@@ -34,3 +34,16 @@ test "quenching takes gold through rose to blue, and pays for both conversions" 
   expect quench(edit cell) == 11_000
   expect cell == Cell(survivors, survivors, fuel: full_fuel - 11_000)
 }
+
+test "in a step, each form converts its prey at its own rate, and pays for each molecule" {
+  // At half speed gold converts 113 molecules, rose 108 and blue 14.
+  var cell = Cell(5000, 3000, fuel: half_speed_fuel)
+  expect react(edit cell, 1.0, 0.0) == 235
+  expect cell == Cell(5000 + 113 - 108, 3000 + 108 - 14, fuel: half_speed_fuel - 235)
+}
+
+test "quenching stops at rose if the fuel runs out there" {
+  var cell = Cell(6000, 1000, fuel: 700)
+  expect quench(edit cell) == 700
+  expect cell == Cell(5300, 1700, fuel: 0)
+}
