@@ -62,8 +62,8 @@ pub spec fn is_paid_for(before: Cell, after: Cell) -> Bool {
   }
 }
 
-// Whether all that has happened to a cell is that each form has converted this many molecules of its
-// own prey, at a unit of fuel for each.
+// Whether all that has happened to a cell is that each form has converted this many molecules of
+// its own prey, at a unit of fuel for each.
 pub spec fn has_converted(before: Cell, after: Cell, gold: Int, rose: Int, blue: Int) -> Bool {
   after.gold == before.gold + gold - rose
     and after.rose == before.rose + rose - blue
@@ -128,6 +128,12 @@ inline fn move(edit from: Count, edit to: Count, wanted: Int) {
   moved = max(min(wanted, from), -to)
   from -= moved
   to += moved
+}
+
+// Whether a cell has the same molecules, has lost no fuel, and hasn't been filled past full.
+pub spec fn is_refueled(before: Cell, after: Cell) -> Bool {
+  after == Cell { ..before, fuel: after.fuel }
+    and before.fuel <= after.fuel <= max(before.fuel, full_fuel)
 }
 
 // Adds up to `wanted` units of fuel, stopping when the cell is full, and returns how many it added.

@@ -1,8 +1,8 @@
 // The dish as a whole. The page runs this module as Wasm, and only holds a handle to a Dish.
 import shading { Vec2, rgba }
-import ./cell { Cell, Form, full_fuel, molecules_at_first }
+import ./cell { Cell, Form, full_fuel, has_converted, is_refueled, molecules_at_first }
 import ./grid
-import ./liquid { Liquid, Site }
+import ./liquid { Liquid, Site, are_totals_paid_for, fuel_in }
 import ./props { Kind, Prop, Props }
 import ./reaction
 import ./readings { Readings, measure }
@@ -26,6 +26,13 @@ pub unique type Dish {
   age: Int = 0,
   dice: u32,
 }
+  // Only a stroke adds fuel, and `apply` says which.
+  claim every method except [apply, add_fuel] {
+    @liquid.fuel_poured == old @liquid.fuel_poured
+      and fuel_in(@liquid.cells) <= fuel_in(old @liquid.cells)
+  }
+  // Only time, a cut or a drop of fuel changes the liquid.
+  claim every method except [advance, apply, cut, add_fuel] { identical(@liquid, old @liquid) }
 
 export fn Dish.new(recipe: Recipe, seed: u32) -> Dish {
   props = recipe.props(seed)
@@ -37,6 +44,8 @@ export fn Dish.advance(edit self, steps: Size) {
   // The tips are those of the liquid as it is now, and there's one mark for each.
   claim @found == tips.find(@liquid.cells, @sites)
   claim @marks().size == @found.size
+
+  claim are_totals_paid_for(old @liquid.cells, @liquid.cells)
 
   if @needs_survey { @survey() }
   for _ in 0..steps {
@@ -63,8 +72,19 @@ export fn Dish.stir(edit self, stirring: F32) {
 }
 
 export fn Dish.apply(edit self, stroke: Stroke) {
+  // Only the Fuel tool adds fuel, only a cut converts, and the other tools change no cell.
+  claim stroke.tool == :fuel or @liquid.fuel_poured == old @liquid.fuel_poured
+  claim stroke.tool == :cut or @liquid.conversions == old @liquid.conversions
+  claim every at, before in old @liquid.cells {
+    match stroke.tool {
+      :cut => is_cut(before, @liquid.cells[at])
+      :fuel => is_refueled(before, @liquid.cells[at])
+      else => @liquid.cells[at] == before
+    }
+  }
+
   match stroke.tool {
-    :cut => for at in @liquid_under(stroke) { @liquid.quench(at) }
+    :cut => @cut(stroke)
     :lamp => @put(:lamp, stroke.to, stroke.tool.reach)
     :pebble => {
       @props.lay_wall(stroke.from, stroke.to, stroke.tool.reach)
@@ -80,7 +100,21 @@ export fn Dish.apply(edit self, stroke: Stroke) {
   }
 }
 
+// Whether gold has only gone to rose and rose to blue, at a unit of fuel for each molecule.
+spec fn is_cut(before: Cell, after: Cell) -> Bool {
+  has_converted(before, after, 0, before.gold - after.gold, after.blue - before.blue)
+}
+
+fn Dish.cut(edit self, stroke: Stroke) {
+  claim every at, before in old @liquid.cells { is_cut(before, @liquid.cells[at]) }
+
+  for at in @liquid_under(stroke) { @liquid.quench(at) }
+}
+
 fn Dish.add_fuel(edit self, stroke: Stroke) {
+  claim @liquid.conversions == old @liquid.conversions
+  claim every at, before in old @liquid.cells { is_refueled(before, @liquid.cells[at]) }
+
   for at in @liquid_under(stroke) {
     distance = grid.distance_to_line(grid.place_of(at), stroke.from, stroke.to)
     share = shading.smoothstep(stroke.tool.reach, 0, distance)

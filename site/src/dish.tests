@@ -222,6 +222,25 @@ test "without fuel, not even a cut converts anything" {
   expect dish.picture() == before
 }
 
+test "a cut or a drag of fuel reaches all the cells that it passes, and no others" {
+  (tool, reach) = each((Tool.cut, F32(9)), (:fuel, 24))
+  (from, to) = (vec2(-30, 10), vec2(60, -70))
+  before = Cell(5000, 3000, fuel: 100_000)
+  var dish = Dish(:single, 1)
+  dish.liquid =
+    Liquid(List.filled_by(grid.size, at => if grid.is_in_dish(at) { before } else { cell.dry }))
+
+  dish.drag(tool, from, to)
+  for at in grid.cells_near(vec2(0, 0), 100) {
+    distance = grid.distance_to_line(grid.place_of(at), from, to)
+    if distance < reach - 0.1 { expect dish.liquid.cells[at] != before }
+    if distance >= reach { expect dish.liquid.cells[at] == before }
+  }
+
+  expect dish.cell_at(from)
+    == if tool == :cut { Cell(120, 120, fuel: 100_000 - 2 * 4880 - 2880) } else { Cell(5000, 3000) }
+}
+
 test "the current carries the tips along, and piles no liquid up" {
   set_time_limit(120s)
   var dish = Dish(:pair, 1)

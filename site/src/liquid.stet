@@ -1,6 +1,6 @@
 // All the liquid in the dish. Other modules can only change it through these methods, so its rules
 // hold whatever a student does.
-import ./cell { Cell, Count, Form, Hops, exchange, is_paid_for }
+import ./cell { Cell, Count, Form, Hops, exchange, is_paid_for, is_refueled }
 import ./grid { Index, around }
 import ./reaction { has_same_forms, is_quenched, is_step }
 
@@ -16,21 +16,30 @@ pub type Liquid {
   claim @cells.sum(Cell.molecules) == molecule_count
   // Each unit of fuel is still in the dish, or was spent on one conversion.
   claim fuel_in(@cells) + @conversions == @fuel_poured
+  claim every method except [refuel] { @fuel_poured == old @fuel_poured }
 
 // What a cell's surroundings are like. A cell that isn't open is beyond the rim or under a pebble.
 // `pace` scales the reaction. The current runs along the contours of `swirl`, as wind does along
 // those of a weather map, so it brings a cell as much as it takes away.
 pub data Site { is_open: Bool, pace: F32 = 1.0, swirl: i16 = 0 }
 
-spec fn fuel_in(cells: [Cell]) -> Int { cells.sum(each => each.fuel) }
+pub spec fn fuel_in(cells: [Cell]) -> Int { cells.sum(each => each.fuel) }
 
-spec fn count_in(cells: [Cell], form: Form) -> Int { cells.sum(each => each.count(form)) }
+pub spec fn count_in(cells: [Cell], form: Form) -> Int { cells.sum(each => each.count(form)) }
 
 spec fn have_same_totals(a: [Cell], b: [Cell]) -> Bool {
   count_in(a, :gold) == count_in(b, :gold)
     and count_in(a, :rose) == count_in(b, :rose)
     and count_in(a, :blue) == count_in(b, :blue)
     and fuel_in(a) == fuel_in(b)
+}
+
+// Whether a unit of fuel has gone for each molecule that any form's total has gained or lost.
+pub spec fn are_totals_paid_for(before: [Cell], after: [Cell]) -> Bool {
+  spent = fuel_in(before) - fuel_in(after)
+  (count_in(after, :gold) - count_in(before, :gold)).abs() <= spent
+    and (count_in(after, :rose) - count_in(before, :rose)).abs() <= spent
+    and (count_in(after, :blue) - count_in(before, :blue)).abs() <= spent
 }
 
 spec fn has_reacted(before: Cell, after: Cell, pace: F64) -> Bool {
@@ -48,6 +57,7 @@ pub fn Liquid.new(take cells: List<Cell>) -> Liquid {
 pub fn Liquid.react(edit self, sites: [Site], edit dice: u32) {
   require sites.size == grid.size
   claim every at in 0..grid.size { is_paid_for((old @cells)[at], @cells[at]) }
+  claim are_totals_paid_for(old @cells, @cells)
 
   // Each open cell takes one step at its own pace, and no other cell changes.
   claim every at, before in old @cells {
@@ -82,6 +92,8 @@ pub fn Liquid.quench(edit self, at: Index) {
 pub fn Liquid.refuel(edit self, at: Index, wanted: Count) {
   claim every form: Form { count_in(@cells, form) == count_in(old @cells, form) }
   claim @conversions == old @conversions
+  claim is_refueled((old @cells)[at], @cells[at])
+  claim every other, before in old @cells { other == at or @cells[other] == before }
 
   @fuel_poured += @cells[at].refuel(wanted)
 }
