@@ -3,7 +3,7 @@ import shading { Vec2, rgba }
 import ./cell { Cell, Form, full_fuel, has_converted, is_refueled, molecules_at_first }
 import ./grid
 import ./liquid { Liquid, Site, are_totals_paid_for, fuel_in }
-import ./props { Kind, Prop, Props }
+import ./props { Kind, Prop, Props, is_survey_of, leave_open }
 import ./reaction
 import ./readings { Readings, measure }
 import ./recipes { Recipe }
@@ -26,6 +26,9 @@ pub unique type Dish {
   age: Int = 0,
   dice: u32,
 }
+  claim @needs_survey or is_survey_of(@props.all, @sites)
+  // Nothing changes the liquid under a pebble, or puts any beyond the rim.
+  claim every method { keeps_shut_in(old @props.all, old @liquid, @liquid) }
   // Only a stroke adds fuel, and `apply` says which.
   claim every method except [apply, add_fuel] {
     @liquid.fuel_poured == old @liquid.fuel_poured
@@ -33,6 +36,10 @@ pub unique type Dish {
   }
   // Only time, a cut or a drop of fuel changes the liquid.
   claim every method except [advance, apply, cut, add_fuel] { identical(@liquid, old @liquid) }
+
+spec fn keeps_shut_in(props: [Prop], before: Liquid, after: Liquid) -> Bool {
+  every at in 0..grid.size { leave_open(props, at) or after.cells[at] == before.cells[at] }
+}
 
 export fn Dish.new(recipe: Recipe, seed: u32) -> Dish {
   props = recipe.props(seed)
@@ -49,6 +56,9 @@ export fn Dish.advance(edit self, steps: Size) {
 
   if @needs_survey { @survey() }
   for _ in 0..steps {
+    invariant identical(@props, old @props) and is_survey_of(@props.all, @sites)
+    invariant keeps_shut_in(@props.all, old @liquid, @liquid)
+
     @liquid.hop(@sites, edit @dice)
     @liquid.react(@sites, edit @dice)
     @age += 1

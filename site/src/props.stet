@@ -99,16 +99,34 @@ pub fn Prop.light_at(self, place: Vec2) -> F32 {
   smoothstep(@radius, @radius * 0.55, (place - @at).length())
 }
 
+spec fn Prop.closes(self, cell: Int) -> Bool {
+  @kind == :pebble and any near in grid.cells_near(@at, @radius) { near == cell }
+}
+
+// Whether a cell is inside the rim, and not under a pebble.
+pub spec fn leave_open(props: [Prop], cell: grid.Index) -> Bool {
+  grid.is_in_dish(cell) and every prop in props { not prop.closes(cell) }
+}
+
+pub spec fn is_survey_of(props: [Prop], sites: [Site]) -> Bool {
+  sites.size == grid.size
+    and every at in 0..grid.size { sites[at].is_open == leave_open(props, at) }
+}
+
 // Works out each cell's surroundings, with the current as it is at this time.
 pub fn Props.survey(self, seconds: F32, stirring: F32 = 1.0) -> List<Site> {
+  claim is_survey_of(@all, result)
+
   var sites = List.filled_by(grid.size, at => Site { is_open: grid.is_in_dish(at) })
-  for prop in @all {
-    for at in grid.cells_near(prop.at, prop.radius) {
-      prop.act_on(edit sites[at], grid.place_of(at))
-    }
+  for done, prop in @all {
+    invariant is_survey_of(@all[..done], sites)
+
+    prop.act_on(edit sites)
   }
 
   for at, steps in steps_to_a_pebble(sites) {
+    invariant is_survey_of(@all, sites)
+
     if not sites[at].is_open { continue }
     exposure = saturate(F32(steps - 1) / (sheltered - 1))
     sites[at].swirl = current.swirl_at(grid.place_of(at), seconds, exposure * stirring)
@@ -117,12 +135,19 @@ pub fn Props.survey(self, seconds: F32, stirring: F32 = 1.0) -> List<Site> {
   sites
 }
 
-fn Prop.act_on(self, edit site: Site, place: Vec2) {
-  match @kind {
-    :pebble => site.is_open = false
-    :speck =>
-      site.pace *= 1 + speck_boost * (1 - (place - @at).length_squared() / (@radius * @radius))
-    :lamp => site.pace *= shading.mix(1, pace_in_light, @light_at(place))
+fn Prop.act_on(self, edit sites: List<Site>) {
+  claim sites.size == old sites.size
+  claim every at, before in old sites { sites[at].is_open == (before.is_open and not @closes(at)) }
+
+  for at in grid.cells_near(@at, @radius) {
+    edit site = sites[at]
+    place = grid.place_of(at)
+    match @kind {
+      :pebble => site.is_open = false
+      :speck =>
+        site.pace *= 1 + speck_boost * (1 - (place - @at).length_squared() / (@radius * @radius))
+      :lamp => site.pace *= shading.mix(1, pace_in_light, @light_at(place))
+    }
   }
 }
 

@@ -12,6 +12,17 @@ test "a pebble closes the cells under it, and no others" {
   expect not props.site_at(11).is_open and props.site_at(9).is_open
 }
 
+test "wherever a pebble is, the open cells are those in the dish and outside it" (x: i8, y: i8) {
+  set_time_limit(120s)
+  center = vec2(F32(x), F32(y)) * 0.53
+  var props = Props()
+  props.put(:pebble, center.x, y: center.y)
+  for at, site in props.survey(0) {
+    place = grid.place_of(at)
+    expect site.is_open == (place.length() < 95.999 and (place - center).length() >= 10)
+  }
+}
+
 test "a lamp slows the cells under it, and a speck quickens those around it" {
   var props = Props()
   props.put(:lamp, -30)
