@@ -176,6 +176,17 @@ test "a ring of pebbles has no gap where it ends" {
   expect leaky == []
 }
 
+test "in a dish that's full of pebbles, the oldest wall goes to make a whole new one" {
+  var dish = Dish(:single, 1)
+  for row in -6..=6 {
+    dish.drag(:pebble, vec2(-110, F32(row) * 14), vec2(110, F32(row) * 14))
+  }
+
+  expect dish.placed().size == 200
+  expect dish.leaks_across(vec2(-110, -84), vec2(110, -84))
+  expect not dish.leaks_across(vec2(-110, 84), vec2(110, 84))
+}
+
 test "a press drops one pebble where it's made, and none on that one or beyond the glass" {
   var dish = Dish(:single, 1)
   place = each(vec2(0.5, 0.29), vec2(-40.2, 17.7), vec2(0, -95.9))

@@ -68,20 +68,46 @@ fn Prop.is_pebble_over(self, place: Vec2) -> Bool {
   @kind == :pebble and (place - @at).length() < @radius
 }
 
+spec fn is_covered(props: [Prop], cell: grid.Index) -> Bool {
+  any prop in props { prop.is_pebble_over(grid.place_of(cell)) }
+}
+
+// With 200 in the dish, an old pebble that a new wall leans on may have gone to make room.
+pub spec fn has_wall_or_is_full(props: [Prop], from: Vec2, to: Vec2) -> Bool {
+  how_many(props, :pebble) == 200
+    or every at in grid.cells_along(from, to, 1) { is_covered(props, at) }
+}
+
 // Puts pebbles of about this radius over all the cells along a line. Whatever hops across the line
 // starts or lands within half a cell of it, so that leaves no gap.
 pub fn Props.lay_wall(edit self, from: Vec2, to: Vec2, radius: F32) {
-  ahead = (to - from).normalize_or_zero() * 2
-  for at in grid.cells_along(from, to, 1).sorted_by(each => (grid.place_of(each) - from).length()) {
-    place = grid.place_of(at)
-    if @all.any(prop => prop.is_pebble_over(place)) { continue }
-    pebble = Prop { kind: :pebble, at: place, radius: radius * (0.85 + 0.3 * shading.random(at)) }
+  require 1 <= radius <= grid.radius
+  claim has_wall_or_is_full(@all, from, to)
 
-    // Dropping it a little ahead spaces the wall out. If there's no room there, it goes on the
-    // cell.
-    @add(Prop { ..pebble, at: place + ahead })
-    @add(pebble)
+  track = grid.cells_along(from, to, 1).sorted_by(at => (grid.place_of(at) - from).length())
+  for done, at in track {
+    invariant how_many(@all, :pebble) == 200 or every k in 0..done { is_covered(@all, track[k]) }
+
+    @cover(at, (to - from).normalize_or_zero(), radius)
   }
+}
+
+fn Props.cover(edit self, cell: grid.Index, heading: Vec2, radius: F32) {
+  require grid.is_in_dish(cell), 1 <= radius <= grid.radius
+  claim is_covered(@all, cell)
+  claim how_many(@all, :pebble) >= how_many(old @all, :pebble)
+  claim how_many(@all, :pebble) == 200
+    or (@all.size >= old @all.size and identical(@all[..old @all.size], old @all))
+
+  place = grid.place_of(cell)
+  if @all.any(prop => prop.is_pebble_over(place)) { return }
+  pebble = Prop { kind: :pebble, at: place, radius: radius * (0.85 + 0.3 * shading.random(cell)) }
+  prove place.length() < grid.radius
+  prove (place - place).length() < 0.5 and pebble.radius > 0.5
+
+  // Dropping it a little ahead spaces the wall out. With no room there, it goes on the cell itself.
+  @add(Prop { ..pebble, at: place + heading * 2 })
+  @add(pebble)
 }
 
 // Takes away whatever comes within reach of the line from one place to another.
