@@ -46,11 +46,24 @@ export fn Dish.new(recipe: Recipe, seed: u32) -> Dish {
   Dish { liquid: recipe.liquid(seed), sites: props.survey(0), props, dice: seed }
 }
 
+spec fn is_mark_of(mark: Mark, tip: Tip, cells: [Cell], sites: [Site]) -> Bool {
+  require cells.size == grid.size, sites.size == grid.size
+
+  mark.spin == tip.spin
+    and identical(mark.at, tip.place(cells))
+    and (mark.at - tip.corner.place()).length() < 1.001
+    and tip.corner.is_real()
+    and tips.makes_full_cycle(cells, sites, tip)
+}
+
 // The tips are found once, at the end, so a caller should take just a few steps at a time.
 export fn Dish.advance(edit self, steps: Size) {
   // The tips are those of the liquid as it is now, and there's one mark for each.
   claim @found == tips.find(@liquid.cells, @sites)
   claim @marks().size == @found.size
+
+  // Each mark has its own tip's spin and place, so it's beside a corner with a full cycle.
+  claim every k, mark in @marks() { is_mark_of(mark, @found[k], @liquid.cells, @sites) }
 
   claim are_totals_paid_for(old @liquid.cells, @liquid.cells)
 

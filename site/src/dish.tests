@@ -284,6 +284,24 @@ test "each recipe settles into the spirals that it was poured with" {
   expect dish.marks().size == spirals
 }
 
+test "each mark in a storm is beside three cells of three colors, and turns from rose to gold" {
+  var dish = Dish(:storm, 3)
+  dish.advance(20)
+  expect dish.marks().size == 16 and dish.corners().size == 16
+  for k, corner in dish.corners() {
+    [gold, rose, _] = Form.all.map(form => {
+      at = grid.cells_near(corner.at, 0.58)
+          .first_where(near => dish.liquid.cells[near].color() == form)
+        else panic("a color is missing")
+      grid.place_of(at) - corner.at
+    }) else panic("there are three")
+
+    mark = dish.marks()[k]
+    expect (mark.at - corner.at).length() < 1.001 and mark.spin == corner.spin
+    expect (mark.spin == :clockwise) == (rose.cross(gold) > 0)
+  }
+}
+
 test "a stroke that takes half a second makes a pair too" {
   set_time_limit(120s)
   way = each(1, -1)

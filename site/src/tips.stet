@@ -19,13 +19,22 @@ fn corner_of(at: Int, way: Int) -> Corner {
   Corner { first: at, second: at + around[way], third: at + around[way + 1] }
 }
 
-// Whether the three cells are all neighbors of each other.
-spec fn Corner.is_real(self) -> Bool {
-  around.has(@second - @first) and around.has(@third - @second) and around.has(@first - @third)
+// Whether the three cells are all neighbors of each other, and in clockwise order.
+pub spec fn Corner.is_real(self) -> Bool {
+  around.has(@third - @second) and around.has(@first - @third) and any way in 0..6 {
+    @second - @first == around[way] and @third - @first == around[(way + 1) % 6]
+  }
+}
+
+// Whether it's the same corner, whichever of its cells comes first.
+spec fn Corner.is_same_as(self, other: Corner) -> Bool {
+  other == self
+    or other == Corner { first: @second, second: @third, third: @first }
+    or other == Corner { first: @third, second: @first, third: @second }
 }
 
 // Whether each color at a corner has its prey just ahead of it, going round the way that it spins.
-spec fn makes_full_cycle(cells: [Cell], sites: [Site], tip: Tip) -> Bool {
+pub spec fn makes_full_cycle(cells: [Cell], sites: [Site], tip: Tip) -> Bool {
   require cells.size == grid.size, sites.size == grid.size
 
   Corner { first, second, third } = tip.corner
@@ -48,12 +57,30 @@ spec fn has_tips_of(at: Int, cells: [Cell], sites: [Site], tips: [Tip]) -> Bool 
   }
 }
 
+spec fn are_distinct(tips: [Tip]) -> Bool {
+  every later in 0..tips.size {
+    every earlier in 0..later { not tips[earlier].corner.is_same_as(tips[later].corner) }
+  }
+}
+
 pub fn find(cells: [Cell], sites: [Site]) -> List<Tip> {
   require cells.size == grid.size, sites.size == grid.size
 
   // A tip is found only where the colors make a full cycle, and wherever they do.
   claim every tip in result { tip.corner.is_real() and makes_full_cycle(cells, sites, tip) }
   claim every at in 0..grid.size - grid.side { has_tips_of(at, cells, sites, result) }
+
+  // This says "wherever" without trusting the search's own list of corners.
+  claim every tip: Tip {
+    if tip.corner.is_real() and makes_full_cycle(cells, sites, tip) {
+      any found in result {
+        found.spin == tip.spin and found.corner.is_same_as(tip.corner)
+      }
+    }
+  }
+
+  // No tip is counted twice.
+  claim are_distinct(result)
 
   // Nobody is shown a spiral in a dish that lacks one of the colors.
   claim every form: Form {
@@ -62,6 +89,13 @@ pub fn find(cells: [Cell], sites: [Site]) -> List<Tip> {
 
   var tips = List<Tip>()
   for at in 0..grid.size - grid.side {
+    invariant every tip in tips {
+      tip.corner.first < min(at, min(tip.corner.second, tip.corner.third))
+    }
+
+    invariant are_distinct(tips)
+    invariant every done in 0..at { has_tips_of(done, cells, sites, tips) }
+
     if not sites[at].is_open { continue }
     if tip_at(corner_of(at, 1), cells, sites) is some(tip) { tips.push(tip) }
     if tip_at(corner_of(at, 2), cells, sites) is some(tip) { tips.push(tip) }
@@ -88,15 +122,38 @@ const most_offset: F32 = 1.0
 // Where to mark a tip. It's the point at which the three forms would be level if the cells blended
 // into each other, so the mark glides from one corner to the next.
 pub fn Tip.place(self, cells: [Cell]) -> Vec2 {
+  claim (result - @corner.place()).length() < 1.001
+
   Corner { first, second, third } = @corner
   (a, b, c) = (lean(cells[first]), lean(cells[second]), lean(cells[third]))
   (at_a, at_b, at_c) = (grid.place_of(first), grid.place_of(second), grid.place_of(third))
   middle = @corner.place()
   area = (b - a).cross(c - a)
-  if area == 0 { return middle }
+  nudged(middle, (at_a * b.cross(c) + at_b * c.cross(a) + at_c * a.cross(b)) / area - middle)
+}
 
-  offset = (at_a * b.cross(c) + at_b * c.cross(a) + at_c * a.cross(b)) / area - middle
-  middle + offset * (most_offset / max(offset.length(), most_offset))
+fn nudged(middle: Vec2, offset: Vec2) -> Vec2 {
+  proved require middle.x.abs() <= 200, middle.y.abs() <= 200
+  claim (result - middle).length() < 1.001
+
+  // If the forms are level nowhere, the area is 0, and the offset is infinite or not a number.
+  if not (offset.x.abs() < 1e12 and offset.y.abs() < 1e12) { return middle }
+  nudge = offset * (most_offset / max(offset.length(), most_offset))
+  prove nudge.x * nudge.x + nudge.y * nudge.y <= 1.0001
+  prove nudge.x.abs() <= 1.001 and nudge.y.abs() <= 1.001
+  proof rounding_adds_little(middle, nudge)
+  middle + nudge
+}
+
+proof fn rounding_adds_little(middle: Vec2, nudge: Vec2) {
+  require middle.x.abs() <= 200, middle.y.abs() <= 200
+  require nudge.x.abs() <= 1.001, nudge.y.abs() <= 1.001
+  require nudge.x * nudge.x + nudge.y * nudge.y <= 1.0001
+  claim (middle + nudge - middle).length() < 1.001
+
+  moved = middle + nudge - middle
+  prove (moved.x - nudge.x).abs() <= 0.0001 and (moved.y - nudge.y).abs() <= 0.0001
+  prove moved.length_squared() <= 1.001
 }
 
 // How far a cell is from having as much of each form.

@@ -47,3 +47,10 @@ test "a mark is within a cell's width of its corner" (a: (u8, u8), b: (u8, u8), 
   cells[grid.side] = Cell(Int(c.0) * 19, Int(c.1) * 19)
   expect (tip.place(cells) - tip.corner.place()).length() < 1.001
 }
+
+test "a mark is at its corner if the three forms are level nowhere" {
+  tip = Tip { corner: corner_of(0, 1), spin: :clockwise }
+  var cells = List.filled(grid.side + 1, Cell(5000, 1000))
+  cells[1] = each(Cell(5000, 1000), Cell(1000, 5000))
+  expect tip.place(cells) == tip.corner.place()
+}
