@@ -72,6 +72,19 @@ test "a mark's arrows point the way that its spiral turns" {
   }
 }
 
+test "a pebble that's dropped on a tip takes its mark away, even while the dish is paused" {
+  set_time_limit(480s)
+  tab = open_dish()
+  tab.click("Pause")
+  tab.click("One spiral")
+  look(tab)
+  expect ink_at(tab, vec2(0, 0)) == :clockwise
+  use_tool(tab, "Pebble", vec2(0, 0))
+  wait(300ms)
+  look(tab)
+  expect is_stone(color_at(tab, vec2(0, 0))) and tab.texts(css("#tips dd")) == ["0", "0"]
+}
+
 // Some places, well apart, at which the first dish has plenty of rose.
 fn rose_places() -> List<Vec2> {
   cells = Recipe.pair.liquid(1).cells

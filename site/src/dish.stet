@@ -161,7 +161,13 @@ fn Dish.liquid_under(edit self, stroke: Stroke) -> List<grid.Index> {
 
 export fn Dish.seconds(self) -> F64 { F64(@age) / steps_per_second }
 
-export fn Dish.readings(self) -> Readings { measure(@liquid, @sites, @marks()) }
+export fn Dish.readings(self) -> Readings {
+  claim result.gold + result.rose + result.blue == 333_970_000
+  claim result.fuel + result.conversions == @liquid.fuel_poured
+  claim result.clockwise + result.counterclockwise == @marks().size
+
+  measure(@liquid, @sites, @marks())
+}
 
 // How many molecules of each form the cell at a place has.
 export fn Dish.counts_at(self, place: Vec2) -> List<Int> {
@@ -172,7 +178,13 @@ export fn Dish.placed(self) -> List<Prop> { @props.all }
 
 export fn Dish.marks(self) -> List<Mark> { @trails.marks() }
 
+// The marks for the lens, which shows each tip at its very corner.
 export fn Dish.corners(self) -> List<Mark> {
+  claim result.size == @found.size
+  claim every k, mark in result {
+    mark.spin == @found[k].spin and identical(mark.at, @found[k].corner.place())
+  }
+
   @found.map(tip => Mark { at: tip.corner.place(), spin: tip.spin })
 }
 

@@ -60,6 +60,11 @@ task play {
   run while @screen is some(canvas)
   restart on @pourings
 
+  // A stroke can wipe out a tip or cover it, so no frame is drawn until the tips are found again.
+  claim before scene.draw {
+    after Dish.apply returned _ { Dish.advance returned _ }
+  }
+
   @watched = History()
   var dish = Dish(@recipe, @pourings)
   var pacer = Pacer {}, next_reading = 0.0

@@ -1,7 +1,7 @@
 // The figures that the page shows beside the dish.
 import ./cell { Cell, full_fuel }
 import ./grid
-import ./liquid { Liquid, Site, molecule_count }
+import ./liquid { Liquid, Site, count_in, fuel_in, molecule_count }
 import ./trails { Mark }
 
 const full_dish = grid.cells_in_dish * full_fuel
@@ -23,6 +23,12 @@ pub data Readings {
 pub fn measure(liquid: Liquid, sites: [Site], marks: [Mark]) -> Readings {
   claim result.gold + result.rose + result.blue == molecule_count
   claim result.fuel + result.conversions == liquid.fuel_poured
+  claim result.gold == count_in(liquid.cells, :gold)
+  claim result.rose == count_in(liquid.cells, :rose)
+  claim result.blue == count_in(liquid.cells, :blue)
+  claim result.fuel == fuel_in(liquid.cells)
+  claim result.clockwise == marks.count(mark => mark.spin == :clockwise)
+  claim result.clockwise + result.counterclockwise == marks.size
 
   var gold = 0, rose = 0, blue = 0, fuel = 0, usable_fuel = 0
   for done, cell in liquid.cells {
