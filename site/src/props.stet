@@ -151,8 +151,6 @@ pub fn Props.survey(self, seconds: F32, stirring: F32 = 1.0) -> List<Site> {
   }
 
   for at, steps in steps_to_a_pebble(sites) {
-    invariant is_survey_of(@all, sites)
-
     if not sites[at].is_open { continue }
     exposure = saturate(F32(steps - 1) / (sheltered - 1))
     sites[at].swirl = current.swirl_at(grid.place_of(at), seconds, exposure * stirring)

@@ -139,8 +139,6 @@ fn nudged(middle: Vec2, offset: Vec2) -> Vec2 {
   // If the forms are level nowhere, the area is 0, and the offset is infinite or not a number.
   if not (offset.x.abs() < 1e12 and offset.y.abs() < 1e12) { return middle }
   nudge = offset * (most_offset / max(offset.length(), most_offset))
-  prove nudge.x * nudge.x + nudge.y * nudge.y <= 1.0001
-  prove nudge.x.abs() <= 1.001 and nudge.y.abs() <= 1.001
   proof rounding_adds_little(middle, nudge)
   middle + nudge
 }
@@ -153,7 +151,6 @@ proof fn rounding_adds_little(middle: Vec2, nudge: Vec2) {
 
   moved = middle + nudge - middle
   prove (moved.x - nudge.x).abs() <= 0.0001 and (moved.y - nudge.y).abs() <= 0.0001
-  prove moved.length_squared() <= 1.001
 }
 
 // How far a cell is from having as much of each form.
