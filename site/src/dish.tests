@@ -187,6 +187,24 @@ test "in a dish that's full of pebbles, the oldest wall goes to make a whole new
   expect not dish.leaks_across(vec2(-110, 84), vec2(110, 84))
 }
 
+test "the wall in Two gaps is open at its two gaps, and nowhere else" {
+  dish = Dish(:gaps, 1)
+  open = grid.cells_along(vec2(-22, -110), vec2(-22, 110), 1)
+    .filter(at => dish.sites[at].is_open)
+    .map(at => grid.place_of(at).y)
+  expect open.all(y => 18 < y.abs() < 32)
+  expect open.any(y => y < 0) and open.any(y => y > 0)
+}
+
+test "the picture hides the liquid under a pebble, until that very pebble is lifted" {
+  (kept, lifted) = (vec2(0, 0), vec2(14, 0))
+  var dish = Dish(:single, 1)
+  for place in [kept, lifted] { dish.press(:pebble, place) }
+  dish.press(:lift, lifted)
+  dish.advance(0)
+  expect dish.picture()[grid.cell_at(kept)] == 0 and dish.picture()[grid.cell_at(lifted)] != 0
+}
+
 test "a press drops one pebble where it's made, and none on that one or beyond the glass" {
   var dish = Dish(:single, 1)
   place = each(vec2(0.5, 0.29), vec2(-40.2, 17.7), vec2(0, -95.9))
@@ -263,6 +281,16 @@ test "the current carries the tips along, and piles no liquid up" {
   for at in grid.cells_near(vec2(0, 0), 100) {
     expect 9800 < dish.liquid.cells[at].molecules() < 10_200
   }
+}
+
+test "the eddies shift as time passes, and stop as soon as the stirring does" {
+  var dish = Dish(:single, 1)
+  at_first = copy dish.sites
+  dish.run(1)
+  expect dish.sites != at_first
+  dish.stir(0)
+  dish.advance(0)
+  expect dish.sites.all(site => site.swirl == 0)
 }
 
 test "in still liquid a tip stays on a small circle" {

@@ -26,6 +26,14 @@ test "a sixteenth of a cell's molecules hop to each of its six neighbors" {
   expect around.all(step => liquid.cells[middle + step].gold == 100)
 }
 
+test "fuel spreads to the neighbors too" {
+  var liquid = gold_drop(0), dice: u32 = 1
+  liquid.refuel(middle, 3200)
+  liquid.hop(open_sites(), edit dice)
+  expect liquid.cells[middle].fuel == 2000
+  expect around.all(step => liquid.cells[middle + step].fuel == 200)
+}
+
 test "a current carries more molecules downstream than up" {
   var liquid = gold_drop(0), sites = open_sites(), dice: u32 = 1
   for at in 0..grid.size {
