@@ -58,13 +58,16 @@ spec fn is_mark_of(mark: Mark, tip: Tip, cells: [Cell], sites: [Site]) -> Bool {
 
 // The tips are found once, at the end, so a caller should take just a few steps at a time.
 export fn Dish.advance(edit self, steps: Size) {
-  // The tips are those of the liquid as it is now, and there's one mark for each.
+  // The tips are those of the liquid and the pebbles as they are now, with one mark for each.
+  claim is_survey_of(@props.all, @sites)
   claim @found == tips.find(@liquid.cells, @sites)
   claim @marks().size == @found.size
 
   // Each mark has its own tip's spin and place, so it's beside a corner with a full cycle.
   claim every k, mark in @marks() { is_mark_of(mark, @found[k], @liquid.cells, @sites) }
 
+  // As time passes, all that converts is one reaction in each step.
+  claim Liquid.react.calls.size == steps and Liquid.quench never called and Liquid.new never called
   claim are_totals_paid_for(old @liquid.cells, @liquid.cells)
 
   if @needs_survey { @survey() }

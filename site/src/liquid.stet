@@ -42,6 +42,7 @@ pub spec fn are_totals_paid_for(before: [Cell], after: [Cell]) -> Bool {
     and (count_in(after, :blue) - count_in(before, :blue)).abs() <= spent
 }
 
+// Whether a cell has taken one step of the reaction, whichever way its numbers were rounded.
 spec fn has_reacted(before: Cell, after: Cell, pace: F64) -> Bool {
   has_same_forms(before, after)
     and any luck: F64 { 0.0 <= luck < 1.0 and is_step(before, after, pace, luck) }
