@@ -10,27 +10,33 @@ An oscillating reaction in a glass dish, written in Stet and drawn by WebGPU. On
 
 - **Cut** across a gold front, and its two ends curl into a pair of spirals. The cut hurries the liquid round to blue, and spends fuel like any other conversion.
 - Shine a **light** that slows the reaction. It stays where you leave it.
-- Drop a **pebble**, or drag out a wall. The liquid under one is shut in, and still counts toward the totals.
+- Drop a **pebble**, or drag out a wall. The liquid under one is shut in, and still counts toward the totals. A wall stops waves, but the light, a speck, a cut or a drop of fuel that's close enough reaches over it.
 - Drop a **speck** of catalyst, which sends out rings.
 - Add **fuel**, to keep the dish going or to revive a patch of it.
 - Look through the **lens** at the cells and their molecules. The chart follows the cell that you point it at.
-- **Lift** a pebble, a speck or the light away. Past 200 pebbles or 12 specks, the oldest goes by itself.
+- **Lift** a pebble, a speck or the light away. Past 200 pebbles or 12 specks, the oldest goes by itself, even if it was part of a wall.
 
 You can also pause, change the speed, stir harder or not at all, and pour a fresh dish in one of six patterns. "Last drops" shows the ending in about a minute. Press ? for the keys.
 
 ## The rules
 
-These are proved, for every call that returns:
+These are proved, for every call that returns. That none panics is only tested.
 
-- **The three forms always add up to 333,970,000 molecules,** whatever is done to the dish, and so do the three counts that are given to the panel. That a fresh dish starts with that many is checked each time one is poured.
-- **Nothing converts without fuel.** A form converts only its own prey, only if it's there itself, and at one unit of that cell's fuel for each molecule. Neither the reaction nor a cut changes a cell that has no fuel. The fuel that's left and the conversions add up to all the fuel that was put in.
-- **Hopping and refueling convert nothing.** They leave each form's total as it was. Hopping also keeps the fuel's total, and moves nothing into or out of a closed cell. That the closed cells are those beyond the rim or under a pebble is only tested.
-- **A tip is found only where the colors make a full cycle, and wherever they do.** A cell's color is the form that it has most of, and a tip is a corner where three open cells have the three colors. After each move of the dish there are as many marks as it then has tips. That a mark is within a cell's width of its corner, is drawn there and turns the right way is only tested.
+- **The three forms always add up to 333,970,000 molecules,** whatever is done to the dish. The panel is given each form's true total, and the fuel's. That a fresh dish starts with that many is checked each time one is poured.
+- **Nothing converts without fuel.** In a step or a cut, a form converts only its own prey, only if it's there itself, and at exactly one unit of that cell's fuel for each molecule. Neither uses up the last of a form in a cell. In a step each form converts just what its rate asks for, as far as the fuel goes, and a cut only takes gold to rose and rose to blue. The rates themselves are only tested.
+- **Only the Fuel tool adds fuel,** and it fills no cell past full. The fuel that's left and the conversions add up to all the fuel that was put in. Light, Pebble, Speck, Lens and Lift leave the liquid as it was. That a cut or a drop of fuel reaches the cells along its stroke, and no others, is only tested.
+- **Hopping and refueling convert nothing.** They leave each form's total as it was, and hopping keeps the fuel's total too.
+- **Nothing changes the liquid under a pebble, or puts any beyond the rim:** no hop, reaction, cut or drop of fuel, from the moment that the pebble lands. Finding the cells that lie within a pebble's circle is only tested.
+- **A drag of pebbles leaves one over each cell along it,** unless the dish then has 200. Finding the cells along a drag is only tested, and so is the outcome, that a wall stops a wave.
+- **There are never more than 200 pebbles, 12 specks and one light.** When another is added, the oldest of its kind goes, and nothing else does. Where there's room to add one is only tested.
+- **A tip is found only where the colors make a full cycle, and once wherever they do.** A cell's color is the form that it has most of, and a tip is a corner where three open cells have the three colors.
+- **Each tip has one mark, with that tip's spin, within a cell's width of its corner** (1.001 widths, to allow for rounding). There are no other marks. That holds after each move of the dish, and the page's loop always makes a move between a stroke and the next frame, even while it's paused. The claim about the loop relies on Stet's experimental model of a page. That a mark is drawn at its place, with its arrows the right way round, is only tested, and so is the honeycomb's layout.
 
 These are only tested:
 
-- The reaction really runs, and takes a cell through the colors in order. It slows under the light or on little fuel, and quickens at a speck.
-- A stroke across a front makes two lasting spirals that turn opposite ways. A wall of pebbles stops a wave.
+- The reaction takes a cell through the colors in order. It slows under the light or on little fuel, and quickens at a speck. Molecules and fuel spread to the cells around them.
+- A stroke across a front makes two lasting spirals that turn opposite ways.
+- A wall has no gap: at 180 angles from rim to rim, dragged quickly or slowly, through older pebbles, or closed into a ring. Lift takes away just what it touches.
 - The current carries the tips, and piles no liquid up. Each path follows its own tip.
 - All that's on the page: the waves, marks, paths, pebbles, specks, light, lens, chart and figures, and the fading.
 
@@ -42,8 +48,8 @@ It's all in site/src.
 
 | | |
 |-|-|
-| The rules | cell.stet, liquid.stet and tips.stet |
-| The rest of the dish | reaction, grid, current, props, recipes, tools, trails and readings. dish.stet joins them, and runs as Wasm |
+| The rules | cell, reaction, liquid, props and tips. dish.stet joins them, has the claims about each stroke and move, and runs as Wasm |
+| The rest of the dish | grid, current, recipes, tools, trails and readings |
 | The picture | look/, starting at scene.stet |
 | The page | app.stet. lab.stet has the loop, and hand.stet the pointers |
 
