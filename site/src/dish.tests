@@ -187,6 +187,20 @@ test "in a dish that's full of pebbles, the oldest wall goes to make a whole new
   expect not dish.leaks_across(vec2(-110, 84), vec2(110, 84))
 }
 
+test "a new wall stays whole where it runs through the oldest pebble of a dish that fills up" {
+  (from, to) = (vec2(-110, 0), vec2(110, 0))
+  var dish = Dish(:single, 1)
+  dish.press(:pebble, vec2(-70, 0))
+  for y in [-90, -72, -54, -36, -18, 18, 36, 54, 72, 90] {
+    dish.drag(:pebble, vec2(-110, F32(y)), vec2(110, F32(y)))
+  }
+
+  expect dish.placed().size < 200
+  dish.drag(:pebble, from, to, moves: each(1, 150))
+  expect dish.placed().size == 200
+  expect not dish.leaks_across(from, to)
+}
+
 test "the wall in Two gaps is open at its two gaps, and nowhere else" {
   dish = Dish(:gaps, 1)
   open = grid.cells_along(vec2(-22, -110), vec2(-22, 110), 1)
