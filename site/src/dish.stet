@@ -3,7 +3,7 @@ import shading { Vec2, rgba }
 import ./cell { Cell, Form, full_fuel, has_converted, is_refueled, molecules_at_first }
 import ./grid
 import ./liquid { Liquid, Site, are_totals_paid_for, fuel_in }
-import ./props { Kind, Prop, Props, has_wall_or_is_full, is_survey_of, leave_open }
+import ./props { Kind, Prop, Props, has_wall, is_survey_of, leave_open }
 import ./reaction
 import ./readings { Readings, measure }
 import ./recipes { Recipe }
@@ -109,7 +109,7 @@ export fn Dish.apply(edit self, stroke: Stroke) {
     }
   }
 
-  claim if stroke.tool == :pebble { has_wall_or_is_full(@props.all, stroke.from, stroke.to) }
+  claim if stroke.tool == :pebble { has_wall(@props.all, stroke.from, stroke.to) }
   claim if stroke.tool is :cut | :fuel | :lens { identical(@props, old @props) }
 
   match stroke.tool {

@@ -201,6 +201,24 @@ test "a new wall stays whole where it runs through the oldest pebble of a dish t
   expect not dish.leaks_across(from, to)
 }
 
+test "however many walls cross each other, the three newest have no gap" {
+  set_time_limit(120s)
+  moves = each(1, 60)
+  var dish = Dish(:single, 1), walls = List<(Vec2, Vec2)>(), leaky = List<Int>()
+  for k in 0..50 {
+    along = shading.direction(shading.random(k) * tau)
+    middle = vec2(-along.y, along.x) * (shading.random(k + 100) * 150 - 75)
+    walls.push((middle - along * 110, middle + along * 110))
+    dish.drag(:pebble, walls[k].0, walls[k].1, moves: moves)
+    for (from, to) in walls[max(k - 2, 0)..] {
+      if dish.leaks_across(from, to) { leaky.push(k) }
+    }
+  }
+
+  expect dish.placed().size == 200
+  expect leaky == []
+}
+
 test "the wall in Two gaps is open at its two gaps, and nowhere else" {
   dish = Dish(:gaps, 1)
   open = grid.cells_along(vec2(-22, -110), vec2(-22, 110), 1)

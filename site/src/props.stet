@@ -72,17 +72,27 @@ spec fn is_covered(props: [Prop], cell: grid.Index) -> Bool {
   any prop in props { prop.is_pebble_over(grid.place_of(cell)) }
 }
 
-// With 200 in the dish, an old pebble that a new wall leans on may have gone to make room.
-pub spec fn has_wall_or_is_full(props: [Prop], from: Vec2, to: Vec2) -> Bool {
+fn Prop.is_pebble_on(self, track: [grid.Index]) -> Bool {
+  track.any(at => @is_pebble_over(grid.place_of(at)))
+}
+
+// Whether all 200 pebbles lie on this track, so that any which goes has to be one of its own.
+spec fn takes_every_pebble(props: [Prop], track: [grid.Index]) -> Bool {
   how_many(props, :pebble) == 200
-    or every at in grid.cells_along(from, to, 1) { is_covered(props, at) }
+    and every prop in props { prop.kind != :pebble or prop.is_pebble_on(track) }
+}
+
+// A wall has no gap while there's a pebble anywhere else that could have gone to make room.
+pub spec fn has_wall(props: [Prop], from: Vec2, to: Vec2) -> Bool {
+  track = grid.cells_along(from, to, 1)
+  takes_every_pebble(props, track) or every at in track { is_covered(props, at) }
 }
 
 // Puts pebbles of about this radius over all the cells along a line. Whatever hops across the line
 // starts or lands within half a cell of it, so that leaves no gap.
 pub fn Props.lay_wall(edit self, from: Vec2, to: Vec2, radius: F32) {
   require 1 <= radius <= grid.radius
-  claim has_wall_or_is_full(@all, from, to)
+  claim has_wall(@all, from, to)
 
   track = grid.cells_along(from, to, 1).sorted_by(at => (grid.place_of(at) - from).length())
   for done, at in track {
