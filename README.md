@@ -14,7 +14,7 @@ An oscillating reaction in a glass dish, written in Stet and drawn by WebGPU. On
 - Drop a **speck** of catalyst, which sends out rings.
 - Add **fuel**, to keep the dish going or to revive a patch of it.
 - Look through the **lens** at the cells and their molecules. The chart follows the cell that you point it at.
-- **Lift** a pebble, a speck or the light away. Past 200 pebbles or 12 specks, the oldest goes by itself, even if it was part of a wall.
+- **Lift** a pebble, a speck or the light away. Past 200 pebbles or 12 specks, the oldest goes by itself, even if it was part of a wall. A pebble that a later wall runs through counts as new, so the oldest wall goes first and leaves the newer ones whole.
 
 You can also pause, change the speed, stir harder or not at all, and pour a fresh dish in one of six patterns. "Last drops" shows the ending in about a minute. Press ? for the keys.
 
@@ -27,7 +27,7 @@ These are proved, for every call that returns. That none panics is only tested.
 - **Only the Fuel tool adds fuel,** and it fills no cell past full. The fuel that's left and the conversions add up to all the fuel that was put in. Light, Pebble, Speck, Lens and Lift leave the liquid as it was. That a cut or a drop of fuel reaches the cells along its stroke, and no others, is only tested.
 - **Hopping and refueling convert nothing.** They leave each form's total as it was, and hopping keeps the fuel's total too.
 - **Nothing changes the liquid under a pebble, or puts any beyond the rim:** no hop, reaction, cut or drop of fuel, from the moment that the pebble lands. Finding the cells that lie within a pebble's circle is only tested.
-- **A drag of pebbles leaves one over each cell along it,** unless the dish then has 200. Finding the cells along a drag is only tested, and so is the outcome, that a wall stops a wave.
+- **A drag of pebbles leaves one over each cell along it,** even in a full dish, unless all 200 pebbles lie along it. That's proved of each move of the pointer. That the moves join up is only tested, and so are finding the cells along them and the outcome, that a wall stops a wave.
 - **There are never more than 200 pebbles, 12 specks and one light.** When another is added, the oldest of its kind goes, and nothing else does. Where there's room to add one is only tested.
 - **A tip is found only where the colors make a full cycle, and once wherever they do.** A cell's color is the form that it has most of, and a tip is a corner where three open cells have the three colors.
 - **Each tip has one mark, with that tip's spin, within a cell's width of its corner** (1.001 widths, to allow for rounding). There are no other marks. That holds after each move of the dish, and the page's loop always makes a move between a stroke and the next frame, even while it's paused. The claim about the loop relies on Stet's experimental model of a page. That a mark is drawn at its place, with its arrows the right way round, is only tested, and so is the honeycomb's layout.
@@ -36,7 +36,7 @@ These are only tested:
 
 - The reaction takes a cell through the colors in order. It slows under the light or on little fuel, and quickens at a speck. Molecules and fuel spread to the cells around them.
 - A stroke across a front makes two lasting spirals that turn opposite ways.
-- A wall has no gap: at 180 angles from rim to rim, dragged quickly or slowly, through older pebbles, or closed into a ring. Lift takes away just what it touches.
+- A wall has no gap: at 180 angles from rim to rim, dragged quickly or slowly, through older pebbles, across other walls in a full dish, or closed into a ring. Lift takes away just what it touches.
 - The current carries the tips, and piles no liquid up. Each path follows its own tip.
 - All that's on the page: the waves, marks, paths, pebbles, specks, light, lens, chart and figures, and the fading.
 

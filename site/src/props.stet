@@ -48,11 +48,15 @@ pub fn Props.add(edit self, prop: Prop) {
     }
   }
 
-  if prop.at.length() >= grid.radius or @all.any(other => crowds(other, prop)) { return }
+  if not @has_room_for(prop) { return }
   @all.push(prop)
   if @all.count(other => other.kind == prop.kind) <= prop.kind.most { return }
   oldest = @all.find_where(other => other.kind == prop.kind) else panic("one was just added")
   _ = @all.remove(oldest)
+}
+
+fn Props.has_room_for(self, prop: Prop) -> Bool {
+  not (prop.at.length() >= grid.radius or @all.any(other => crowds(other, prop)))
 }
 
 // A pebble keeps others only from the ground that it covers, or a wall would have a gap beside it.
@@ -88,36 +92,69 @@ pub spec fn has_wall(props: [Prop], from: Vec2, to: Vec2) -> Bool {
   takes_every_pebble(props, track) or every at in track { is_covered(props, at) }
 }
 
+// Whether the pebbles on this track are newer than all the others.
+spec fn are_newest(props: [Prop], track: [grid.Index]) -> Bool {
+  every later in 0..props.size {
+    every earlier in 0..later {
+      props[later].is_pebble_on(track) or not props[earlier].is_pebble_on(track)
+    }
+  }
+}
+
+// Whether no speck or light has gone, and no pebble unless it made room for another.
+spec fn keeps_all_it_can(before: [Prop], after: [Prop]) -> Bool {
+  how_many(after, :pebble) >= how_many(before, :pebble) and every prop in before {
+    (prop.kind == :pebble and how_many(after, :pebble) == 200)
+      or any kept in after { identical(kept, prop) }
+  }
+}
+
 // Puts pebbles of about this radius over all the cells along a line. Whatever hops across the line
 // starts or lands within half a cell of it, so that leaves no gap.
 pub fn Props.lay_wall(edit self, from: Vec2, to: Vec2, radius: F32) {
   require 1 <= radius <= grid.radius
   claim has_wall(@all, from, to)
+  claim keeps_all_it_can(old @all, @all)
 
+  // The pebbles that it runs through are now part of it, so they count as new, and go last.
   track = grid.cells_along(from, to, 1).sorted_by(at => (grid.place_of(at) - from).length())
-  for done, at in track {
-    invariant how_many(@all, :pebble) == 200 or every k in 0..done { is_covered(@all, track[k]) }
+  @all.sort_by(prop => prop.is_pebble_on(track))
+  for done in 0..track.size {
+    invariant are_newest(@all, track) and keeps_all_it_can(old @all, @all)
+    invariant takes_every_pebble(@all, track) or every k in 0..done { is_covered(@all, track[k]) }
 
-    @cover(at, (to - from).normalize_or_zero(), radius)
+    @cover(track, done, (to - from).normalize_or_zero(), radius)
   }
 }
 
-fn Props.cover(edit self, cell: grid.Index, heading: Vec2, radius: F32) {
+// Makes sure that one cell of a track is under a pebble.
+fn Props.cover(edit self, track: [grid.Index], next: Int, heading: Vec2, radius: F32) {
+  require 0 <= next < track.size, grid.is_in_dish(track[next]), 1 <= radius <= grid.radius
+  proved require are_newest(@all, track)
+  claim are_newest(@all, track) and is_covered(@all, track[next])
+  claim takes_every_pebble(@all, track)
+    or every at in track { is_covered(@all, at) or not is_covered(old @all, at) }
+  claim if takes_every_pebble(old @all, track) { takes_every_pebble(@all, track) }
+  claim keeps_all_it_can(old @all, @all)
+
+  if @all.any(prop => prop.is_pebble_over(grid.place_of(track[next]))) { return }
+  @add(@pebble_over(track[next], heading, radius))
+}
+
+// A pebble that covers a bare cell, and that there's room for.
+fn Props.pebble_over(self, cell: grid.Index, heading: Vec2, radius: F32) -> Prop {
   require grid.is_in_dish(cell), 1 <= radius <= grid.radius
-  claim is_covered(@all, cell)
-  claim how_many(@all, :pebble) >= how_many(old @all, :pebble)
-  claim how_many(@all, :pebble) == 200
-    or (@all.size >= old @all.size and identical(@all[..old @all.size], old @all))
+  claim result.is_pebble_over(grid.place_of(cell))
+  claim is_covered(@all, cell) or @has_room_for(result)
 
   place = grid.place_of(cell)
-  if @all.any(prop => prop.is_pebble_over(place)) { return }
   pebble = Prop { kind: :pebble, at: place, radius: radius * (0.85 + 0.3 * shading.random(cell)) }
   prove place.length() < grid.radius
   prove (place - place).length() < 0.5 and pebble.radius > 0.5
 
   // Dropping it a little ahead spaces the wall out. With no room there, it goes on the cell itself.
-  @add(Prop { ..pebble, at: place + heading * 2 })
-  @add(pebble)
+  ahead = Prop { ..pebble, at: place + heading * 2 }
+  if ahead.is_pebble_over(place) and @has_room_for(ahead) { ahead } else { pebble }
 }
 
 // Takes away whatever comes within reach of the line from one place to another.

@@ -63,6 +63,15 @@ test "past 200 pebbles or 12 specks, the oldest of that kind goes" {
   expect props.all[0] == lamp and props.all[1..] == added[2..]
 }
 
+test "a pebble that a wall runs through counts as new, and all else keeps its age" {
+  var props = Props()
+  for x in [0, 20, 40] { props.put(:speck, F32(x)) }
+  for x in [0, 20, 40] { props.put(:pebble, F32(x)) }
+  props.lay_wall(vec2(-3, 0), vec2(3, 0), 6)
+  expect props.all.map(prop => (prop.kind, prop.at.x))
+    == [(:speck, 0), (:speck, 20), (:speck, 40), (:pebble, 20), (:pebble, 40), (:pebble, 0)]
+}
+
 test "a speck keeps other specks away, but not a pebble or the light" {
   var props = Props()
   for x in [0, 11, 13] { props.put(:speck, F32(x)) }
