@@ -242,6 +242,13 @@ test "the dish can be paused, slowed and hurried" {
   expect conversions_in_a_second(tab) > usual * 2
 }
 
+// The color of a cell beside a tip. No dot reaches its far corner, so its own color shows there.
+fn color_in_lens(tab: BrowserTab, center: Vec2, tip: Vec2, cell: grid.Index) -> Form {
+  far_corner = tip.mix(grid.place_of(cell), 1.86)
+  TestColor { r, g, b, .. } = color_at(tab, center + (far_corner - center) * 8)
+  if b > r { :blue } else if g > b { :gold } else { :rose }
+}
+
 test "the lens shows a tip eight times as far out, with a cell of each color around it" {
   set_time_limit(480s)
   tab = open_dish(1400, 900)
@@ -255,14 +262,32 @@ test "the lens shows a tip eight times as far out, with a cell of each color aro
   expect ink_at(tab, center + vec2(8, 4)) == tip.spin
   expect ink_at(tab, tip.at) is none
 
-  // No dot reaches the far corner of a cell, so the cell's own color shows there.
   cells = Recipe.pair.liquid(1).cells
   for at in grid.cells_near(tip.at, 0.7) {
-    far_corner = tip.at.mix(grid.place_of(at), 1.86)
-    TestColor { r, g, b, .. } = color_at(tab, center + (far_corner - center) * 8)
-    seen = if b > r { Form.blue } else if g > b { :gold } else { :rose }
-    expect seen == cells[at].color()
+    expect color_in_lens(tab, center, tip.at, at) == cells[at].color()
   }
+}
+
+test "the lens shows three colors round a tip, even where two forms in a cell are nearly level" {
+  set_time_limit(480s)
+  tab = open_dish(1400, 900)
+  wait(400ms)
+  tab.click("Pause")
+  wait(300ms)
+  var dish = Dish(:pair, 1)
+  dish.advance(24)
+  expect conversions(tab) == dish.readings().conversions
+
+  tip = dish.corners()[0]
+  cells = grid.cells_near(tip.at, 0.7)
+  expect cells.any(at => {
+    [_, second, first] = dish.counts_at(grid.place_of(at)).sorted() else panic("there are three")
+    first - second < 39
+  })
+
+  use_tool(tab, "Lens", tip.at)
+  look(tab)
+  expect Set.of(cells.map(at => color_in_lens(tab, tip.at, tip.at, at))).size == 3
 }
 
 test "over a band of rose, the lens shows mostly rose molecules" {
