@@ -1,12 +1,12 @@
 // The dish as a whole. The page runs this module as Wasm, and only holds a handle to a Dish.
-import shading { Vec2, rgba }
-import ./cell { Cell, Form, full_fuel, has_converted, is_refueled, molecules_at_first }
+import shading { Vec2 }
+import ./cell { Cell, Form, full_fuel, has_converted, is_refueled }
 import ./grid
 import ./liquid { Liquid, Site, are_totals_paid_for, fuel_in }
 import ./props { Kind, Prop, Props, has_wall, is_survey_of, leave_open }
-import ./reaction
 import ./readings { Readings, measure }
 import ./recipes { Recipe }
+import ./swatch
 import ./tips { Tip }
 import ./tools { Stroke }
 import ./trails { Mark, Segment, Trails }
@@ -193,14 +193,13 @@ export fn Dish.corners(self) -> List<Mark> {
 
 export fn Dish.paths(self) -> List<Segment> { @trails.segments() }
 
-// Four bytes for each cell, for the GPU: its shares of gold, rose and blue, and its vigor. They're
-// all 0 where there's no liquid to be seen.
+// A swatch of each cell, for the GPU. It's 0 where there's no liquid to be seen.
 export fn Dish.picture(self) -> List<u32> {
-  List.filled_by(grid.size, at => if @sites[at].is_open { bytes_of(@liquid.cells[at]) } else { 0 })
-}
+  // The lens gives each cell the very color that the tips are found by.
+  claim result.size == grid.size
+  claim every at, cell in @liquid.cells {
+    if @sites[at].is_open { swatch.color(result[at]) == cell.color() }
+  }
 
-fn bytes_of(cell: Cell) -> u32 {
-  share = 1 / F32(molecules_at_first)
-  (gold, rose, blue) = (F32(cell.gold) * share, F32(cell.rose) * share, F32(cell.blue) * share)
-  rgba(gold, rose, blue, F32(reaction.vigor(cell))).to_bytes()
+  List.filled_by(grid.size, at => if @sites[at].is_open { swatch.of(@liquid.cells[at]) } else { 0 })
 }

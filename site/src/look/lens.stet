@@ -2,7 +2,9 @@
 import gpu
 import graphics { RenderPass }
 import shading { Quad, Rgb, Rgba, Vec2, direction, exp, rgb, saturate, smoothstep, sqrt, vec2 }
+import ../cell { Form }
 import ../grid
+import ../swatch
 import ../trails { Mark }
 import ./marks
 import ./waves { toward_light }
@@ -72,7 +74,7 @@ fn cells_at(picture: gpu.Buffer<u32>, place: Vec2, seconds: F32, blur: F32) -> R
   if mix.r + mix.g + mix.b == 0 { return shading.gray(0.04) * within }
 
   // The dots are shuffled in each cell, so that the forms look mixed.
-  var color = leading_color(mix) * 0.18
+  var color = paint(swatch.color(picture.items()[cell])) * 0.18
   for dot in 0..dots {
     jiggle = direction(seconds * (4 + F32(dot % 5)) + F32(dot + cell % 7)) * 0.02
     at = direction(F32(dot + cell % 11) * 2.4) * (sqrt((F32(dot) + 0.4) / dots) * 0.41) + jiggle
@@ -84,6 +86,10 @@ fn cells_at(picture: gpu.Buffer<u32>, place: Vec2, seconds: F32, blur: F32) -> R
   color * within
 }
 
-fn leading_color(mix: Rgba) -> Rgb {
-  if mix.r >= max(mix.g, mix.b) { gold } else if mix.g >= mix.b { rose } else { blue }
+fn paint(form: Form) -> Rgb {
+  match form {
+    :gold => gold
+    :rose => rose
+    :blue => blue
+  }
 }
