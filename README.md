@@ -29,7 +29,7 @@ These are proved, for every call that returns. That none panics is only tested.
 - **Nothing changes the liquid under a pebble, or puts any beyond the rim:** no hop, reaction, cut or drop of fuel, from the moment that the pebble lands. Finding the cells that lie within a pebble's circle is only tested.
 - **A drag of pebbles leaves one over each cell along it,** even in a full dish, unless all 200 pebbles lie along it. That's proved of each move of the pointer. That the moves join up is only tested, and so are finding the cells along them and the outcome, that a wall stops a wave.
 - **There are never more than 200 pebbles, 12 specks and one light.** When another is added, the oldest of its kind goes, and nothing else does. Where there's room to add one is only tested.
-- **A tip is found only where the colors make a full cycle, and once wherever they do.** A cell's color is the form that it has most of, and a tip is a corner where three open cells have the three colors.
+- **A tip is found only where the colors make a full cycle, and once wherever they do.** A cell's color is the form that it has most of, and a tip is a corner where three open cells have the three colors. The lens is given that same color for each cell, however close two forms are.
 - **Each tip has one mark, with that tip's spin, within a cell's width of its corner** (1.001 widths, to allow for rounding). There are no other marks. That holds after each move of the dish, and the page's loop always makes a move between a stroke and the next frame, even while it's paused. The claim about the loop relies on Stet's experimental model of a page. That a mark is drawn at its place, with its arrows the right way round, is only tested, and so is the honeycomb's layout.
 
 These are only tested:
@@ -49,7 +49,7 @@ It's all in site/src.
 | | |
 |-|-|
 | The rules | cell, reaction, liquid, props and tips. dish.stet joins them, has the claims about each stroke and move, and runs as Wasm |
-| The rest of the dish | grid, current, recipes, tools, trails and readings |
+| The rest of the dish | grid, current, recipes, tools, trails, readings and swatch |
 | The picture | look/, starting at scene.stet |
 | The page | app.stet. lab.stet has the loop, and hand.stet the pointers |
 

@@ -1,15 +1,22 @@
 // A cell as the GPU gets it. That's four bytes: its shares of gold, rose and blue, and its vigor.
-import shading { rgba }
 import ./cell { Cell, Form, molecules_at_first }
 import ./reaction
 
 pub fn of(cell: Cell) -> u32 {
   claim color(result) == cell.color()
 
-  share = 1 / F32(molecules_at_first)
-  (gold, rose, blue) = (F32(cell.gold) * share, F32(cell.rose) * share, F32(cell.blue) * share)
-  rgba(gold, rose, blue, F32(reaction.vigor(cell))).to_bytes()
+  vigor = u32((reaction.vigor(cell) * 255.0 + 0.5).to_int_clamped(0, 255))
+  share(cell, :gold) | (share(cell, :rose) << 8) | (share(cell, :blue) << 16) | (vigor << 24)
 }
+
+// A form's share of a cell, out of 255. The others are kept below the one that leads, since
+// rounding could leave them level with it.
+fn share(cell: Cell, form: Form) -> u32 {
+  lead = rounded(cell.count(cell.color())).clamp(1, 255)
+  u32(if form == cell.color() { lead } else { min(rounded(cell.count(form)), lead - 1) })
+}
+
+fn rounded(count: cell.Count) -> Int { (count * 255 + molecules_at_first / 2) / molecules_at_first }
 
 // The color that the lens gives a cell.
 pub fn color(swatch: u32) -> Form {
