@@ -318,6 +318,26 @@ test "the chart has a line for each form in the cell under the lens" {
   }
 }
 
+test "when the lens moves, the chart shows the new cell and nothing of the last, even while paused" {
+  set_time_limit(480s)
+  tab = open_dish()
+  wait(400ms)
+  tab.click("Pause")
+  wait(300ms)
+  var dish = Dish(:pair, 1)
+  dish.advance(24)
+  expect conversions(tab) == dish.readings().conversions
+  expect tab.attribute(css("polyline.gold"), "points")?.has(' ') == true
+
+  place = grid.place_of(grid.cell_at(vec2(60, 20)))
+  use_tool(tab, "Lens", place)
+  wait(100ms)
+  for form in Form.all {
+    y = 80.0 - F64(dish.counts_at(place)[Int(form)]) * 0.008
+    expect tab.attribute(css("polyline.{form.name}"), "points") == "240.0,{y.to_fixed(1)}"
+  }
+}
+
 test "keys pick up a tool, pause, hide the tips and open the help" {
   tab = open_tab("/")
   for key in ["2", "p", "t"] { tab.press(key) }
