@@ -1,5 +1,6 @@
 // What one cell has held over the last few seconds, for the chart.
 import ./cell { Form, molecules_at_first }
+import ./grid { Index }
 
 pub const seconds_shown = 10.0
 const interval = 0.06
@@ -9,20 +10,29 @@ pub const width = 240.0
 pub const height = 80.0
 
 // `counts` has a number for each form, in order.
-data Sample { seconds: F64, counts: List<Int> }
+data Sample { cell: Index, seconds: F64, counts: List<Int> }
 
 pub type History { samples: List<Sample> = [] }
+  // A line never joins one cell's past to another's.
+  claim every a in @samples {
+    every b in @samples { a.cell == b.cell }
+  }
 
 pub fn History.new() -> History { History {} }
 
-pub fn History.is_due(self, seconds: F64) -> Bool {
+pub fn History.is_due(self, cell: Index, seconds: F64) -> Bool {
+  // The chart doesn't stay on another cell, even while time stands still.
+  claim result or @samples.all(sample => sample.cell == cell)
+
   latest = @samples.last() else return true
   seconds >= latest.seconds + interval
 }
 
-pub fn History.record(edit self, seconds: F64, counts: [Int]) {
+pub fn History.record(edit self, cell: Index, seconds: F64, counts: [Int]) {
+  claim @samples.last()?.cell == cell
+
   @samples.retain(sample => sample.seconds >= seconds - seconds_shown)
-  @samples.push(Sample { seconds, counts })
+  @samples.push(Sample { cell, seconds, counts })
 }
 
 // The points of one form's line, as SVG writes them. The latest is at the right edge.

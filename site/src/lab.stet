@@ -3,6 +3,7 @@ import browser
 import gpu
 import graphics
 import ./dish { Dish }
+import ./grid
 import ./hand
 import ./history { History }
 import ./look/scene { Overlay }
@@ -83,8 +84,9 @@ task play {
       next_reading = now + reading_interval_ms
     }
 
-    if @watched.is_due(dish.seconds()) {
-      @watched.record(dish.seconds(), dish.counts_at(hand.lens_at))
+    cell = grid.cell_at(hand.lens_at)
+    if @watched.is_due(cell, dish.seconds()) {
+      @watched.record(cell, dish.seconds(), dish.counts_at(hand.lens_at))
     }
 
     graphics.resize_to_display(canvas)
