@@ -13,7 +13,7 @@ An oscillating reaction in a glass dish, written in Stet and drawn by WebGPU. On
 - Drop a **pebble**, or drag out a wall. The liquid under one is shut in, and still counts toward the totals. A wall stops waves, but the light, a speck, a cut or a drop of fuel that's close enough reaches over it.
 - Drop a **speck** of catalyst, which sends out rings.
 - Add **fuel**, to keep the dish going or to revive a patch of it.
-- Look through the **lens** at the cells and their molecules. The chart follows the cell that you point it at.
+- Look through the **lens** at the cells and their molecules. The chart follows the cell that you point it at, and starts over when you point it at another.
 - **Lift** a pebble, a speck or the light away. Past 200 pebbles or 12 specks, the oldest goes by itself, even if it was part of a wall. A pebble that a later wall runs through counts as new, so the oldest wall goes first and leaves the newer ones whole.
 
 You can also pause, change the speed, stir harder or not at all, and pour a fresh dish in one of six patterns. "Last drops" shows the ending in about a minute. Press ? for the keys.
@@ -31,6 +31,7 @@ These are proved, for every call that returns. That none panics is only tested.
 - **There are never more than 200 pebbles, 12 specks and one light.** When another is added, the oldest of its kind goes, and nothing else does. Where there's room to add one is only tested.
 - **A tip is found only where the colors make a full cycle, and once wherever they do.** A cell's color is the form that it has most of, and a tip is a corner where three open cells have the three colors. The lens is given that same color for each cell, however close two forms are.
 - **Each tip has one mark, with that tip's spin, within a cell's width of its corner** (1.001 widths, to allow for rounding). There are no other marks. That holds after each move of the dish, and the page's loop always makes a move between a stroke and the next frame, even while it's paused. The claim about the loop relies on Stet's experimental model of a page. That a mark is drawn at its place, with its arrows the right way round, is only tested, and so is the honeycomb's layout.
+- **The chart never mixes two cells.** That it's given the cell under the lens, and draws it rightly, is only tested.
 
 These are only tested:
 

@@ -25,13 +25,13 @@ pub fn History.is_due(self, cell: Index, seconds: F64) -> Bool {
   claim result or @samples.all(sample => sample.cell == cell)
 
   latest = @samples.last() else return true
-  seconds >= latest.seconds + interval
+  cell != latest.cell or seconds >= latest.seconds + interval
 }
 
 pub fn History.record(edit self, cell: Index, seconds: F64, counts: [Int]) {
   claim @samples.last()?.cell == cell
 
-  @samples.retain(sample => sample.seconds >= seconds - seconds_shown)
+  @samples.retain(sample => sample.cell == cell and sample.seconds >= seconds - seconds_shown)
   @samples.push(Sample { cell, seconds, counts })
 }
 

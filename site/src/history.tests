@@ -14,3 +14,12 @@ test "a paused dish needs no more samples" {
   history.record(7, 1.0, [0, 0, 10_000])
   expect not history.is_due(7, 1.0) and history.is_due(7, 1.1)
 }
+
+test "another cell starts the lines over, at once" {
+  var history = History()
+  history.record(7, 1.0, [10_000, 0, 0])
+  expect history.is_due(8, 1.0)
+  history.record(8, 1.0, [0, 0, 10_000])
+  history.record(8, 2.0, [5000, 0, 5000])
+  expect history.points(:gold) == "216.0,80.0 240.0,40.0"
+}
