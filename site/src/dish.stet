@@ -2,7 +2,7 @@
 import shading { Vec2 }
 import ./cell { Cell, Form, full_fuel, has_converted, is_refueled }
 import ./grid
-import ./liquid { Liquid, Site, are_totals_paid_for, fuel_in }
+import ./liquid { Liquid, Site, are_totals_paid_for, count_in, fuel_in }
 import ./props { Kind, Prop, Props, has_wall, is_survey_of, leave_open }
 import ./readings { Readings, measure }
 import ./recipes { Recipe }
@@ -167,6 +167,11 @@ export fn Dish.seconds(self) -> F64 { F64(@age) / steps_per_second }
 export fn Dish.readings(self) -> Readings {
   claim result.gold + result.rose + result.blue == 333_970_000
   claim result.fuel + result.conversions == @liquid.fuel_poured
+  claim result.gold == count_in(@liquid.cells, :gold)
+  claim result.rose == count_in(@liquid.cells, :rose)
+  claim result.blue == count_in(@liquid.cells, :blue)
+  claim result.fuel == fuel_in(@liquid.cells)
+  claim result.clockwise == @marks().count(mark => mark.spin == :clockwise)
   claim result.clockwise + result.counterclockwise == @marks().size
 
   measure(@liquid, @sites, @marks())
