@@ -116,10 +116,11 @@ pub fn Props.lay_wall(edit self, from: Vec2, to: Vec2, radius: F32) {
   claim has_wall(@all, from, to)
   claim keeps_all_it_can(old @all, @all)
 
-  // The pebbles that it runs through are now part of it, so they count as new, and go last.
+  // The pebbles that it runs through are now part of it, so they count as new.
   track = grid.cells_along(from, to, 1).sorted_by(at => (grid.place_of(at) - from).length())
   @all.sort_by(prop => prop.is_pebble_on(track))
   for done in 0..track.size {
+    // The wall's pebbles stay the newest, so the oldest is one of them only if they all are.
     invariant are_newest(@all, track) and keeps_all_it_can(old @all, @all)
     invariant takes_every_pebble(@all, track) or every k in 0..done { is_covered(@all, track[k]) }
 
