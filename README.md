@@ -6,6 +6,17 @@ An oscillating reaction in a glass dish, written in Stet and drawn by WebGPU. On
     stet prove
     stet test    # takes a few minutes, since its pictures are drawn in software
 
+## Questions for the owner
+
+The spec doesn't settle these. Each says what the dish does today.
+
+- **Should a keyboard be able to work the dish?** Keys pick up a tool, but only a pointer can use it, so nobody can cut, drop, lift or move the lens without one.
+- **Should a wall stop the tools?** A cut or a drop of fuel reaches over one, as far as the pointer's ring shows. A speck beside a wall sends no rings through it, but shifts the flashes just beyond it by a twentieth of a second or so. One that's dropped on a wall sends rings out on both sides.
+- **Should a full dish refuse a pebble?** It takes the oldest away without a word, after about eight walls from rim to rim. The wall in "Two gaps" is the first to go.
+- **Should the fuel's figure leave out what's under pebbles?** It counts that fuel, and the warnings don't. With five walls, the panel says "Running low" at 45%, and the dish has faded with 33% left.
+- **Should a tip have to last before it's marked?** Every full cycle is marked at once. About 15 seconds into "Last drops", a torn front flickers with up to 18 marks besides those of the two spirals.
+- **Should pebbles be drawn at their exact size?** Their rough edges reach up to a cell farther than they block, so two that only just touch can leave a hidden gap. A drag through the join closes it.
+
 ## What you can do
 
 - **Cut** across a gold front, and its two ends curl into a pair of spirals. The cut hurries the liquid round to blue, and spends fuel like any other conversion.
@@ -28,7 +39,7 @@ These are proved, for every call that returns. That none panics is only tested.
 - **Hopping and refueling convert nothing.** They leave each form's total as it was, and hopping keeps the fuel's total too.
 - **Nothing changes the liquid under a pebble, or puts any beyond the rim:** no hop, reaction, cut or drop of fuel, from the moment that the pebble lands. Finding the cells that lie within a pebble's circle is only tested.
 - **A drag of pebbles leaves one over each cell along it,** even in a full dish, unless all 200 pebbles lie along it. That's proved of each move of the pointer. That the moves join up is only tested, and so are finding the cells along them and the outcome, that a wall stops a wave.
-- **There are never more than 200 pebbles, 12 specks and one light.** When another is added, the oldest of its kind goes, and nothing else does. Where there's room to add one is only tested.
+- **There are never more than 200 pebbles, 12 specks and one light.** When another is added, the oldest of its kind goes, and nothing else does. A drag of pebbles takes away no speck or light. Where there's room to add one is only tested, and so is keeping them in order of age.
 - **A tip is found only where the colors make a full cycle, and once wherever they do.** A cell's color is the form that it has most of, and a tip is a corner where three open cells have the three colors. The lens is given that same color for each cell, however close two forms are.
 - **Each tip has one mark, with that tip's spin, within a cell's width of its corner** (1.001 widths, to allow for rounding). There are no other marks. That holds after each move of the dish, and the page's loop always makes a move between a stroke and the next frame, even while it's paused. The claim about the loop relies on Stet's experimental model of a page. That a mark is drawn at its place, with its arrows the right way round, is only tested, and so is the honeycomb's layout.
 - **The chart never mixes two cells.** That it's given the cell under the lens, and draws it rightly, is only tested.
