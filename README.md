@@ -11,7 +11,7 @@ An oscillating reaction in a glass dish, written in Stet and drawn by WebGPU. On
 The spec doesn't settle these. Each says what the dish does today.
 
 - **Should a keyboard be able to work the dish?** Keys pick up a tool, but only a pointer can use it, so nobody can cut, drop, lift or move the lens without one.
-- **Should a wall stop the tools?** A cut or a drop of fuel reaches over one, as far as the pointer's ring shows. A speck beside a wall sends no rings through it, but shifts the flashes just beyond it by a twentieth of a second or so. One that's dropped on a wall sends rings out on both sides.
+- **Should a wall stop the tools?** A cut or a drop of fuel reaches over one, as far as the pointer's ring shows. A speck beside a wall sends no rings through it, but shifts the flashes just beyond it by a fraction of a second. One that's dropped on a wall sends rings out on both sides.
 - **Should a full dish refuse a pebble?** It takes the oldest away without a word, after about eight walls from rim to rim. The wall in "Two gaps" is the first to go.
 - **Should the fuel's figure leave out what's under pebbles?** It counts that fuel, and the warnings don't. With five walls, the panel says "Running low" at 45%, and the dish has faded with 33% left.
 - **Should a tip have to last before it's marked?** Every full cycle is marked at once. About 15 seconds into "Last drops", a torn front flickers with up to 18 marks besides those of the two spirals.
