@@ -1,0 +1,63 @@
+import shading { vec2 }
+import test_tabs { BrowserTab }
+import ../dish { Dish }
+import ../grid
+import ../looking { drag, form_at, look, open_dish, point_at }
+import ../tools { Stroke }
+
+with test_tabs
+
+// Wipes a paused dish to its resting blue, which is the hardest color to see in a narrow way.
+fn open_blue_dish(width: Int, height: Int) -> BrowserTab {
+  tab = open_dish(width, height)
+  tab.click("Pause")
+  tab.click("One spiral")
+  tab.click("Trace the tips")
+  for row in -6..=6 {
+    drag(tab, vec2(-104, F32(row) * 16), vec2(104, F32(row) * 16))
+  }
+
+  tab
+}
+
+// Presses Pebble at each place and looks. It returns a second dish, which has the same pebbles.
+fn drop_pebbles(tab: BrowserTab, places: [Vec2]) -> Dish {
+  var dish = Dish(:single, 1)
+  tab.click("Pebble")
+  for place in places {
+    // A press on the line between two cells might go to either of them.
+    at = grid.place_of(grid.cell_at(place))
+    drag(tab, at, at)
+    dish.apply(Stroke { tool: :pebble, from: at, to: at })
+  }
+
+  point_at(tab, vec2(104, 104))
+  look(tab)
+  dish.advance(0)
+  dish
+}
+
+// The middle of each hop that molecules can make where two pebbles, or one and the glass, are near.
+fn narrow_ways(dish: Dish) -> List<Vec2> {
+  (picture, pebbles) = (dish.picture(), dish.placed())
+  var ways = List<Vec2>()
+  for at in grid.cells_near(vec2(0, 0), 100) {
+    for step in grid.around[1..4] {
+      if picture[at] == 0 or picture[at + step] == 0 { continue }
+      place = grid.place_of(at).mix(grid.place_of(at + step), 0.5)
+      near = pebbles.count(pebble => (place - pebble.at).length() < pebble.radius + 1.2)
+      if near >= 2 or (near == 1 and place.length() > 94.8) { ways.push(place) }
+    }
+  }
+
+  ways
+}
+
+test "in a row of pebbles, liquid shows at each join that it can pass" {
+  set_time_limit(480s)
+  spacing = F32(each(11.5, 12.0, 12.5, 13.0))
+  tab = open_blue_dish(1200, 640)
+  ways = narrow_ways(drop_pebbles(tab, List.filled_by(15, k => vec2(40, F32(k - 7) * spacing))))
+  expect ways.size > 10
+  expect ways.filter(place => form_at(tab, place) != :blue) == []
+}
