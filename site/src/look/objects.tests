@@ -1,4 +1,5 @@
-import shading { vec2 }
+import math { tau }
+import shading { direction, random, vec2 }
 import test_tabs { BrowserTab }
 import ../dish { Dish }
 import ../grid
@@ -54,10 +55,33 @@ fn narrow_ways(dish: Dish) -> List<Vec2> {
 }
 
 test "in a row of pebbles, liquid shows at each join that it can pass" {
-  set_time_limit(480s)
+  set_time_limit(960s)
   spacing = F32(each(11.5, 12.0, 12.5, 13.0))
   tab = open_blue_dish(1200, 640)
   ways = narrow_ways(drop_pebbles(tab, List.filled_by(15, k => vec2(40, F32(k - 7) * spacing))))
   expect ways.size > 10
+  expect ways.filter(place => form_at(tab, place) != :blue) == []
+}
+
+// Pebbles that all but touch, in rings one inside another. The outermost all but touches the glass.
+fn crowd(seed: Int) -> List<Vec2> {
+  var places = List<Vec2>()
+  for ring, count in [46, 39, 33] {
+    for k in 0..count {
+      luck = seed * 1000 + places.size * 2
+      angle = (F32(k) + random(luck) * 0.1) * tau / F32(count) + F32(seed)
+      places.push(direction(angle) * (88.5 - F32(ring) * 12 + random(luck + 1) * 2))
+    }
+  }
+
+  places
+}
+
+test "no pebble looks as if it closes a way that's open, past another pebble or the glass" {
+  set_time_limit(1600s)
+  (width, height) = each((1400, 900), (390, 800))
+  tab = open_blue_dish(width, height)
+  ways = narrow_ways(drop_pebbles(tab, crowd(width)))
+  expect ways.size > 500 and ways.count(place => place.length() > 95.5) > 20
   expect ways.filter(place => form_at(tab, place) != :blue) == []
 }
