@@ -15,7 +15,6 @@ The spec doesn't settle these. Each says what the dish does today.
 - **Should a full dish refuse a pebble?** It takes the oldest away without a word, after about eight walls from rim to rim. The wall in "Two gaps" is the first to go.
 - **Should the fuel's figure leave out what's under pebbles?** It counts that fuel, and the warnings don't. With five walls, the panel says "Running low" at 45%, and the dish has faded with 33% left.
 - **Should a tip have to last before it's marked?** Every full cycle is marked at once. About 15 seconds into "Last drops", a torn front flickers with up to 18 marks besides those of the two spirals.
-- **Should pebbles be drawn at their exact size?** Their rough edges reach up to a cell farther than they block, so two that only just touch can leave a hidden gap. A drag through the join closes it.
 
 ## What you can do
 
@@ -28,6 +27,10 @@ The spec doesn't settle these. Each says what the dish does today.
 - **Lift** a pebble, a speck or the light away. Past 200 pebbles or 12 specks, the oldest goes by itself, even if it was part of a wall. A pebble that a later wall runs through counts as new, so the oldest wall goes first and leaves the newer ones whole.
 
 You can also pause, change the speed, stir harder or not at all, and pour a fresh dish in one of six patterns. "Last drops" shows the ending in about a minute. Press ? for the keys.
+
+## Limits
+
+- **A way past a pebble can be less than a cell wide on the screen.** Each stone is cut to the shape of the cells that it shuts, so liquid shows wherever it can pass between two, or between one and the glass. That's tested on canvases down to 390 pixels across, and a smaller one may lose the narrowest ways. A speck or a tip's mark can lie over one, and in a faded dish it's as dark as the rest. A join that's only just shut may let a little color through, though no liquid passes. The lens shows every cell exactly.
 
 ## The rules
 
@@ -49,6 +52,7 @@ These are only tested:
 - The reaction takes a cell through the colors in order. It slows under the light or on little fuel, and quickens at a speck. Molecules and fuel spread to the cells around them.
 - A stroke across a front makes two lasting spirals that turn opposite ways.
 - A wall has no gap: at 180 angles from rim to rim, dragged quickly or slowly, through older pebbles, across other walls in a full dish, or closed into a ring. Lift takes away just what it touches.
+- No pebble looks as if it closes a way that it leaves open, and a dragged wall looks solid.
 - The current carries the tips, and piles no liquid up. Each path follows its own tip.
 - All that's on the page: the waves, marks, paths, pebbles, specks, light, lens, chart and figures, and the fading.
 

@@ -200,8 +200,12 @@ export fn Dish.paths(self) -> List<Segment> { @trails.segments() }
 
 // A swatch of each cell, for the GPU. It's 0 where there's no liquid to be seen.
 export fn Dish.picture(self) -> List<u32> {
-  // The lens gives each cell the very color that the tips are found by.
   claim result.size == grid.size
+
+  // Pebbles are cut to the shape of the cells that it leaves blank.
+  claim every at in 0..grid.size { (result[at] != 0) == @sites[at].is_open }
+
+  // The lens gives each cell the very color that the tips are found by.
   claim every at, cell in @liquid.cells {
     if @sites[at].is_open { swatch.color(result[at]) == cell.color() }
   }

@@ -8,7 +8,9 @@ import ./waves { read_at, toward_light }
 // This is the page's background too, so the canvas has no visible edge.
 pub const bench = shading.srgb(0x0b0d16)
 
-pub const inside: F32 = grid.radius - 0.3
+// The outermost cells reach about this far, and the glass mustn't hide a way that runs through
+// them.
+pub const inside: F32 = grid.radius + 0.4
 const outside: F32 = grid.radius + 3
 const sheen = rgb(0.7, 0.82, 1)
 
@@ -23,10 +25,10 @@ pub fn color_at(mixes: Texture, glow: Texture, place: Vec2, blur: F32) -> Rgb {
     .mix(bench_at(glow, place), smoothstep(-blur, blur, distance - outside))
 }
 
-// The liquid darkens where it climbs the wall, and its surface reflects a little of the room.
+// The liquid dims where it climbs the wall, and its surface reflects a little of the room.
 fn liquid_at(mixes: Texture, glow: Texture, place: Vec2, blur: F32) -> Rgb {
   from_wall = max(inside - place.length(), 0)
-  shade = 1 - 0.55 * exp(-from_wall * 0.6) - 0.3 * exp(-from_wall * 0.05)
+  shade = 1 - 0.2 * exp(-from_wall * 0.6) - 0.3 * exp(-from_wall * 0.05)
   reflection = smoothstep(0.8, 1, place.normalize_or_zero().dot(toward_light))
     * smoothstep(2, 3, from_wall) * exp(-from_wall * 0.25)
   (waves.color_at(mixes, place, blur) + read_at(glow, place).rgb() * 0.05) * shade

@@ -6,19 +6,28 @@ import ../props { Prop }
 import ./glass
 import ./waves { read_at, toward_light }
 
-// `glow` has the liquid's light, and `blur` is the width of a pixel.
-pub fn draw_solids(edit pass: RenderPass, props: [Prop], glow: Texture, blur: F32) {
+// `picture` has the cells, `glow` has their light, and `blur` is the width of a pixel.
+pub fn draw_solids(
+  edit pass: RenderPass,
+  props: [Prop],
+  picture: gpu.Buffer<u32>,
+  glow: Texture,
+  blur: F32,
+) {
   pass.draw_quads(
     gpu.Buffer.of(props.filter(prop => prop.kind != :lamp)),
     :premultiplied,
     prop => Quad.square(prop.at, prop.radius * 1.6),
-    (pixel, prop) => color_at(prop, pixel.position_2d(), glow, blur),
+    (pixel, prop) => color_at(prop, pixel.position_2d(), picture, glow, blur),
   )
 }
 
-fn color_at(prop: Prop, place: Vec2, glow: Texture, blur: F32) -> Rgba {
+fn color_at(prop: Prop, place: Vec2, picture: gpu.Buffer<u32>, glow: Texture, blur: F32) -> Rgba {
   color = if prop.kind == :pebble {
-    pebble_at(prop, place, glow, blur)
+    // A pebble and its shadow stop where the open liquid starts, so they hide no way through.
+    // Where pixels are large they stop sooner, or a narrow way could fall between two of them.
+    openness = waves.openness(picture, place) + blur * 0.1
+    pebble_at(prop, place, glow, blur) * smoothstep(0.54, 0.4, openness)
   } else {
     speck_at(place - prop.at, blur)
   }
@@ -30,7 +39,9 @@ fn color_at(prop: Prop, place: Vec2, glow: Texture, blur: F32) -> Rgba {
 fn pebble_at(pebble: Prop, place: Vec2, glow: Texture, blur: F32) -> Rgba {
   offset = place - pebble.at
   outward = offset.normalize_or_zero()
-  radius = pebble.radius + noise(outward * 0.9 + pebble.at * 7) * 1.3 - 0.2
+
+  // The cells that it shuts reach about half a cell past its circle.
+  radius = pebble.radius + 0.6
   cover = smoothstep(blur, -blur, offset.length() - radius)
   shadow = smoothstep(radius + 1.8, radius - 1.5, (offset + toward_light * 0.9).length()) * 0.9
 

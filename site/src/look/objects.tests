@@ -85,3 +85,15 @@ test "no pebble looks as if it closes a way that's open, past another pebble or 
   expect ways.size > 500 and ways.count(place => place.length() > 95.5) > 20
   expect ways.filter(place => form_at(tab, place) != :blue) == []
 }
+
+test "a wall that's dragged from rim to rim looks solid all the way to the glass" {
+  set_time_limit(480s)
+  (from, to) = (vec2(95.8, 45.7), vec2(-106, -4.8))
+  tab = open_blue_dish(1200, 640)
+  tab.click("Pebble")
+  drag(tab, from, to)
+  look(tab)
+  track = grid.cells_along(from, to, 0.5).map(at => grid.place_of(at))
+  expect track.filter(place => form_at(tab, place) == :blue) == []
+  expect form_at(tab, vec2(0, 0)) == :blue
+}

@@ -36,7 +36,7 @@ pub fn draw(canvas: HTMLCanvasElement, dish: Dish, overlay: Overlay) {
       pass.fill_with_alpha(:premultiplied, pixel => paths.load(pixel.column(), pixel.row()))
     }
 
-    objects.draw_solids(edit pass, props, glow, blur)
+    objects.draw_solids(edit pass, props, picture, glow, blur)
     if overlay.shows_tips { marks.draw_tips(edit pass, dish.marks(), seconds, blur) }
 
     if overlay.tool == :lens {

@@ -18,6 +18,21 @@ const teal = rgb(0.0, 0.17, 0.5)
 // The mix of forms at a place, blended from the cells around it. r, g and b are the shares of gold,
 // rose and blue, and a is the vigor.
 pub fn blend_cells(picture: gpu.Buffer<u32>, place: Vec2) -> Rgba {
+  sum = weigh_cells(picture, place)
+  sum / max(sum.r + sum.g + sum.b, 0.0001)
+}
+
+// The share of the cells around a place that are open. It's about 0.56 along the narrowest way
+// that molecules can hop through, and 0.44 across the thinnest join that stops them.
+pub fn openness(picture: gpu.Buffer<u32>, place: Vec2) -> F32 {
+  sum = weigh_cells(picture, place)
+  (sum.r + sum.g + sum.b) / whole_weight
+}
+
+// The weights of the cells around any place add up to about this.
+const whole_weight: F32 = 2.9
+
+fn weigh_cells(picture: gpu.Buffer<u32>, place: Vec2) -> Rgba {
   var sum = transparent
   for down in -1..3 {
     row = (grid.row_above(place.y) + down).clamp(0, grid.side - 1)
@@ -28,7 +43,7 @@ pub fn blend_cells(picture: gpu.Buffer<u32>, place: Vec2) -> Rgba {
     }
   }
 
-  sum / max(sum.r + sum.g + sum.b, 0.0001)
+  sum
 }
 
 // Reads a texture that was drawn of the square around the dish.
