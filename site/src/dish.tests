@@ -362,6 +362,44 @@ test "each mark in a storm is beside three cells of three colors, and turns from
   }
 }
 
+// The corners at which three open cells have the three colors, and each has this much fuel.
+fn Dish.full_cycles(self, least_fuel: Int) -> List<Vec2> {
+  var corners = List<Vec2>()
+  for at in grid.cells_near(vec2(0, 0), 100) {
+    for way in 1..3 {
+      three = [Int(at), at + grid.around[way], at + grid.around[way + 1]]
+      if three.all(k => @sites[k].is_open and @liquid.cells[k].fuel >= least_fuel)
+          and Form.all.all(form => three.any(k => @liquid.cells[k].color() == form)) {
+        [a, b, c] = three.map(k => grid.place_of(k)) else panic("there are three")
+        corners.push((a + b + c) / 3)
+      }
+    }
+  }
+
+  corners
+}
+
+test "Last drops has its tips traced until it fades, and then only where fuel is added" {
+  set_time_limit(480s)
+  var dish = Dish(:dregs, 1)
+  dish.run(60)
+  expect dish.readings().supply == :low and not dish.marks().is_empty()
+  expect dish.corners().map(mark => mark.at) == dish.full_cycles(0)
+
+  // The colors still make full cycles, though they're too dark to see.
+  dish.run(30)
+  expect dish.readings().supply == :spent and not dish.full_cycles(0).is_empty()
+  expect (dish.marks().size, dish.corners().size, dish.paths().size) == (0, 0, 0)
+  expect (dish.readings().clockwise, dish.readings().counterclockwise) == (0, 0)
+
+  dish.run(20)
+  dish.press(:fuel, vec2(-50, 50))
+  dish.run(7)
+  expect dish.corners().map(mark => mark.at) == dish.full_cycles(15_000)
+  expect not dish.marks().is_empty()
+  expect dish.marks().all(mark => (mark.at - vec2(-50, 50)).length() <= 60)
+}
+
 test "a stroke that takes half a second makes a pair too" {
   set_time_limit(120s)
   way = each(1, -1)
