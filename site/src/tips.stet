@@ -1,7 +1,7 @@
 // Finds the tips of the spirals. A tip is a corner of the honeycomb around which the colors make a
 // full cycle.
 import shading { Vec2, vec2 }
-import ./cell { Cell, Form }
+import ./cell { Cell, Form, full_fuel }
 import ./grid { Index, around }
 import ./liquid { Site }
 
@@ -33,16 +33,25 @@ spec fn Corner.is_same_as(self, other: Corner) -> Bool {
     or other == Corner { first: @third, second: @first, third: @second }
 }
 
-// Whether each color at a corner has its prey just ahead of it, going round the way that it spins.
+// Whether a cell's color can be seen: it's open, and has at least 0.5% of a full cell's fuel.
+spec fn shows_color(cell: Cell, site: Site) -> Bool {
+  site.is_open and 1000 * cell.fuel >= 5 * full_fuel
+}
+
+// Whether a corner's three colors can be seen, and each has its prey just ahead of it, going round
+// the way that it spins.
 pub spec fn makes_full_cycle(cells: [Cell], sites: [Site], tip: Tip) -> Bool {
   require cells.size == grid.size, sites.size == grid.size
 
   Corner { first, second, third } = tip.corner
   (a, b, c) = (cells[first].color(), cells[second].color(), cells[third].color())
-  sites[first].is_open and sites[second].is_open and sites[third].is_open and match tip.spin {
-    :clockwise => a.prey() == b and b.prey() == c and c.prey() == a
-    :counterclockwise => a.prey() == c and c.prey() == b and b.prey() == a
-  }
+  shows_color(cells[first], sites[first])
+    and shows_color(cells[second], sites[second])
+    and shows_color(cells[third], sites[third])
+    and match tip.spin {
+      :clockwise => a.prey() == b and b.prey() == c and c.prey() == a
+      :counterclockwise => a.prey() == c and c.prey() == b and b.prey() == a
+    }
 }
 
 // Whether each full cycle at this cell's corners is among the tips.
@@ -86,6 +95,9 @@ pub fn find(cells: [Cell], sites: [Site]) -> List<Tip> {
   claim every form: Form {
     if cells.all(each => each.color() != form) { result.is_empty() }
   }
+
+  // Nor is anyone shown one in a dish that has gone dark all over.
+  claim if cells.all(each => each.fuel < 15_000) { result.is_empty() }
 
   var tips = List<Tip>()
   for at in 0..grid.size - grid.side {
