@@ -43,7 +43,7 @@ These are proved, for every call that returns. That none panics is only tested.
 - **Nothing changes the liquid under a pebble, or puts any beyond the rim:** no hop, reaction, cut or drop of fuel, from the moment that the pebble lands. Finding the cells that lie within a pebble's circle is only tested.
 - **A drag of pebbles leaves one over each cell along it,** even in a full dish, unless all 200 pebbles lie along it. That's proved of each move of the pointer. That the moves join up is only tested, and so are finding the cells along them and the outcome, that a wall stops a wave.
 - **There are never more than 200 pebbles, 12 specks and one light.** When another is added, the oldest of its kind goes, and nothing else does. A drag of pebbles takes away no speck or light. Where there's room to add one is only tested, and so is keeping them in order of age.
-- **A tip is found only where the colors make a full cycle, and once wherever they do.** A cell's color is the form that it has most of, and a tip is a corner where three open cells have the three colors. The lens is given that same color for each cell, however close two forms are.
+- **A tip is found only where the colors make a full cycle, and once wherever they do.** A cell's color is the form that it has most of, and a tip is a corner where three open cells that haven't faded have the three colors. A cell has faded while it holds less than 0.5% of a full cell's fuel. The lens is given that same color for each cell, however close two forms are.
 - **Each tip has one mark, with that tip's spin, within a cell's width of its corner** (1.001 widths, to allow for rounding). There are no other marks. That holds after each move of the dish, and the page's loop always makes a move between a stroke and the next frame, even while it's paused. The claim about the loop relies on Stet's experimental model of a page. That a mark is drawn at its place, with its arrows the right way round, is only tested, and so is the honeycomb's layout.
 - **The chart never mixes two cells.** That it's given the cell under the lens, and draws it rightly, is only tested.
 
@@ -53,7 +53,7 @@ These are only tested:
 - A stroke across a front makes two lasting spirals that turn opposite ways.
 - A wall has no gap: at 180 angles from rim to rim, dragged quickly or slowly, through older pebbles, across other walls in a full dish, or closed into a ring. Lift takes away just what it touches.
 - No pebble looks as if it closes a way that it leaves open, and a dragged wall looks solid.
-- The current carries the tips, and piles no liquid up. Each path follows its own tip.
+- The current carries the tips, and piles no liquid up. Each path follows its own tip, and ends as usual when that fades. Fuel brings tips back.
 - All that's on the page: the waves, marks, paths, pebbles, specks, light, lens, chart and figures, and the fading.
 
 It has only been run on Chromium's software GPU, so its frame rate on a real one is unknown. A step took 3 to 6 ms of one core, and there are 60 in a second.

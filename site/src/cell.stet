@@ -54,6 +54,9 @@ pub fn Cell.color(self) -> Form {
   if @gold >= @rose and @gold >= @blue { :gold } else if @rose >= @blue { :rose } else { :blue }
 }
 
+// With less than 0.5% of its fuel, a cell is too dark for its color to be seen.
+pub fn Cell.has_faded(self) -> Bool { @fuel < full_fuel / 200 }
+
 // Whether a cell has kept all its molecules, and has spent a unit of fuel for each one that any
 // form has gained or lost.
 pub spec fn is_paid_for(before: Cell, after: Cell) -> Bool {

@@ -1,5 +1,5 @@
 // Finds the tips of the spirals. A tip is a corner of the honeycomb around which the colors make a
-// full cycle.
+// full cycle, and haven't faded.
 import shading { Vec2, vec2 }
 import ./cell { Cell, Form, full_fuel }
 import ./grid { Index, around }
@@ -121,6 +121,10 @@ inline fn tip_at(corner: Corner, cells: [Cell], sites: [Site]) -> Tip? {
   (a, b, c) = (cells[first].color(), cells[second].color(), cells[third].color())
   if a == b or b == c or c == a { return none }
   if not (sites[second].is_open and sites[third].is_open) { return none }
+  if cells[first].has_faded() or cells[second].has_faded() or cells[third].has_faded() {
+    return none
+  }
+
   Tip { corner, spin: if a.prey() == b { :clockwise } else { :counterclockwise } }
 }
 

@@ -40,6 +40,15 @@ test "a spiral that's wound around a pebble has no tip" {
   expect find(pinwheel(vec2(3, 4), 1), sites).is_empty()
 }
 
+test "a corner is no tip if any one of its cells has less than 0.5% of its fuel" {
+  var cells = pinwheel(vec2(3, 4), 1)
+  Corner { first, second, third } = find(cells, open_sites())[0].corner
+  at = each(first, second, third)
+  (fuel, tips) = each((cell.Count(15_000), 1), (14_999, 0))
+  cells[at] = Cell(cells[at].gold, cells[at].rose, fuel: fuel)
+  expect find(cells, open_sites()).size == tips
+}
+
 test "a mark is within a cell's width of its corner" (a: (u8, u8), b: (u8, u8), c: (u8, u8)) {
   tip = Tip { corner: corner_of(0, 1), spin: :clockwise }
   var cells = List.filled(grid.side + 1, Cell(Int(a.0) * 19, Int(a.1) * 19))
