@@ -182,6 +182,26 @@ test "the panel counts the molecules, the fuel and the tips" {
   for k, share in shares { expect (widths[k] / bar - share).abs() < 0.02 }
 }
 
+fn drag_five_walls(tab: BrowserTab, tool: Str) {
+  tab.click(tool)
+  for x in -60..=60 by 30 { drag(tab, vec2(F32(x), -104), vec2(F32(x), 104)) }
+  wait(300ms)
+}
+
+test "the fuel under pebbles has a row of its own, and is left out of the figure and the bar" {
+  set_time_limit(480s)
+  tab = open_dish()
+  tab.click("Pause")
+  tab.click("A pair")
+  drag_five_walls(tab, "Pebble")
+  expect tab.texts(css("#fuel dl div")) == ["Left 67.5%", "Under pebbles 32.5%", "Conversions 0"]
+  share = tab.bounding_box(css("#fuel .fuel")).width / tab.bounding_box(css("#fuel .bar")).width
+  expect (share - 0.675).abs() < 0.005
+
+  drag_five_walls(tab, "Lift")
+  expect tab.texts(css("#fuel dl div")) == ["Left 100.0%", "Conversions 0"]
+}
+
 test "pouring a fresh dish replaces the liquid and all that was in it" {
   set_time_limit(480s)
   tab = open_dish()
@@ -210,6 +230,7 @@ test "the dish fades as its fuel runs out, and a drop of fuel revives just a pat
   wait(90s)
   expect tab.is_visible("The dish has faded. Add some fuel, or pour a fresh one.")
   expect tab.texts(css("#tips dd")) == ["0", "0"]
+  expect tab.texts(css("#fuel dt")) == ["Spent", "Conversions"]
 
   tab.set_frame_rate(60)
   use_tool(tab, "Fuel", vec2(0, 0))

@@ -400,6 +400,15 @@ test "Last drops has its tips traced until it fades, and then only where fuel is
   expect dish.marks().all(mark => (mark.at - vec2(-50, 50)).length() <= 60)
 }
 
+test "with five walls, the fuel runs low when its figure reaches an eighth" {
+  set_time_limit(960s)
+  var dish = Dish(:pair, 1)
+  for x in -60..=60 by 30 { dish.drag(:pebble, vec2(F32(x), -104), vec2(F32(x), 104)) }
+  dish.advance(0)
+  while dish.readings().supply == :plenty { dish.advance(12) }
+  expect 12.45 < dish.readings().fuel_percent() < 12.5
+}
+
 test "a stroke that takes half a second makes a pair too" {
   set_time_limit(120s)
   way = each(1, -1)
