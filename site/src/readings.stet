@@ -19,8 +19,16 @@ pub data Readings {
   counterclockwise: Int,
 }
 
+// The fuel that can still keep the waves going.
+pub spec fn open_fuel(cells: [Cell], sites: [Site]) -> Int {
+  require cells.size <= sites.size
+
+  range_list(0, cells.size).sum(at => if sites[at].is_open { Int(cells[at].fuel) } else { 0 })
+}
+
 // Everything is counted afresh from the cells, so a class can see the rules being kept.
 pub fn measure(liquid: Liquid, sites: [Site], marks: [Mark]) -> Readings {
+  require sites.size == grid.size
   claim result.gold + result.rose + result.blue == molecule_count
   claim result.fuel + result.conversions == liquid.fuel_poured
   claim result.gold == count_in(liquid.cells, :gold)
@@ -29,6 +37,11 @@ pub fn measure(liquid: Liquid, sites: [Site], marks: [Mark]) -> Readings {
   claim result.fuel == fuel_in(liquid.cells)
   claim result.clockwise == marks.count(mark => mark.spin == :clockwise)
   claim result.clockwise + result.counterclockwise == marks.size
+
+  // The figure is the open liquid's fuel, and the warnings never contradict it.
+  claim result.fuel == open_fuel(liquid.cells, sites)
+  claim (result.supply == :plenty) == (8 * result.fuel >= full_dish)
+  claim (result.supply == :spent) == (200 * result.fuel < full_dish)
 
   var gold = 0, rose = 0, blue = 0, fuel = 0, usable_fuel = 0
   for done, cell in liquid.cells {
