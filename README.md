@@ -13,14 +13,13 @@ The spec doesn't settle these. Each says what the dish does today.
 - **Should a keyboard be able to work the dish?** Keys pick up a tool, but only a pointer can use it, so nobody can cut, drop, lift or move the lens without one.
 - **Should a wall stop the tools?** A cut or a drop of fuel reaches over one, as far as the pointer's ring shows. A speck beside a wall sends no rings through it, but shifts the flashes just beyond it by a fraction of a second. One that's dropped on a wall sends rings out on both sides.
 - **Should a full dish refuse a pebble?** It takes the oldest away without a word, after about eight walls from rim to rim. The wall in "Two gaps" is the first to go.
-- **Should the fuel's figure leave out what's under pebbles?** It counts that fuel, and the warnings don't. With five walls, the panel says "Running low" at 45%, and the dish has faded with 33% left.
 - **Should a tip have to last before it's marked?** Every full cycle is marked at once. About 15 seconds into "Last drops", a torn front flickers with up to 18 marks besides those of the two spirals.
 
 ## What you can do
 
 - **Cut** across a gold front, and its two ends curl into a pair of spirals. The cut hurries the liquid round to blue, and spends fuel like any other conversion.
 - Shine a **light** that slows the reaction. It stays where you leave it.
-- Drop a **pebble**, or drag out a wall. The liquid under one is shut in, and still counts toward the totals. A wall stops waves, but the light, a speck, a cut or a drop of fuel that's close enough reaches over it.
+- Drop a **pebble**, or drag out a wall. The liquid under one is shut in. Its molecules still count toward the totals, and its fuel moves from the figure and the bar to a row of its own, "Under pebbles". Both figures are shares of a full dish. A wall stops waves, but the light, a speck, a cut or a drop of fuel that's close enough reaches over it.
 - Drop a **speck** of catalyst, which sends out rings.
 - Add **fuel**, to keep the dish going or to revive a patch of it.
 - Look through the **lens** at the cells and their molecules. The chart follows the cell that you point it at, and starts over when you point it at another.
@@ -36,9 +35,10 @@ You can also pause, change the speed, stir harder or not at all, and pour a fres
 
 These are proved, for every call that returns. That none panics is only tested.
 
-- **The three forms always add up to 333,970,000 molecules,** whatever is done to the dish. The panel is given each form's true total, and the fuel's. That a fresh dish starts with that many is checked each time one is poured.
+- **The three forms always add up to 333,970,000 molecules,** whatever is done to the dish. The panel is given each form's true total. That a fresh dish starts with that many is checked each time one is poured.
 - **Nothing converts without fuel.** In a step or a cut, a form converts only its own prey, only if it's there itself, and at exactly one unit of that cell's fuel for each molecule. Neither uses up the last of a form in a cell. In a step each form converts just what its rate asks for, as far as the fuel goes, and a cut only takes gold to rose and rose to blue. The rates themselves are only tested.
-- **Only the Fuel tool adds fuel,** and it fills no cell past full. The fuel that's left and the conversions add up to all the fuel that was put in. Light, Pebble, Speck, Lens and Lift leave the liquid as it was. That a cut or a drop of fuel reaches the cells along its stroke, and no others, is only tested.
+- **Only the Fuel tool adds fuel,** and it fills no cell past full. Light, Pebble, Speck, Lens and Lift leave the liquid as it was. That a cut or a drop of fuel reaches the cells along its stroke, and no others, is only tested.
+- **The open liquid's fuel, the fuel under pebbles and the conversions add up to all the fuel that was put in.** The panel is given the true amount of each. Its warning goes by the open liquid's fuel alone: "Running low" below an eighth of a full dish, and "Spent" below 0.5%, when the page says that the dish has faded. Turning those into percentages, a bar and words is only tested.
 - **Hopping and refueling convert nothing.** They leave each form's total as it was, and hopping keeps the fuel's total too.
 - **Nothing changes the liquid under a pebble, or puts any beyond the rim:** no hop, reaction, cut or drop of fuel, from the moment that the pebble lands. Finding the cells that lie within a pebble's circle is only tested.
 - **A drag of pebbles leaves one over each cell along it,** even in a full dish, unless all 200 pebbles lie along it. That's proved of each move of the pointer. That the moves join up is only tested, and so are finding the cells along them and the outcome, that a wall stops a wave.

@@ -4,7 +4,7 @@ import ./cell { Cell, Form, full_fuel, has_converted, is_refueled }
 import ./grid
 import ./liquid { Liquid, Site, are_totals_paid_for, count_in, fuel_in }
 import ./props { Kind, Prop, Props, has_wall, is_survey_of, leave_open }
-import ./readings { Readings, measure }
+import ./readings { Readings, measure, open_fuel }
 import ./recipes { Recipe }
 import ./swatch
 import ./tips { Tip }
@@ -29,6 +29,8 @@ pub unique type Dish {
   claim @needs_survey or is_survey_of(@props.all, @sites)
   // Nothing changes the liquid under a pebble, or puts any beyond the rim.
   claim every method { keeps_shut_in(old @props.all, old @liquid, @liquid) }
+  // So any fuel that isn't in the open liquid is under a pebble.
+  claim every at in 0..grid.size { grid.is_in_dish(at) or @liquid.cells[at].fuel == 0 }
   // Only a stroke adds fuel, and `apply` says which.
   claim every method except [apply, add_fuel] {
     @liquid.fuel_poured == old @liquid.fuel_poured
@@ -166,11 +168,12 @@ export fn Dish.seconds(self) -> F64 { F64(@age) / steps_per_second }
 
 export fn Dish.readings(self) -> Readings {
   claim result.gold + result.rose + result.blue == 333_970_000
-  claim result.fuel + result.conversions == @liquid.fuel_poured
+  claim result.fuel + result.fuel_under_pebbles + result.conversions == @liquid.fuel_poured
   claim result.gold == count_in(@liquid.cells, :gold)
   claim result.rose == count_in(@liquid.cells, :rose)
   claim result.blue == count_in(@liquid.cells, :blue)
-  claim result.fuel == fuel_in(@liquid.cells)
+  claim result.fuel + result.fuel_under_pebbles == fuel_in(@liquid.cells)
+  claim result.fuel == open_fuel(@liquid.cells, @sites)
   claim result.clockwise == @marks().count(mark => mark.spin == :clockwise)
   claim result.clockwise + result.counterclockwise == @marks().size
 

@@ -405,8 +405,10 @@ test "with five walls, the fuel runs low when its figure reaches an eighth" {
   var dish = Dish(:pair, 1)
   for x in -60..=60 by 30 { dish.drag(:pebble, vec2(F32(x), -104), vec2(F32(x), 104)) }
   dish.advance(0)
+  shut_in = dish.readings().fuel_under_pebbles
   while dish.readings().supply == :plenty { dish.advance(12) }
   expect 12.45 < dish.readings().fuel_percent() < 12.5
+  expect shut_in > 0 and dish.readings().fuel_under_pebbles == shut_in
 }
 
 test "a stroke that takes half a second makes a pair too" {

@@ -43,13 +43,18 @@ view Fuel(readings: Readings) {
     </div>
     <dl>
       <div>
-        if readings.supply == :plenty {
-          <dt>"Left"</dt>
-        } else {
-          <dt class="gold">"Running low"</dt>
+        match readings.supply {
+          :plenty => <dt>"Left"</dt>
+          :low => <dt class="gold">"Running low"</dt>
+          :spent => <dt class="gold">"Spent"</dt>
         }
         <dd>"{readings.fuel_percent().to_fixed(1)}%"</dd>
       </div>
+      if readings.fuel_under_pebbles > 0 {
+        <div>
+          <dt>"Under pebbles"</dt><dd>"{readings.percent_under_pebbles().to_fixed(1)}%"</dd>
+        </div>
+      }
       <div><dt>"Conversions"</dt><dd>{readings.conversions.with_commas()}</dd></div>
     </dl>
   </section>

@@ -66,6 +66,11 @@ task play {
     after Dish.apply returned _ { Dish.advance returned _ }
   }
 
+  // Nor is the fuel counted by where the pebbles were before the stroke.
+  claim before Dish.readings {
+    after Dish.apply returned _ { Dish.advance returned _ }
+  }
+
   @watched = History()
   var dish = Dish(@recipe, @pourings)
   var pacer = Pacer {}, next_reading = 0.0

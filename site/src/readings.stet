@@ -8,11 +8,13 @@ const full_dish = grid.cells_in_dish * full_fuel
 
 pub type Supply = plenty | low | spent
 
+// `fuel` is what the open liquid has.
 pub data Readings {
   gold: Int,
   rose: Int,
   blue: Int,
   fuel: Int,
+  fuel_under_pebbles: Int,
   supply: Supply,
   conversions: Int,
   clockwise: Int,
@@ -30,11 +32,11 @@ pub spec fn open_fuel(cells: [Cell], sites: [Site]) -> Int {
 pub fn measure(liquid: Liquid, sites: [Site], marks: [Mark]) -> Readings {
   require sites.size == grid.size
   claim result.gold + result.rose + result.blue == molecule_count
-  claim result.fuel + result.conversions == liquid.fuel_poured
+  claim result.fuel + result.fuel_under_pebbles + result.conversions == liquid.fuel_poured
   claim result.gold == count_in(liquid.cells, :gold)
   claim result.rose == count_in(liquid.cells, :rose)
   claim result.blue == count_in(liquid.cells, :blue)
-  claim result.fuel == fuel_in(liquid.cells)
+  claim result.fuel + result.fuel_under_pebbles == fuel_in(liquid.cells)
   claim result.clockwise == marks.count(mark => mark.spin == :clockwise)
   claim result.clockwise + result.counterclockwise == marks.size
 
@@ -43,16 +45,15 @@ pub fn measure(liquid: Liquid, sites: [Site], marks: [Mark]) -> Readings {
   claim (result.supply == :plenty) == (8 * result.fuel >= full_dish)
   claim (result.supply == :spent) == (200 * result.fuel < full_dish)
 
-  var gold = 0, rose = 0, blue = 0, fuel = 0, usable_fuel = 0
+  var gold = 0, rose = 0, blue = 0, fuel = 0, fuel_under_pebbles = 0
   for done, cell in liquid.cells {
     invariant gold + rose + blue == liquid.cells[..done].sum(Cell.molecules)
-    invariant fuel == liquid.cells[..done].sum(each => each.fuel)
+    invariant fuel + fuel_under_pebbles == liquid.cells[..done].sum(each => each.fuel)
 
     gold += cell.gold
     rose += cell.rose
     blue += cell.blue
-    fuel += cell.fuel
-    if sites[done].is_open { usable_fuel += cell.fuel }
+    if sites[done].is_open { fuel += cell.fuel } else { fuel_under_pebbles += cell.fuel }
   }
 
   clockwise = marks.count(mark => mark.spin == :clockwise)
@@ -61,7 +62,8 @@ pub fn measure(liquid: Liquid, sites: [Site], marks: [Mark]) -> Readings {
     rose,
     blue,
     fuel,
-    supply: supply_of(usable_fuel),
+    fuel_under_pebbles,
+    supply: supply_of(fuel),
     conversions: liquid.conversions,
     clockwise,
     counterclockwise: marks.size - clockwise,
@@ -81,4 +83,8 @@ fn supply_of(usable_fuel: Int) -> Supply {
 
 pub fn Readings.molecules(self) -> Int { @gold + @rose + @blue }
 
-pub fn Readings.fuel_percent(self) -> F64 { 100.0 * F64(@fuel) / F64(full_dish) }
+pub fn Readings.fuel_percent(self) -> F64 { percent_of_full(@fuel) }
+
+pub fn Readings.percent_under_pebbles(self) -> F64 { percent_of_full(@fuel_under_pebbles) }
+
+fn percent_of_full(fuel: Int) -> F64 { 100.0 * F64(fuel) / F64(full_dish) }

@@ -22,3 +22,10 @@ test "the supply goes by the fuel that isn't under a pebble" {
   expect measure_even(10_000, []).supply == :spent
   expect measure_even(750_000, [], is_open: false).supply == :spent
 }
+
+test "the open fuel and the fuel under pebbles are both shares of a full dish" {
+  is_open = each(true, false)
+  found = measure_even(750_000, [], is_open: is_open)
+  expect (found.fuel_percent(), found.percent_under_pebbles())
+    == if is_open { (25.0, 0.0) } else { (0.0, 25.0) }
+}
