@@ -290,6 +290,28 @@ test "the lens shows a tip eight times as far out, with a cell of each color aro
   }
 }
 
+test "the lens marks a tip only while the tips are traced, and the panel counts it all along" {
+  set_time_limit(480s)
+  tab = open_dish(1400, 900)
+  tab.click("Pause")
+  tab.click("One spiral")
+  var dish = Dish(:single, 1)
+  dish.advance(0)
+  tip = dish.corners()[0]
+  use_tool(tab, "Lens", tip.at)
+
+  tab.click("Trace the tips")
+  wait(300ms)
+  look(tab)
+  expect ink_at(tab, tip.at) is none and tab.texts(css("#tips dd")) == ["1", "0"]
+  cells = grid.cells_near(tip.at, 0.7)
+  expect Set.of(cells.map(at => color_in_lens(tab, tip.at, tip.at, at))).size == 3
+
+  tab.click("Trace the tips")
+  look(tab)
+  expect ink_at(tab, tip.at) == :clockwise
+}
+
 test "the lens shows three colors round a tip, even where two forms in a cell are nearly level" {
   set_time_limit(480s)
   tab = open_dish(1400, 900)
