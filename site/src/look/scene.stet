@@ -18,6 +18,11 @@ import ./waves
 pub data Overlay { pointer: Vec2?, tool: Tool, lens_at: Vec2, shows_tips: Bool }
 
 pub fn draw(canvas: HTMLCanvasElement, dish: Dish, overlay: Overlay) {
+  // While students hunt for the tips, no part of the picture is told where they are.
+  claim if not overlay.shows_tips {
+    Dish.marks never called and Dish.corners never called and Dish.paths never called
+  }
+
   var frame = Frame.new(canvas)
   shown = camera.fitting(F32(frame.width), F32(frame.height))
   blur = shown.size.y / F32(frame.height)
