@@ -45,6 +45,7 @@ These are proved, for every call that returns. That none panics is only tested.
 - **There are never more than 200 pebbles, 12 specks and one light.** When another is added, the oldest of its kind goes, and nothing else does. A drag of pebbles takes away no speck or light. Where there's room to add one is only tested, and so is keeping them in order of age.
 - **A tip is found only where the colors make a full cycle, and once wherever they do.** A cell's color is the form that it has most of, and a tip is a corner where three open cells that haven't faded have the three colors. A cell has faded while it holds less than 0.5% of a full cell's fuel. The lens is given that same color for each cell, however close two forms are.
 - **Each tip has one mark, with that tip's spin, within a cell's width of its corner** (1.001 widths, to allow for rounding). There are no other marks. That holds after each move of the dish, and the page's loop always makes a move between a stroke and the next frame, even while it's paused. The claim about the loop relies on Stet's experimental model of a page. That a mark is drawn at its place, with its arrows the right way round, is only tested, and so is the honeycomb's layout.
+- **With "Trace the tips" off, nothing in the picture is told where the tips are,** not even the lens. That the switch sets this, and that the panel still counts them, is only tested.
 - **The chart never mixes two cells.** That it's given the cell under the lens, and draws it rightly, is only tested.
 
 These are only tested:

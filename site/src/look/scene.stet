@@ -29,7 +29,13 @@ pub fn draw(canvas: HTMLCanvasElement, dish: Dish, overlay: Overlay) {
   picture = gpu.Buffer.of(dish.picture())
   mixes = render_mixes(edit frame, picture)
   glow = render_glow(edit frame, mixes)
-  paths = render_paths(edit frame, dish.paths(), shown, blur)
+  (tips, corners, segments) = if overlay.shows_tips {
+    (dish.marks(), dish.corners(), dish.paths())
+  } else {
+    ([], [], [])
+  }
+
+  paths = render_paths(edit frame, segments, shown, blur)
   seconds = F32(dish.seconds())
   props = dish.placed()
   lamp: Prop? = props.first_where(prop => prop.kind == :lamp)
@@ -42,10 +48,10 @@ pub fn draw(canvas: HTMLCanvasElement, dish: Dish, overlay: Overlay) {
     }
 
     objects.draw_solids(edit pass, props, picture, glow, blur)
-    if overlay.shows_tips { marks.draw_tips(edit pass, dish.marks(), seconds, blur) }
+    marks.draw_tips(edit pass, tips, seconds, blur)
 
     if overlay.tool == :lens {
-      lens.draw(edit pass, overlay.lens_at, picture, dish.corners(), seconds, blur)
+      lens.draw(edit pass, overlay.lens_at, picture, corners, seconds, blur)
     } else if overlay.pointer is some(at) {
       marks.draw_reach(edit pass, at, overlay.tool.reach, blur)
     }
