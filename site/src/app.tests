@@ -3,7 +3,7 @@ import test_tabs { BrowserTab, TestColor, css, open_tab, wait }
 import ./dish { Dish }
 import ./grid
 import ./looking {
-  brightness_at, color_at, drag, pixel_of, point_at, use_tool, form_at, ink_at, look, open_dish,
+  brightness_at, color_at, drag, pixel_of, point_at, use_tool, form_at, ink_at, is_stone, look, open_dish,
 }
 import ./readings { Readings }
 import ./recipes { Recipe }
@@ -129,10 +129,6 @@ test "a ring round the pointer shows the tool's reach" {
   point_at(tab, vec2(90, 90))
   look(tab)
   expect brightness_at(tab, vec2(99, 90)) > 200 and brightness_at(tab, vec2(95, 90)) < 60
-}
-
-fn is_stone(color: TestColor) -> Bool {
-  60 < color.g < 180 and (color.r - color.g).abs() < 16 and (color.b - color.g).abs() < 16
 }
 
 fn is_green(color: TestColor) -> Bool { color.g > color.r + 30 and color.r > color.b + 20 }

@@ -49,6 +49,10 @@ pub fn ink_at(tab: BrowserTab, place: Vec2) -> Spin? {
   none
 }
 
+pub fn is_stone(color: TestColor) -> Bool {
+  60 < color.g < 180 and (color.r - color.g).abs() < 16 and (color.b - color.g).abs() < 16
+}
+
 pub fn brightness_at(tab: BrowserTab, place: Vec2) -> Int {
   color = color_at(tab, place)
   color.r + color.g + color.b

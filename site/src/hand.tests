@@ -1,0 +1,109 @@
+import test_tabs { BrowserTab, css, wait }
+import ./cell { Form }
+import ./dish { Dish }
+import ./looking { color_at, drag, is_stone, look, open_dish, pixel_of, point_at, use_tool }
+
+with test_tabs
+
+fn open_paused(tool: Str) -> BrowserTab {
+  tab = open_dish()
+  tab.click("Pause")
+  tab.click("A pair")
+  tab.click(tool)
+  tab
+}
+
+// Which of these places have a pebble over them.
+fn covered(tab: BrowserTab, places: [Vec2]) -> List<Bool> {
+  look(tab)
+  places.map(place => is_stone(color_at(tab, place)))
+}
+
+test "a drag follows the pointer's path round a corner" {
+  set_time_limit(480s)
+  tab = open_paused("Pebble")
+  places = [vec2(-30, -40), vec2(0, 0), vec2(-30, 0)]
+  expect covered(tab, places) == [false, false, false]
+
+  point_at(tab, vec2(-60, -40))
+  tab.pointer_down()
+  point_at(tab, vec2(0, -40))
+  point_at(tab, vec2(0, 40))
+  tab.pointer_up()
+  expect covered(tab, places) == [true, true, false]
+}
+
+// The panel's row, if it has one.
+fn under_pebbles(tab: BrowserTab) -> Text? {
+  wait(300ms)
+  try tab.texts(css("#fuel dl div")).first_where(row => row.starts_with("Under pebbles"))
+}
+
+// What that says of a single pebble at (-40, 0).
+const one_pebble = "Under pebbles 0.5%"
+
+test "the right button drops no pebble" {
+  set_time_limit(480s)
+  tab = open_paused("Pebble")
+  point_at(tab, vec2(-40, 0))
+  tab.right_click(css("canvas"))
+  point_at(tab, vec2(40, 0))
+  expect under_pebbles(tab) is none
+
+  drag(tab, vec2(-40, 0), vec2(-40, 0))
+  expect under_pebbles(tab) == one_pebble
+}
+
+test "a pointer that's canceled leaves one pebble, and adds none when it moves on" {
+  set_time_limit(480s)
+  tab = open_paused("Pebble")
+  (x, y) = pixel_of(tab, vec2(-40, 0))
+  tab.finger_down(css("canvas"), x, y)
+  tab.cancel_touch()
+  expect under_pebbles(tab) == one_pebble
+
+  // A test's finger can't move once it's canceled, so the mouse stands in for it.
+  tab.click("A pair")
+  point_at(tab, vec2(-40, 0))
+  tab.pointer_down()
+  tab.fire_event(css("canvas"), "pointercancel")
+  point_at(tab, vec2(40, 0))
+  expect under_pebbles(tab) == one_pebble
+}
+
+// The heights of the points on one of the chart's lines, from the oldest.
+fn charted(tab: BrowserTab, form: Form) -> List<Text> {
+  points = tab.attribute(css("polyline.{form.name}"), "points") else panic("there should be a line")
+  points.split(' ').list().map(point => Text(point.cut(',').1 else panic("it should have a y")))
+}
+
+fn height_for(dish: Dish, place: Vec2, form: Form) -> Text {
+  (80.0 - F64(dish.counts_at(place)[Int(form)]) * 0.008).to_fixed(1)
+}
+
+test "the lens follows a drag, and so does the chart" {
+  set_time_limit(480s)
+  (from, to) = (vec2(-40, 0), vec2(40, 0))
+  tab = open_paused("Lens")
+  spots = List.filled_by(12, k => to + shading.direction(F32(k)) * F32(k * 3))
+  [pressed_at_end, pressed_at_start, dragged] = [(to, to), (from, from), (from, to)].map(
+    ((start, end)) => {
+      drag(tab, start, end)
+      look(tab)
+      spots.map(spot => color_at(tab, spot))
+    }
+  ) else panic("there are three")
+
+  expect dragged == pressed_at_end and dragged != pressed_at_start
+
+  // The chart takes a sample at every fourth step. This is the second dish that's been poured.
+  tab.click("Normal")
+  wait(1s)
+  var dish = Dish(:pair, 2)
+  lines = Form.all.map(form => charted(tab, form))
+  expect lines[0].size >= 15
+  for k in 0..lines[0].size {
+    for form in Form.all { expect lines[Int(form)][k] == height_for(dish, to, form) }
+    dish.advance(4)
+  }
+}
