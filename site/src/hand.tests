@@ -71,6 +71,19 @@ test "a pointer that's canceled leaves one pebble, and adds none when it moves o
   expect under_pebbles(tab) == one_pebble
 }
 
+// This moves the mouse to the middle of the dish, with no button down and no word of a release.
+fn lose_the_release(tab: BrowserTab) { tab.fire_event(css("canvas"), "pointermove") }
+
+test "a stroke ends when the mouse moves with no button down" {
+  set_time_limit(480s)
+  tab = open_paused("Pebble")
+  point_at(tab, vec2(-40, 0))
+  tab.pointer_down()
+  lose_the_release(tab)
+  point_at(tab, vec2(40, 0))
+  expect under_pebbles(tab) == one_pebble
+}
+
 // The heights of the points on one of the chart's lines, from the oldest.
 fn charted(tab: BrowserTab, form: Form) -> List<Text> {
   points = tab.attribute(css("polyline.{form.name}"), "points") else panic("there should be a line")
