@@ -1,6 +1,8 @@
+import random
 import test_tabs { BrowserTab, css, wait }
 import ./cell { Form }
 import ./dish { Dish }
+import ./grid
 import ./looking { color_at, drag, is_stone, look, open_dish, pixel_of, point_at, use_tool }
 
 with test_tabs
@@ -118,5 +120,41 @@ test "the lens follows a drag, and so does the chart" {
   for k in 0..lines[0].size {
     for form in Form.all { expect lines[Int(form)][k] == height_for(dish, to, form) }
     dish.advance(4)
+  }
+}
+
+type Step = move | press_or_let_go | right_click | cancel | lose_release
+
+// In a paused dish the chart shows where the lens is, so it tells which steps made a stroke.
+test "whatever the mouse does, it works a tool just while its main button is held" {
+  set_time_limit(480s)
+  tab = open_paused("Lens")
+  dish = Dish(:pair, 2)
+  var luck = random.new(1), pointer = vec2(0, 0), lens = vec2(0, 0)
+  var is_down = false, is_drawing = false
+  point_at(tab, pointer)
+  for _ in 0..100 {
+    match Step.all[luck.below(Step.all.size)] {
+      :move => {}
+      :press_or_let_go => {
+        if is_down { tab.pointer_up() } else { tab.pointer_down() }
+        (is_down, is_drawing) = (not is_down, not is_down)
+      }
+      :right_click => if not is_down { tab.right_click(css("canvas")) }
+      :cancel => {
+        tab.fire_event(css("canvas"), "pointercancel")
+        is_drawing = false
+      }
+      :lose_release => {
+        lose_the_release(tab)
+        is_drawing = false
+      }
+    }
+
+    pointer = grid.place_of(grid.cell_at(vec2(F32(luck.float()), F32(luck.float())) * 120 - 60))
+    point_at(tab, pointer)
+    if is_drawing { lens = pointer }
+    wait(40ms)
+    for form in Form.all { expect charted(tab, form) == [height_for(dish, lens, form)] }
   }
 }
