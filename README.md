@@ -54,6 +54,7 @@ These are only tested:
 - A stroke across a front makes two lasting spirals that turn opposite ways.
 - A wall has no gap: at 180 angles from rim to rim, dragged quickly or slowly, through older pebbles, across other walls in a full dish, or closed into a ring. Lift takes away just what it touches.
 - No pebble looks as if it closes a way that it leaves open, and a dragged wall looks solid.
+- A drag follows the pointer's path, and so does the lens. Only a finger or a held main button draws, and a stroke ends when it's canceled or the mouse moves without that button.
 - The current carries the tips, and piles no liquid up. Each path follows its own tip, and ends as usual when that fades. Fuel brings tips back.
 - All that's on the page: the waves, marks, paths, pebbles, specks, light, lens, chart and figures, and the fading.
 

@@ -37,7 +37,10 @@ view Stage() {
       aria-label="A dish in which waves of gold, rose and blue wind into spirals."
       on.mount={lab.draw_on(element)}
       on.pointerdown={hand.press(event)}
-      on.pointermove={hand.move(event)}
+      on.pointermove={
+        hand.release_if_let_go(event)
+        hand.move(event)
+      }
       on.pointerup={hand.release(event)}
       on.pointercancel={hand.release(event)}
       on.pointerleave={hand.leave()}

@@ -1,4 +1,5 @@
 // The pointers that are on the dish, and the strokes that they've made since the last frame.
+import browser
 import shading { Vec2, vec2 }
 import ./look/camera
 import ./tools { Stroke, Tool }
@@ -39,6 +40,14 @@ pub fn move(event: PointerEvent) {
 }
 
 pub fn release(event: PointerEvent) { _ = @held.swap_remove(event.id) }
+
+// A context menu can swallow a release, and none is sent while another button stays down. So each
+// move asks the browser whether the main button is still held.
+pub fn release_if_let_go(event: PointerEvent) {
+  if event.touch { return }
+  mouse = browser.event_of(event.handle)?.as<MouseEvent>() else panic("it came from a pointer")
+  if (mouse.buttons & 1) == 0 { release(event) }
+}
 
 pub fn leave() { @hovering = none }
 
