@@ -4,32 +4,29 @@ An oscillating reaction in a glass dish, written in Stet and drawn by WebGPU. On
 
     stet run     # serves it at http://127.0.0.1:8080, for a browser that has WebGPU
     stet prove
-    stet test    # takes a few minutes, since its pictures are drawn in software
-
-## Questions for the owner
-
-The spec doesn't settle these. Each says what the dish does today.
-
-- **Should a keyboard be able to work the dish?** Keys pick up a tool, but only a pointer can use it, so nobody can cut, drop, lift or move the lens without one.
-- **Should a wall stop the tools?** A cut or a drop of fuel reaches over one, as far as the pointer's ring shows. A speck beside a wall sends no rings through it, but shifts the flashes just beyond it by a fraction of a second. One that's dropped on a wall sends rings out on both sides.
-- **Should a full dish refuse a pebble?** It takes the oldest away without a word, after about eight walls from rim to rim. The wall in "Two gaps" is the first to go.
-- **Should a tip have to last before it's marked?** Every full cycle is marked at once. About 15 seconds into "Last drops", a torn front flickers with up to 18 marks besides those of the two spirals.
+    stet test    # takes several minutes, since its pictures are drawn in software
 
 ## What you can do
 
 - **Cut** across a gold front, and its two ends curl into a pair of spirals. The cut hurries the liquid round to blue, and spends fuel like any other conversion.
 - Shine a **light** that slows the reaction. It stays where you leave it.
-- Drop a **pebble**, or drag out a wall. The liquid under one is shut in. Its molecules still count toward the totals, and its fuel moves from the figure and the bar to a row of its own, "Under pebbles". Both figures are shares of a full dish. A wall stops waves, but the light, a speck, a cut or a drop of fuel that's close enough reaches over it.
+- Drop a **pebble**, or drag out a wall. The liquid under one is shut in. Its molecules still count toward the totals, and its fuel moves from the figure and the bar to a row of its own, "Under pebbles". Both figures are shares of a full dish. A wall stops waves.
 - Drop a **speck** of catalyst, which sends out rings.
 - Add **fuel**, to keep the dish going or to revive a patch of it.
 - Look through the **lens** at the cells and their molecules. The chart follows the cell that you point it at, and starts over when you point it at another.
 - **Lift** a pebble, a speck or the light away. Past 200 pebbles or 12 specks, the oldest goes by itself, even if it was part of a wall. A pebble that a later wall runs through counts as new, so the oldest wall goes first and leaves the newer ones whole.
 
-You can also pause, change the speed, stir harder or not at all, and pour a fresh dish in one of six patterns. "Last drops" shows the ending in about a minute. Press ? for the keys.
+You can also turn "Trace the tips" off to hunt for them, pause, change the speed, stir harder or not at all, and pour a fresh dish in one of six patterns. "Last drops" shows the ending in about a minute. Press ? for the keys.
 
 ## Limits
 
-- **A way past a pebble can be less than a cell wide on the screen.** Each stone is cut to the shape of the cells that it shuts, so liquid shows wherever it can pass between two, or between one and the glass. That's tested on canvases down to 390 pixels across, and a smaller one may lose the narrowest ways. A speck or a tip's mark can lie over one, and in a faded dish it's as dark as the rest. A join that's only just shut may let a little color through, though no liquid passes. The lens shows every cell exactly.
+- **Using a tool on the dish takes a pointer.** Keys pick one up, but can't cut, drop, lift or move the lens.
+- **A cut, fuel, the light and a speck reach over a wall,** as far as the pointer's ring shows. A speck beside a wall sends no rings through it, but shifts the flashes just beyond it by a fraction of a second. One that's dropped on a wall sends rings out on both sides.
+- **A full dish drops its oldest pebble,** without a word, after about eight walls from rim to rim. The wall in "Two gaps" is the first to go.
+- **A tip is marked at once, however briefly it lasts.** About 15 seconds into "Last drops", a torn front flickers with up to 18 marks besides those of the two spirals.
+- **Pouring doesn't ask first.** It replaces the liquid and all that was in it.
+- **Cells fade one by one, and the notice goes by the whole dish.** So a tip in a patch with fuel to spare can outlast "The dish has faded" by some seconds, or by longer if walls shut much of the dish in.
+- **A way past a pebble can be less than a cell wide on the screen.** Each stone is cut to the shape of the cells that it shuts, so liquid shows wherever it can pass between two, or between one and the glass. That's tested on canvases down to 390 pixels across, and a smaller one may lose the narrowest ways. A speck or a tip's mark can lie over one, and in a faded dish it's as dark as the rest. A join that's only just shut may let a little color through, though no liquid passes. The lens shows just which cells are shut.
 
 ## The rules
 
@@ -38,14 +35,14 @@ These are proved, for every call that returns. That none panics is only tested.
 - **The three forms always add up to 333,970,000 molecules,** whatever is done to the dish. The panel is given each form's true total. That a fresh dish starts with that many is checked each time one is poured.
 - **Nothing converts without fuel.** In a step or a cut, a form converts only its own prey, only if it's there itself, and at exactly one unit of that cell's fuel for each molecule. Neither uses up the last of a form in a cell. In a step each form converts just what its rate asks for, as far as the fuel goes, and a cut only takes gold to rose and rose to blue. The rates themselves are only tested.
 - **Only the Fuel tool adds fuel,** and it fills no cell past full. Light, Pebble, Speck, Lens and Lift leave the liquid as it was. That a cut or a drop of fuel reaches the cells along its stroke, and no others, is only tested.
-- **The open liquid's fuel, the fuel under pebbles and the conversions add up to all the fuel that was put in.** The panel is given the true amount of each. Its warning goes by the open liquid's fuel alone: "Running low" below an eighth of a full dish, and "Spent" below 0.5%, when the page says that the dish has faded. Turning those into percentages, a bar and words is only tested.
+- **The open liquid's fuel, the fuel under pebbles and the conversions add up to all the fuel that was put in.** The panel is given the true amount of each. Its warning goes by the open liquid's fuel alone: "Running low" below an eighth of a full dish, and "Spent" below 0.5%, when the page says that the dish has faded. That the figures allow for the latest stroke relies on Stet's experimental model of a page. Turning them into percentages, a bar and words is only tested.
 - **Hopping and refueling convert nothing.** They leave each form's total as it was, and hopping keeps the fuel's total too.
 - **Nothing changes the liquid under a pebble, or puts any beyond the rim:** no hop, reaction, cut or drop of fuel, from the moment that the pebble lands. Finding the cells that lie within a pebble's circle is only tested.
 - **A drag of pebbles leaves one over each cell along it,** even in a full dish, unless all 200 pebbles lie along it. That's proved of each move of the pointer. That the moves join up is only tested, and so are finding the cells along them and the outcome, that a wall stops a wave.
 - **There are never more than 200 pebbles, 12 specks and one light.** When another is added, the oldest of its kind goes, and nothing else does. A drag of pebbles takes away no speck or light. Where there's room to add one is only tested, and so is keeping them in order of age.
-- **A tip is found only where the colors make a full cycle, and once wherever they do.** A cell's color is the form that it has most of, and a tip is a corner where three open cells that haven't faded have the three colors. A cell has faded while it holds less than 0.5% of a full cell's fuel. The lens is given that same color for each cell, however close two forms are.
+- **A tip is found only where the colors make a full cycle, and once wherever they do.** A cell's color is the form that it has most of, and a tip is a corner where three open cells that haven't faded have the three colors. A cell has faded while it holds less than 0.5% of a full cell's fuel. The lens is given each cell's own color, however close two forms are.
 - **Each tip has one mark, with that tip's spin, within a cell's width of its corner** (1.001 widths, to allow for rounding). There are no other marks. That holds after each move of the dish, and the page's loop always makes a move between a stroke and the next frame, even while it's paused. The claim about the loop relies on Stet's experimental model of a page. That a mark is drawn at its place, with its arrows the right way round, is only tested, and so is the honeycomb's layout.
-- **With "Trace the tips" off, nothing in the picture is told where the tips are,** not even the lens. That the switch sets this, and that the panel still counts them, is only tested.
+- **With "Trace the tips" off, nothing in the picture is told where the tips are,** not even the lens. That the switch reaches the picture, that the marks come back, and that the panel counts them all along, are only tested.
 - **The chart never mixes two cells.** That it's given the cell under the lens, and draws it rightly, is only tested.
 
 These are only tested:
