@@ -17,7 +17,7 @@ pub fn draw_solids(
   pass.draw_quads(
     gpu.Buffer.of(props.filter(prop => prop.kind != :lamp)),
     :premultiplied,
-    prop => Quad.square(prop.at, prop.radius * 1.6),
+    prop => Quad.square(prop.at, prop.radius + 2),
     (pixel, prop) => color_at(prop, pixel.position_2d(), picture, glow, blur),
   )
 }
@@ -43,7 +43,7 @@ fn pebble_at(pebble: Prop, place: Vec2, glow: Texture, blur: F32) -> Rgba {
   // The cells that it shuts reach about half a cell past its circle.
   radius = pebble.radius + 0.6
   cover = smoothstep(blur, -blur, offset.length() - radius)
-  shadow = smoothstep(radius + 1.8, radius - 1.5, (offset + toward_light * 0.9).length()) * 0.9
+  shadow = smoothstep(radius + 0.7, radius - 0.7, (offset + toward_light * 0.9).length()) * 0.9
 
   steepness = saturate(offset.length() / radius).powi(2)
   normal = Vec3.of(outward * steepness, sqrt(saturate(1 - steepness * steepness)))
