@@ -3,7 +3,8 @@ import test_tabs { BrowserTab, TestColor, css, open_tab, wait }
 import ./dish { Dish }
 import ./grid
 import ./looking {
-  brightness_at, color_at, drag, pixel_of, point_at, use_tool, form_at, ink_at, is_stone, look, open_dish,
+  brightness_at, color_at, drag, pixel_of, point_at, use_tool, form_at, ink_at, is_stone, look,
+  open_dish,
 }
 import ./readings { Readings }
 import ./recipes { Recipe }
