@@ -18,6 +18,21 @@ An oscillating reaction in a glass dish, written in Stet and drawn by WebGPU. On
 
 You can also turn "Trace the tips" off to hunt for them, pause, change the speed, stir harder or not at all, and pour a fresh dish in one of six patterns. "Last drops" shows the ending in about a minute. Press ? for the keys.
 
+## Measuring the waves
+
+The **clock** gives the dish's own seconds since it was poured, and every time below goes by it. Places are in cells from the middle, with y running down.
+
+- A **probe** watches the cell that you press. There can be four, and each takes the first free letter from A to D. The page refuses a fifth, a press beyond the rim, one on a covered cell and one on a probe's own cell, and gives the first of those reasons that applies.
+- A probe **flashes** at each step that turns its cell gold from another color, unless the cell is then faded. A flash's **period** is the time since that probe's last flash in this dish. It has none if the cell was covered or faded at any step between.
+- The panel gives each probe's count of flashes in this dish, and its latest period. In place of that it says "Covered" or "Faded" while the cell is, and then "Waiting" until a new period comes.
+- The **ruler** runs from the press to the pointer, and replaces any earlier one. A drag that ends under 2 cells from its press changes nothing. It ticks each **front**, where gold adjoins blue along the cells that it crosses, both open and unfaded. A front faces the blue.
+- The **wavelength** is the distance from the first front to the last, divided by the gaps between fronts. In its place the panel says "Too few fronts" for fewer than two, or else "Fronts face both ways", or else "Blocked" if a covered or faded cell lies between the first and the last.
+- **Save readings** downloads flashes.csv. It has a row for every flash since the page opened, even of a probe that's been removed, in order of dish, time and letter. Its columns are `dish,probe,x,y,seconds,period,fuel`, where fuel is the cell's percentage of full.
+
+A wave's speed is its wavelength divided by its period. It's also the distance between two probes along its way, divided by the time that it takes from one to the other. **Lay the ruler square to the fronts, since one that slants across them reads long.**
+
+Each probe and the ruler has a Remove button, and Lift leaves them alone. Pouring keeps them in place, and restarts the clock, the counts and the periods. They work while the dish is paused, and with "Trace the tips" off. Each flash is recorded exactly once, at its own step, whatever the speed or frame rate, and measuring never changes the dish.
+
 ## Limits
 
 - **Using a tool on the dish takes a pointer.** Keys pick one up, but can't cut, drop, lift or move the lens.
