@@ -227,7 +227,7 @@ test "the dish fades as its fuel runs out, and a drop of fuel revives just a pat
   wait(90s)
   expect tab.is_visible("The dish has faded. Add some fuel, or pour a fresh one.")
   expect tab.texts(css("#tips dd")) == ["0", "0"]
-  expect tab.texts(css("#fuel dt")) == ["Spent", "Conversions"]
+  expect tab.texts(css("#fuel dt")) == ["Too little left", "Conversions"]
 
   tab.set_frame_rate(60)
   use_tool(tab, "Fuel", vec2(0, 0))

@@ -46,7 +46,7 @@ view Fuel(readings: Readings) {
         match readings.supply {
           :plenty => <dt>"Left"</dt>
           :low => <dt class="gold">"Running low"</dt>
-          :spent => <dt class="gold">"Spent"</dt>
+          :spent => <dt class="gold">"Too little left"</dt>
         }
         <dd>"{readings.fuel_percent().to_fixed(1)}%"</dd>
       </div>
