@@ -27,6 +27,11 @@ aside h2 {
   text-transform: uppercase;
 }
 
+aside dl { display: grid; gap: 0.25rem; margin: 0; }
+aside dl div { display: flex; justify-content: space-between; gap: 0.5rem; }
+aside dt { color: var(--muted-foreground); font-size: inherit; font-weight: normal; }
+aside dd { margin: 0; font-variant-numeric: tabular-nums; }
+
 .stage { grid-area: stage; position: relative; display: grid; grid-template: minmax(0, 1fr) 3rem / 100%; }
 canvas { width: 100%; height: 100%; cursor: crosshair; touch-action: none; }
 .hint { margin: 0; padding: 0 1rem; text-align: center; }

@@ -6,6 +6,7 @@ import ./gauges { Gauges }
 import ./hand
 import ./help { Help }
 import ./lab
+import ./measures { Measures }
 
 const config = site.Config { wasm: ["site/src/dish"] }
 
@@ -25,7 +26,10 @@ view Page() {
       <controls.Recipes/>
     </aside>
     <aside class="readings" aria-label="Readings">
-      if lab.readings is some(readings) { <Gauges readings={readings} watched={lab.watched}/> }
+      if lab.readings is some(readings) {
+        <Measures/>
+        <Gauges readings={readings} watched={lab.watched}/>
+      }
     </aside>
   </main>
 }

@@ -17,11 +17,7 @@
 
 .bar span { background: currentColor; }
 
-dl { display: grid; gap: 0.25rem; margin: 0; }
-dl div { display: flex; justify-content: space-between; gap: 0.5rem; }
-dt { color: var(--muted-foreground); font-size: inherit; font-weight: normal; }
 dt b { text-transform: capitalize; }
-dd { margin: 0; font-variant-numeric: tabular-nums; }
 .total { padding-top: 0.3rem; border-top: 1px solid var(--border); }
 
 #chart svg { display: block; width: 100%; margin-bottom: 0.5rem; overflow: visible; border-bottom: 1px solid var(--border); }

@@ -15,6 +15,7 @@ import ./recipes { Recipe }
 const reading_interval_ms = 200.0
 
 pub var readings: Readings? = none
+pub var seconds = 0.0
 pub var watched = History()
 pub var has_gpu: Bool? = none
 pub var is_paused = false
@@ -84,6 +85,7 @@ task play {
 
     dish.stir(F32(@stirring) / 100)
     dish.advance(if @is_paused { 0 } else { steps })
+    @seconds = dish.seconds()
     if now >= next_reading {
       @readings = dish.readings()
       next_reading = now + reading_interval_ms
