@@ -6,6 +6,7 @@ import ./liquid { Liquid, Site, are_totals_paid_for, count_in, fuel_in }
 import ./props { Kind, Prop, Props, has_wall, is_survey_of, leave_open }
 import ./readings { Readings, measure, open_fuel }
 import ./recipes { Recipe }
+import ./spot { Spot }
 import ./swatch
 import ./tips { Tip }
 import ./tools { Stroke }
@@ -37,7 +38,9 @@ pub unique type Dish {
       and fuel_in(@liquid.cells) <= fuel_in(old @liquid.cells)
   }
   // Only time, a cut or a drop of fuel changes the liquid.
-  claim every method except [advance, apply, cut, add_fuel] { identical(@liquid, old @liquid) }
+  claim every method except [step, advance, apply, cut, add_fuel] {
+    identical(@liquid, old @liquid)
+  }
 
 spec fn keeps_shut_in(props: [Prop], before: Liquid, after: Liquid) -> Bool {
   every at in 0..grid.size { leave_open(props, at) or after.cells[at] == before.cells[at] }
@@ -56,6 +59,25 @@ spec fn is_mark_of(mark: Mark, tip: Tip, cells: [Cell], sites: [Site]) -> Bool {
     and (mark.at - tip.corner.place()).length() < 1.001
     and tip.corner.is_real()
     and tips.makes_full_cycle(cells, sites, tip)
+}
+
+// Takes one step, for a caller that has to see each of them. The tips are left as they were, so
+// follow the last with `advance`.
+export fn Dish.step(edit self) {
+  claim @age == old @age + 1
+  claim identical(@props, old @props) and is_survey_of(@props.all, @sites)
+
+  // All that converts is one reaction.
+  claim Liquid.react.calls.size == 1 and Liquid.quench never called and Liquid.new never called
+  claim are_totals_paid_for(old @liquid.cells, @liquid.cells)
+
+  if @needs_survey { @survey() }
+  @liquid.hop(@sites, edit @dice)
+  @liquid.react(@sites, edit @dice)
+  @age += 1
+
+  // The current changes so slowly that once a second is enough.
+  if @age % steps_per_second == 0 { @survey() }
 }
 
 // The tips are found once, at the end, so a caller should take just a few steps at a time.
@@ -77,12 +99,7 @@ export fn Dish.advance(edit self, steps: Size) {
     invariant identical(@props, old @props) and is_survey_of(@props.all, @sites)
     invariant keeps_shut_in(@props.all, old @liquid, @liquid)
 
-    @liquid.hop(@sites, edit @dice)
-    @liquid.react(@sites, edit @dice)
-    @age += 1
-
-    // The current changes so slowly that once a second is enough.
-    if @age % steps_per_second == 0 { @survey() }
+    @step()
   }
 
   @found = tips.find(@liquid.cells, @sites)
@@ -165,6 +182,17 @@ fn Dish.liquid_under(edit self, stroke: Stroke) -> List<grid.Index> {
 }
 
 export fn Dish.seconds(self) -> F64 { F64(@age) / steps_per_second }
+
+export fn Dish.steps_taken(self) -> Int { @age }
+
+// A survey would bring the current up to date too, which would change the waves. So if one is due,
+// this asks the pebbles themselves.
+export fn Dish.spot(self, at: grid.Index) -> Spot {
+  claim result == spot.of(@liquid.cells[at], leave_open(@props.all, at))
+
+  is_open = if @needs_survey { @props.is_open_at(at) } else { @sites[at].is_open }
+  spot.of(@liquid.cells[at], is_open)
+}
 
 export fn Dish.readings(self) -> Readings {
   claim result.gold + result.rose + result.blue == 333_970_000

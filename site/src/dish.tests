@@ -449,3 +449,26 @@ test "a dish stands up to a class that uses every tool everywhere, at full stirr
     expect if grid.is_in_dish(at) { 9800 < each.molecules() < 10_200 } else { each == cell.dry }
   }
 }
+
+test "steps that are taken one by one leave the dish as the same number at once do" {
+  var singly = Dish(:pair, 1), at_once = Dish(:pair, 1)
+  singly.press(:pebble, vec2(20, 0))
+  at_once.press(:pebble, vec2(20, 0))
+  for _ in 0..70 { singly.step() }
+  singly.advance(0)
+  at_once.advance(70)
+  expect singly.liquid == at_once.liquid and singly.marks() == at_once.marks()
+  expect singly.steps_taken() == 70
+}
+
+test "a cell is seen to be covered as soon as a pebble lands, and clear as soon as it's lifted" {
+  var dish = Dish(:single, 1)
+  cells = grid.cells_near(vec2(20, 0), 9)
+  dish.press(:pebble, vec2(20, 0))
+  at_once = cells.map(at => dish.spot(at).sight)
+  expect at_once.has(:covered) and at_once.has(:clear)
+  dish.advance(0)
+  expect cells.map(at => dish.spot(at).sight) == at_once
+  dish.press(:lift, vec2(20, 0))
+  expect cells.all(at => dish.spot(at).sight == :clear)
+}

@@ -182,6 +182,15 @@ pub spec fn leave_open(props: [Prop], cell: grid.Index) -> Bool {
   grid.is_in_dish(cell) and every prop in props { not prop.closes(cell) }
 }
 
+pub fn Props.is_open_at(self, cell: grid.Index) -> Bool {
+  claim result == leave_open(@all, cell)
+
+  grid.is_in_dish(cell)
+    and not @all.any(
+      prop => prop.kind == :pebble and grid.cells_near(prop.at, prop.radius).has(cell)
+    )
+}
+
 pub spec fn is_survey_of(props: [Prop], sites: [Site]) -> Bool {
   sites.size == grid.size
     and every at in 0..grid.size { sites[at].is_open == leave_open(props, at) }
