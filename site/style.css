@@ -32,6 +32,11 @@ aside dl div { display: flex; justify-content: space-between; gap: 0.5rem; }
 aside dt { color: var(--muted-foreground); font-size: inherit; font-weight: normal; }
 aside dd { margin: 0; font-variant-numeric: tabular-nums; }
 
+/* The probes' table has to fit the panel. */
+.readings tr { --row-background: transparent; }
+.readings :is(th, td) { height: auto; padding: 0.3rem 0 0.3rem 0.3rem; background: none; }
+.readings :is(th, td):first-child { padding-left: 0; }
+
 .stage { grid-area: stage; position: relative; display: grid; grid-template: minmax(0, 1fr) 3rem / 100%; }
 canvas { width: 100%; height: 100%; cursor: crosshair; touch-action: none; }
 .hint { margin: 0; padding: 0 1rem; text-align: center; }

@@ -1,6 +1,7 @@
 // The page: the dish in the middle, with its controls on one side and its readings on the other.
 import browser
 import site
+import widgets/toasts
 import ./controls
 import ./gauges { Gauges }
 import ./hand
@@ -31,6 +32,7 @@ view Page() {
         <Gauges readings={readings} watched={lab.watched}/>
       }
     </aside>
+    <toasts.ToastList/>
   </main>
 }
 

@@ -15,6 +15,7 @@ fn icon_of(tool: Tool) -> Drawing {
     :fuel => icons.pipette
     :lens => icons.search
     :lift => icons.hand
+    :probe => icons.map_pin
   }
 }
 

@@ -28,13 +28,16 @@ pub fn press(event: PointerEvent) {
   if event.button != 0 { return }
   @held[event.id] = place_of(event)
   move(event)
+  if @tool == :probe { @strokes.push(Stroke { tool: :probe, from: place_of(event), to: place_of(event) }) }
 }
 
 pub fn move(event: PointerEvent) {
   to = place_of(event)
   @hovering = to
   from = @held.get(event.id) else return
-  @strokes.push(Stroke { tool: @tool, from, to })
+
+  // A probe is set by the press alone.
+  if @tool != :probe { @strokes.push(Stroke { tool: @tool, from, to }) }
   @held[event.id] = to
   if @tool == :lens { @lens_at = to }
 }

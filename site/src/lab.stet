@@ -2,12 +2,15 @@
 import browser
 import gpu
 import graphics
+import widgets/toasts
 import ./dish { Dish }
 import ./grid
 import ./hand
 import ./history { History }
 import ./look/scene { Overlay }
+import ./notebook { Notebook }
 import ./pacing { Pacer, Speed }
+import ./probe { Letter }
 import ./readings { Readings }
 import ./recipes { Recipe }
 
@@ -16,6 +19,7 @@ const reading_interval_ms = 200.0
 
 pub var readings: Readings? = none
 pub var seconds = 0.0
+pub var notebook = Notebook()
 pub var watched = History()
 pub var has_gpu: Bool? = none
 pub var is_paused = false
@@ -42,6 +46,12 @@ pub fn stir(percent: Int) { @stirring = percent }
 pub fn pour(chosen: Recipe) {
   @recipe = chosen
   @pourings += 1
+}
+
+pub fn remove_probe(letter: Letter) { @notebook.remove_probe(letter) }
+
+fn set_probe(at: grid.Index, dish: Dish) {
+  if @notebook.set_probe(at, dish) is some(refusal) { toasts.show(refusal.reason, kind: :warning) }
 }
 
 // A browser may take its GPU away, as after a long sleep, and then have none for a while.
@@ -72,7 +82,16 @@ task play {
     after Dish.apply returned _ { Dish.advance returned _ }
   }
 
+  // A step can move the tips too.
+  claim before scene.draw {
+    after Dish.step returned _ { Dish.advance returned _ }
+  }
+
+  // Time passes only in the notebook's steps, so the probes see every one.
+  claim before Dish.advance(_, steps) { steps == 0 }
+
   @watched = History()
+  @notebook.start_dish()
   var dish = Dish(@recipe, @pourings)
   var pacer = Pacer {}, next_reading = 0.0
   var last_frame = await Window.next_frame()
@@ -80,11 +99,20 @@ task play {
     now = await Window.next_frame()
     steps = pacer.steps_for(now - last_frame, @speed)
     last_frame = now
-    for stroke in hand.take_strokes() { dish.apply(stroke) }
+    for stroke in hand.take_strokes() {
+      dish.apply(stroke)
+      if stroke.tool == :probe { set_probe(grid.cell_at(stroke.to), dish) }
+    }
+
     if @has_gpu != true { continue }
 
     dish.stir(F32(@stirring) / 100)
-    dish.advance(if @is_paused { 0 } else { steps })
+    if not @is_paused {
+      for _ in 0..steps { @notebook.step(edit dish) }
+    }
+
+    dish.advance(0)
+    @notebook.glance(dish)
     @seconds = dish.seconds()
     if now >= next_reading {
       @readings = dish.readings()

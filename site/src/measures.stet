@@ -1,9 +1,57 @@
 // The part of the panel that a lab report's numbers come from.
+import fields
+import extra/data_table
 import ./lab
+import ./probe { Letter }
 
 pub view Measures() {
   <section id="clock">
     <h2>"Clock"</h2>
     <dl><div><dt>"Since pouring"</dt><dd>"{lab.seconds.to_fixed(1)} s"</dd></div></dl>
   </section>
+  <Probes/>
+}
+
+data ProbeRow { letter: Letter, flashes: Int, period: Text }
+ProbeRow is fields.Fields
+
+view Probes() {
+  live columns = [
+    data_table.column("letter", "Probe", sortable: false),
+    data_table.column("flashes", "Flashes", sortable: false, numeric: true),
+    data_table.column("period", "Period", sortable: false, numeric: true),
+    data_table.actions_column("Remove", width: 62),
+  ]
+
+  live rows = lab.notebook.probes.map(each => ProbeRow {
+    letter: each.letter,
+    flashes: each.flashes,
+    period: each.status(),
+  })
+
+  live table = data_table.table(@rows, row => row.letter.label, @columns)
+
+  <section id="probes">
+    <h2>"Probes"</h2>
+    if @rows.is_empty() {
+      <small class="muted">"Set one with the Probe tool, to get a period."</small>
+    } else {
+      <data_table.Table table={@table} label="Probes" cards={false}>
+        view cell(row, field) {
+          match field {
+            "letter" => "{row.letter.label}"
+            "actions" => <Remove
+              name="probe {row.letter.label}"
+              on.click={lab.remove_probe(row.letter)}
+            />
+            else => "{@table.cell_text(row, field)}"
+          }
+        }
+      </data_table.Table>
+    }
+  </section>
+}
+
+view Remove(name: Str, ...button) {
+  <button class="link" aria-label="Remove {name}" ...>"Remove"</button>
 }

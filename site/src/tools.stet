@@ -10,6 +10,7 @@ pub table Tool | label: Str | reach: F32 | hint: Str {
   fuel         | "Fuel"     | 24.0       | "Press or drag to add fuel. It brings a faded dish back to life."
   lens         | "Lens"     | 0.0        | "Press or drag to look at the cells. A tip is a corner where all three colors meet."
   lift         | "Lift"     | 3.0        | "Touch a pebble, a speck or the lamp's light to take it away."
+  probe        | "Probe"    | 0.0        | "Press to set a probe. It counts its cell's gold flashes, and times them."
 }
 
 // One move of a pointer that's held down. A press is a stroke that goes nowhere.
