@@ -130,6 +130,7 @@ task play {
       tool: hand.tool,
       lens_at: hand.lens_at,
       shows_tips: @shows_tips,
+      probes: @notebook.probes,
     })
   }
 }

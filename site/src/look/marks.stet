@@ -19,7 +19,7 @@ fn ink(spin: Spin) -> Rgb {
 }
 
 // The premultiplied color of a pixel that's this far outside a line. `blur` is the pixel's width.
-fn inked(color: Rgb, outside: F32, blur: F32) -> Rgba {
+pub fn inked(color: Rgb, outside: F32, blur: F32) -> Rgba {
   cover = smoothstep(blur * 0.7, -blur * 0.7, outside)
   (color * cover).with_alpha(max(cover, smoothstep(edge, 0, outside) * 0.7))
 }

@@ -4,18 +4,20 @@ import gpu
 import graphics { Frame, Texture }
 import shading { Camera2d, Rgb, Vec2, black, direction, tanh, transparent }
 import ../dish { Dish }
+import ../probe { Probe }
 import ../props { Prop }
 import ../tools { Tool }
 import ../trails { Segment }
 import ./camera
 import ./glass
+import ./instruments
 import ./lens
 import ./marks
 import ./objects
 import ./waves
 
 // What's drawn over the dish.
-pub data Overlay { pointer: Vec2?, tool: Tool, lens_at: Vec2, shows_tips: Bool }
+pub data Overlay { pointer: Vec2?, tool: Tool, lens_at: Vec2, shows_tips: Bool, probes: List<Probe> }
 
 pub fn draw(canvas: HTMLCanvasElement, dish: Dish, overlay: Overlay) {
   // While students hunt for the tips, no part of the picture is told where they are.
@@ -49,6 +51,7 @@ pub fn draw(canvas: HTMLCanvasElement, dish: Dish, overlay: Overlay) {
 
     objects.draw_solids(edit pass, props, picture, glow, blur)
     marks.draw_tips(edit pass, tips, seconds, blur)
+    instruments.draw_probes(edit pass, overlay.probes, blur)
 
     if overlay.tool == :lens {
       lens.draw(edit pass, overlay.lens_at, picture, corners, seconds, blur)
