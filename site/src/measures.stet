@@ -1,8 +1,10 @@
 // The part of the panel that a lab report's numbers come from.
+import browser
 import fields
 import extra/data_table
 import ./lab
 import ./probe { Letter }
+import ./sheet
 
 pub view Measures() {
   <section id="clock">
@@ -10,6 +12,10 @@ pub view Measures() {
     <dl><div><dt>"Since pouring"</dt><dd>"{lab.seconds.to_fixed(1)} s"</dd></div></dl>
   </section>
   <Probes/>
+}
+
+fn save_readings() {
+  Files.download(File([sheet.of(lab.notebook.flashes)], "flashes.csv"))
 }
 
 data ProbeRow { letter: Letter, flashes: Int, period: Text }
@@ -32,7 +38,10 @@ view Probes() {
   live table = data_table.table(@rows, row => row.letter.label, @columns)
 
   <section id="probes">
-    <h2>"Probes"</h2>
+    <header>
+      <h2>"Probes"</h2>
+      <button class="link" on.click={save_readings()}>"Save readings"</button>
+    </header>
     if @rows.is_empty() {
       <small class="muted">"Set one with the Probe tool, to get a period."</small>
     } else {

@@ -89,3 +89,96 @@ test "a pebble covers a probe even while the dish is paused, and Lift leaves the
   wait(100ms)
   expect probes(tab) == ["A 2 Waiting"]
 }
+
+// Downloads the file, and returns the rows below its header.
+fn saved_rows(tab: BrowserTab) -> List<Text> {
+  tab.click("Save readings")
+  file = tab.downloads().last() else panic("there should be a file")
+  lines = file.text().lines().map(line => Text(line))
+  expect file.name == "flashes.csv" and lines[0] == "dish,probe,x,y,seconds,period,fuel"
+  lines[1..]
+}
+
+fn column(rows: [Text], k: Int) -> List<Text> { rows.map(row => Text(row.split(',').list()[k])) }
+
+fn seconds_shown(tab: BrowserTab) -> F64 {
+  clock(tab).replace(" s", "").to_float() else panic("it should be a number")
+}
+
+// No speed is over three times the usual, so each wait stops short of the time, or just past it.
+fn run_to(tab: BrowserTab, seconds: F64, speed: Str = "Fast") {
+  tab.click(speed)
+  while seconds_shown(tab) < seconds {
+    wait(Duration.from_ms(((seconds - seconds_shown(tab)) * 333.0).to_int_clamped(17, 60_000)))
+  }
+
+  tab.click("Pause")
+  wait(300ms)
+}
+
+test "the file has only its header before any flash, and keeps a removed probe's rows" {
+  set_time_limit(480s)
+  tab = set_up()
+  set_probes(tab, [40, 50])
+  expect saved_rows(tab).is_empty()
+  run_to(tab, 3.0)
+  tab.click("Remove probe B")
+  set_probes(tab, [-50])
+  expect probes(tab) == ["A 1 Waiting", "B 0 Waiting"]
+  run_to(tab, 5.0)
+  rows = saved_rows(tab)
+  expect rows[..2] == ["2,A,40.0,0.0,1.25,,99.8", "2,B,50.0,0.0,2.38,,99.5"]
+  expect rows[2].starts_with("2,B,-50.0,0.0,") and column(rows, 5)[2] == ""
+  expect rows[3..] == ["2,A,40.0,0.0,4.72,3.47,98.8"]
+}
+
+test "dishes count from 1, even those that are poured over at once" {
+  set_time_limit(480s)
+  tab = open_dish()
+  set_probes(tab, [40])
+  run_to(tab, 4.0)
+  for _ in 0..2 { tab.click("One spiral") }
+  wait(100ms)
+  run_to(tab, 2.0)
+  expect column(saved_rows(tab), 0) == ["1", "3"]
+}
+
+const thirty_seconds: List<Text> = [
+  "2,A,40.0,0.0,1.25,,99.8", "2,B,50.0,0.0,2.38,,99.5",
+  "2,A,40.0,0.0,4.72,3.47,98.8", "2,B,50.0,0.0,5.72,3.33,98.5",
+  "2,A,40.0,0.0,7.70,2.98,97.7", "2,B,50.0,0.0,8.88,3.17,97.5",
+  "2,A,40.0,0.0,10.58,2.88,96.8", "2,B,50.0,0.0,11.73,2.85,96.5",
+  "2,A,40.0,0.0,13.57,2.98,95.8", "2,B,50.0,0.0,14.70,2.97,95.5",
+  "2,A,40.0,0.0,16.43,2.87,94.8", "2,B,50.0,0.0,17.62,2.92,94.5",
+  "2,A,40.0,0.0,19.32,2.88,93.8", "2,B,50.0,0.0,20.47,2.85,93.5",
+  "2,A,40.0,0.0,22.22,2.90,92.8", "2,B,50.0,0.0,23.38,2.92,92.5",
+  "2,A,40.0,0.0,25.10,2.88,91.8", "2,B,50.0,0.0,26.28,2.90,91.5",
+  "2,A,40.0,0.0,28.00,2.90,90.8", "2,B,50.0,0.0,29.17,2.88,90.5",
+]
+
+test "the rows are the same at any speed and frame rate" {
+  set_time_limit(1600s)
+  (speed, frames) = each(("Normal", 60), ("Fast", 60), ("Fast", 20))
+  tab = set_up()
+  tab.set_frame_rate(frames)
+  set_probes(tab, [40, 50])
+  run_to(tab, 30.0, speed: speed)
+
+  // Each period is a whole number of steps, so they waver around 2.90.
+  expect probes(tab) == ["A 10 2.90 s", "B 10 2.88 s"]
+  expect saved_rows(tab) == thirty_seconds
+}
+
+test "in Last drops the periods grow as the fuel falls, until the probe's cell fades" {
+  set_time_limit(1600s)
+  tab = open_dish()
+  tab.set_frame_rate(10)
+  tab.click("Pause")
+  tab.click("Last drops")
+  set_probes(tab, [40])
+  run_to(tab, 130.0)
+  expect probes(tab) == ["A 9 Faded"] and tab.texts(css("#fuel dt"))[0] == "Too little left"
+  rows = saved_rows(tab)
+  expect rows[0] == "2,A,40.0,0.0,3.78,,9.3" and rows[8] == "2,A,40.0,0.0,78.62,20.82,0.7"
+  expect column(rows, 5) == ["", "4.47", "5.18", "6.13", "6.85", "7.85", "9.93", "13.60", "20.82"]
+}

@@ -1,0 +1,1 @@
+header { display: flex; align-items: baseline; justify-content: space-between; }
