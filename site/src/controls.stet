@@ -16,6 +16,7 @@ fn icon_of(tool: Tool) -> Drawing {
     :lens => icons.search
     :lift => icons.hand
     :probe => icons.map_pin
+    :ruler => icons.ruler
   }
 }
 

@@ -132,7 +132,7 @@ export fn Dish.apply(edit self, stroke: Stroke) {
   claim if stroke.tool is :cut | :fuel | :lens { identical(@props, old @props) }
 
   // Measuring changes nothing, not even when the current is next worked out.
-  claim if stroke.tool == :probe { identical(self, old self) }
+  claim if stroke.tool is :probe | :ruler { identical(self, old self) }
 
   match stroke.tool {
     :cut => @cut(stroke)
@@ -143,7 +143,7 @@ export fn Dish.apply(edit self, stroke: Stroke) {
     }
     :speck => @put(:speck, stroke.to, stroke.tool.reach)
     :fuel => @add_fuel(stroke)
-    :lens | :probe => {}
+    :lens | :probe | :ruler => {}
     :lift => {
       @props.lift(stroke.from, stroke.to, stroke.tool.reach)
       @needs_survey = true

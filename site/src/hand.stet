@@ -2,6 +2,7 @@
 import browser
 import shading { Vec2, vec2 }
 import ./look/camera
+import ./ruler { Ruler }
 import ./tools { Stroke, Tool }
 
 pub var tool = Tool.cut
@@ -12,8 +13,17 @@ pub var hovering: Vec2? = none
 // The lens stays where it was last put.
 pub var lens_at = vec2(0, 0)
 
+// A ruler follows its drag, but replaces the last for good only when it's let go. So a drag that
+// comes back to its start changes nothing.
+var laid: Ruler? = none
+var stretched = Map<Int, Ruler>()
+pub live ruler = @stretched.values().last() else @laid
+
+// Where a pointer was pressed, and where it is now.
+data Grip { start: Vec2, at: Vec2 }
+
 // Several students can have a finger on the dish at once, so each pointer has its own entry.
-var held = Map<Int, Vec2>()
+var held = Map<Int, Grip>()
 var strokes: List<Stroke> = []
 
 pub fn pick_up(chosen: Tool) { @tool = chosen }
@@ -26,23 +36,38 @@ fn place_of(event: PointerEvent) -> Vec2 {
 
 pub fn press(event: PointerEvent) {
   if event.button != 0 { return }
-  @held[event.id] = place_of(event)
+  at = place_of(event)
+  @held[event.id] = Grip { start: at, at }
   move(event)
-  if @tool == :probe { @strokes.push(Stroke { tool: :probe, from: place_of(event), to: place_of(event) }) }
+  if @tool == :probe { @strokes.push(Stroke { tool: :probe, from: at, to: at }) }
 }
 
 pub fn move(event: PointerEvent) {
   to = place_of(event)
   @hovering = to
-  from = @held.get(event.id) else return
+  Grip { start, at: from } = @held.get(event.id) else return
 
   // A probe is set by the press alone.
   if @tool != :probe { @strokes.push(Stroke { tool: @tool, from, to }) }
-  @held[event.id] = to
+  @held[event.id] = Grip { start, at: to }
   if @tool == :lens { @lens_at = to }
+  if @tool == :ruler { stretch(event.id, start, to) }
 }
 
-pub fn release(event: PointerEvent) { _ = @held.swap_remove(event.id) }
+fn stretch(pointer: Int, from: Vec2, to: Vec2) {
+  if Ruler.between(from, to) is some(line) {
+    @stretched[pointer] = line
+  } else {
+    _ = @stretched.swap_remove(pointer)
+  }
+}
+
+pub fn release(event: PointerEvent) {
+  _ = @held.swap_remove(event.id)
+  if @stretched.swap_remove(event.id) is some(line) { @laid = line }
+}
+
+pub fn remove_ruler() { @laid = none }
 
 // A context menu can swallow a release, and none is sent while another button stays down. So each
 // move asks the browser whether the main button is still held.

@@ -13,6 +13,7 @@ import ./pacing { Pacer, Speed }
 import ./probe { Letter }
 import ./readings { Readings }
 import ./recipes { Recipe }
+import ./ruler
 
 // Figures that changed on every frame couldn't be read.
 const reading_interval_ms = 200.0
@@ -20,6 +21,7 @@ const reading_interval_ms = 200.0
 pub var readings: Readings? = none
 pub var seconds = 0.0
 pub var notebook = Notebook()
+pub var ruled: ruler.Reading? = none
 pub var watched = History()
 pub var has_gpu: Bool? = none
 pub var is_paused = false
@@ -114,6 +116,8 @@ task play {
     dish.advance(0)
     @notebook.glance(dish)
     @seconds = dish.seconds()
+    along_ruler = hand.ruler?.read(dish)
+    if now >= next_reading or along_ruler?.ruler != @ruled?.ruler { @ruled = along_ruler }
     if now >= next_reading {
       @readings = dish.readings()
       next_reading = now + reading_interval_ms
@@ -131,6 +135,7 @@ task play {
       lens_at: hand.lens_at,
       shows_tips: @shows_tips,
       probes: @notebook.probes,
+      ruler: along_ruler,
     })
   }
 }

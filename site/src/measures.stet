@@ -2,6 +2,7 @@
 import browser
 import fields
 import extra/data_table
+import ./hand
 import ./lab
 import ./probe { Letter }
 import ./sheet
@@ -12,6 +13,7 @@ pub view Measures() {
     <dl><div><dt>"Since pouring"</dt><dd>"{lab.seconds.to_fixed(1)} s"</dd></div></dl>
   </section>
   <Probes/>
+  <Ruler/>
 }
 
 fn save_readings() {
@@ -57,6 +59,23 @@ view Probes() {
           }
         }
       </data_table.Table>
+    }
+  </section>
+}
+
+view Ruler() {
+  <section id="ruler">
+    <header>
+      <h2>"Ruler"</h2>
+      if lab.ruled is not none { <Remove name="the ruler" on.click={hand.remove_ruler()}/> }
+    </header>
+    if lab.ruled is some(reading) {
+      <dl>
+        <div><dt>"Length"</dt><dd>"{F64(reading.ruler.length()).to_fixed(1)} cells"</dd></div>
+        <div><dt>"Wavelength"</dt><dd>{reading.wavelength.describe()}</dd></div>
+      </dl>
+    } else {
+      <small class="muted">"Lay it with the Ruler tool, to get a wavelength."</small>
     }
   </section>
 }

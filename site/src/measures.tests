@@ -1,6 +1,6 @@
 import shading { vec2 }
 import test_tabs { BrowserTab, css, wait }
-import ./looking { drag, open_dish, use_tool }
+import ./looking { drag, open_dish, pixel_of, point_at, use_tool }
 
 with test_tabs
 
@@ -90,6 +90,76 @@ test "a pebble covers a probe even while the dish is paused, and Lift leaves the
   expect probes(tab) == ["A 2 Waiting"]
 }
 
+fn lay_ruler(tab: BrowserTab, from_x: F32, to_x: F32) {
+  tab.click("Ruler")
+  drag(tab, vec2(from_x, 0), vec2(to_x, 0))
+}
+
+// Its length and the wavelength, once the panel has caught up.
+fn ruler(tab: BrowserTab) -> List<Text> {
+  wait(300ms)
+  tab.texts(css("#ruler dd"))
+}
+
+test "the ruler gives a length and a wavelength, or says why it can't" {
+  set_time_limit(480s)
+  tab = set_up()
+  tab.click("Trace the tips")
+  lay_ruler(tab, 10, 94)
+  expect ruler(tab) == ["84.0 cells", "31.0 cells"]
+  use_tool(tab, "Pebble", vec2(45, 0))
+  expect ruler(tab) == ["84.0 cells", "Blocked"]
+  use_tool(tab, "Lift", vec2(45, 0))
+  expect ruler(tab) == ["84.0 cells", "31.0 cells"]
+  use_tool(tab, "Pebble", vec2(45, 0))
+
+  lay_ruler(tab, 10, 50)
+  expect ruler(tab) == ["40.0 cells", "Too few fronts"]
+  lay_ruler(tab, -70, 70)
+  expect ruler(tab) == ["140.0 cells", "Fronts face both ways"]
+  for end in [20.0, 21.9] { lay_ruler(tab, 20, F32(end)) }
+  expect ruler(tab) == ["140.0 cells", "Fronts face both ways"]
+  expect clock(tab) == "0.0 s"
+
+  tab.click("Remove the ruler")
+  expect ruler(tab).is_empty()
+}
+
+test "the ruler runs straight from the press, and a drag that comes back changes nothing" {
+  set_time_limit(480s)
+  tab = set_up()
+  tab.press("9")
+  drag(tab, vec2(10, 0), vec2(94, 0))
+  point_at(tab, vec2(0, 0))
+  tab.pointer_down()
+  point_at(tab, vec2(30, 0))
+  expect ruler(tab)[0] == "30.0 cells"
+  point_at(tab, vec2(30, 40))
+  expect ruler(tab)[0] == "50.0 cells"
+  point_at(tab, vec2(1, 0))
+  tab.pointer_up()
+  expect ruler(tab)[0] == "84.0 cells"
+}
+
+test "each finger sets a probe of its own, and one that rests doesn't disturb another's ruler" {
+  set_time_limit(480s)
+  tab = set_up()
+  [a, b, c, d] = [vec2(-40, 0), vec2(-39, 0), vec2(10, 0), vec2(94, 0)].map(at => pixel_of(tab, at))
+    else panic("there are four")
+  for tool in ["Probe", "Ruler"] {
+    tab.click(tool)
+    tab.finger_down(css("canvas"), a.0, a.1, finger: 1)
+    tab.finger_down(css("canvas"), c.0, c.1, finger: 2)
+    tab.finger_move(css("canvas"), d.0, d.1, finger: 2)
+    tab.finger_up(finger: 2)
+    tab.finger_move(css("canvas"), b.0, b.1, finger: 1)
+    tab.finger_up(finger: 1)
+  }
+
+  expect ruler(tab) == ["84.0 cells", "31.0 cells"]
+  expect probes(tab) == ["A 0 Waiting", "B 0 Waiting"]
+}
+
 // Downloads the file, and returns the rows below its header.
 fn saved_rows(tab: BrowserTab) -> List<Text> {
   tab.click("Save readings")
@@ -156,17 +226,31 @@ const thirty_seconds: List<Text> = [
   "2,A,40.0,0.0,28.00,2.90,90.8", "2,B,50.0,0.0,29.17,2.88,90.5",
 ]
 
-test "the rows are the same at any speed and frame rate" {
+test "the rows are the same at any speed and frame rate, and pouring repeats the experiment" {
   set_time_limit(1600s)
   (speed, frames) = each(("Normal", 60), ("Fast", 60), ("Fast", 20))
   tab = set_up()
   tab.set_frame_rate(frames)
   set_probes(tab, [40, 50])
+  lay_ruler(tab, 10, 94)
   run_to(tab, 30.0, speed: speed)
+
+  // The clock reads 30.0 for several steps, and the fronts move on a cell at a time. The ruler's
+  // own tests have the figure for the very step.
+  expect ruler(tab)[1] is "24.5 cells" | "25.0 cells"
 
   // Each period is a whole number of steps, so they waver around 2.90.
   expect probes(tab) == ["A 10 2.90 s", "B 10 2.88 s"]
   expect saved_rows(tab) == thirty_seconds
+
+  tab.click("One spiral")
+  wait(300ms)
+  expect clock(tab) == "0.0 s" and probes(tab) == ["A 0 Waiting", "B 0 Waiting"]
+  expect ruler(tab) == ["84.0 cells", "31.0 cells"]
+  run_to(tab, 3.0)
+  rows = saved_rows(tab)
+  expect rows[..20] == thirty_seconds
+  expect rows[20..] == ["3,A,40.0,0.0,1.25,,99.8", "3,B,50.0,0.0,2.38,,99.5"]
 }
 
 test "in Last drops the periods grow as the fuel falls, until the probe's cell fades" {

@@ -92,3 +92,11 @@ test "a ruler that slants across the fronts reads long" {
   reading = laid(vec2(0, 40), vec2(85, 40)).read(Dish(:single, 2))
   expect reading.wavelength is :cells(length) and length > 35
 }
+
+test "by 30 seconds, the wavelength of a still spiral has settled" {
+  set_time_limit(240s)
+  var dish = Dish(:single, 2)
+  dish.stir(0)
+  dish.advance(1800)
+  expect laid(vec2(10, 0), vec2(94, 0)).read(dish).wavelength.describe() == "25.0 cells"
+}

@@ -11,6 +11,7 @@ pub table Tool | label: Str | reach: F32 | hint: Str {
   lens         | "Lens"     | 0.0        | "Press or drag to look at the cells. A tip is a corner where all three colors meet."
   lift         | "Lift"     | 3.0        | "Touch a pebble, a speck or the lamp's light to take it away."
   probe        | "Probe"    | 0.0        | "Press to set a probe. It counts its cell's gold flashes, and times them."
+  ruler        | "Ruler"    | 0.0        | "Drag a line square across two or more fronts, to get their wavelength."
 }
 
 // One move of a pointer that's held down. A press is a stroke that goes nowhere.

@@ -1,13 +1,44 @@
-// The probes, which are drawn over whatever is in the dish.
+// The ruler and the probes, which are drawn over whatever is in the dish.
 import gpu
 import graphics { RenderPass }
 import math { tau }
 import shading { Quad, Rgba, Vec2, abs, direction, smoothstep, vec2, white }
 import ../grid { distance_to_line }
 import ../probe { Letter, Probe }
+import ../ruler { Reading }
 import ./camera
 import ./glass
 import ./marks { inked }
+
+// A tick reaches this far to each side of the ruler.
+const tick_reach: F32 = 3
+
+data Line { from: Vec2, to: Vec2, half_width: F32 }
+
+// The ruler has a tick across it at each front.
+pub fn draw_ruler(edit pass: RenderPass, reading: Reading, blur: F32) {
+  (from, to, heading) = (reading.ruler.from, reading.ruler.to, reading.ruler.heading())
+  across = vec2(-heading.y, heading.x) * tick_reach
+  var lines = reading.ticks.map(at => Line { from: at - across, to: at + across, half_width: 0.35 })
+  lines.push(Line { from, to, half_width: 0.3 })
+  pass.draw_quads(
+    gpu.Buffer.of(lines),
+    :premultiplied,
+    line => Quad.stroke(line.from, line.to, 2),
+    (pixel, line) => line_color(line, pixel.position_2d(), blur),
+  )
+}
+
+// A tick lies on the brightest part of a wave, so it needs a wider dark edge than a tip's mark.
+fn line_color(line: Line, place: Vec2, blur: F32) -> Rgba {
+  outside = distance_to_line(place, line.from, line.to) - line.half_width
+  backed(inked(white, outside, blur), outside - 0.45, blur)
+}
+
+// Puts a dark shape behind some ink. The pixel is `outside` that shape by this much.
+fn backed(ink: Rgba, outside: F32, blur: F32) -> Rgba {
+  ink + glass.bench.opaque() * (smoothstep(blur, -blur, outside) * (1 - ink.a))
+}
 
 // A probe is a ring round its cell, with its letter on a tag to one side.
 data Pin { letter: Letter, at: Vec2, tag: Vec2 }
@@ -58,7 +89,7 @@ fn pin_color(pin: Pin, place: Vec2, blur: F32) -> Rgba {
   beyond_tag = (place - pin.tag).length() - tag_radius
   outline = min(min(stem, ring), abs(beyond_tag)) - 0.22
   lines = inked(white, min(outline, distance_to_letter(pin.letter, place - pin.tag) - 0.45), blur)
-  lines + glass.bench.opaque() * (smoothstep(blur, -blur, beyond_tag) * (1 - lines.a))
+  backed(lines, beyond_tag, blur)
 }
 
 // Each letter is five cells tall, around (0, 0). Folding it over draws both its halves at once.

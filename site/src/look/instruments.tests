@@ -1,6 +1,6 @@
 import random
-import test_tabs { BrowserTab }
-import ../looking { brightness_at, form_at, look, open_dish, point_at, use_tool }
+import test_tabs { BrowserTab, wait }
+import ../looking { brightness_at, color_at, drag, form_at, look, open_dish, point_at, use_tool }
 
 test "no tag is cut off or hides another, wherever the probes are and however close" {
   var luck = random.new(1)
@@ -53,4 +53,45 @@ test "each probe's letter shows on the dish, over any color or a pebble, until i
   tab.click("Remove probe B")
   look(tab)
   expect tags.map(tag => letter_at(tab, tag)) == [:a, none, :c, :d]
+}
+
+// The runs of white along a line that's this far south of the middle, by where each begins.
+fn white_runs(tab: BrowserTab, y: F32) -> List<F32> {
+  var starts = List<F32>(), was_white = false
+  for k in 10..192 {
+    color = color_at(tab, vec2(F32(k) / 2, y))
+    is_white = min(color.r, min(color.g, color.b)) > 235
+    if is_white and not was_white { starts.push(F32(k) / 2) }
+    was_white = is_white
+  }
+
+  starts
+}
+
+test "the ruler shows on the dish, with a tick that follows each front" with test_tabs {
+  set_time_limit(480s)
+  tab = open_dish(1400, 900)
+  tab.click("Pause")
+  tab.type("Stirring", "0")
+  tab.click("One spiral")
+  tab.click("Trace the tips")
+  tab.click("Ruler")
+  drag(tab, vec2(10, 0), vec2(94, 0))
+  point_at(tab, vec2(104, 104))
+  look(tab)
+  expect white_runs(tab, 0) == [10] and white_runs(tab, 2) == [29.5, 60.5, 91.5]
+
+  tab.click("Normal")
+  wait(1s)
+  tab.click("Pause")
+  look(tab)
+  ticks = white_runs(tab, 2)
+  expect ticks.size >= 2 and ticks.any(x => 35 < x < 40)
+  for x in ticks {
+    expect form_at(tab, vec2(x - 2, 2)) == :gold and form_at(tab, vec2(x + 3, 2)) == :blue
+  }
+
+  tab.click("Remove the ruler")
+  look(tab)
+  expect white_runs(tab, 0).is_empty() and white_runs(tab, 2).is_empty()
 }

@@ -6,6 +6,7 @@ import shading { Camera2d, Rgb, Vec2, black, direction, tanh, transparent }
 import ../dish { Dish }
 import ../probe { Probe }
 import ../props { Prop }
+import ../ruler { Reading }
 import ../tools { Tool }
 import ../trails { Segment }
 import ./camera
@@ -17,7 +18,14 @@ import ./objects
 import ./waves
 
 // What's drawn over the dish.
-pub data Overlay { pointer: Vec2?, tool: Tool, lens_at: Vec2, shows_tips: Bool, probes: List<Probe> }
+pub data Overlay {
+  pointer: Vec2?,
+  tool: Tool,
+  lens_at: Vec2,
+  shows_tips: Bool,
+  probes: List<Probe>,
+  ruler: Reading?,
+}
 
 pub fn draw(canvas: HTMLCanvasElement, dish: Dish, overlay: Overlay) {
   // While students hunt for the tips, no part of the picture is told where they are.
@@ -51,6 +59,7 @@ pub fn draw(canvas: HTMLCanvasElement, dish: Dish, overlay: Overlay) {
 
     objects.draw_solids(edit pass, props, picture, glow, blur)
     marks.draw_tips(edit pass, tips, seconds, blur)
+    if overlay.ruler is some(reading) { instruments.draw_ruler(edit pass, reading, blur) }
     instruments.draw_probes(edit pass, overlay.probes, blur)
 
     if overlay.tool == :lens {
