@@ -359,6 +359,26 @@ test "the chart has a line for each form in the cell under the lens" {
   }
 }
 
+test "the chart has scales that agree with its lines, and names its cell's place" {
+  set_time_limit(480s)
+  tab = open_dish()
+  tab.click("Pause")
+  wait(100ms)
+  expect tab.has_text(css("#chart small"), "The cell at (0.0, 0.0).")
+  use_tool(tab, "Lens", vec2(-20.4, 9.6))
+  wait(100ms)
+  expect tab.has_text(css("#chart small"), "The cell at (-20.5, 9.5).")
+
+  // A line is 240 wide and 80 high, with y running down.
+  for (label, y) in [("0", "80"), ("5,000", "40"), ("10,000", "0")] {
+    expect tab.attribute(css("#chart text", text: label), "y") == y
+  }
+
+  for (label, x) in [("10 s ago", "0"), ("5 s ago", "120"), ("now", "240")] {
+    expect tab.attribute(css("#chart text", text: label), "x") == x
+  }
+}
+
 test "when the lens moves, the chart shows the new cell and nothing of the last, even while paused" {
   set_time_limit(480s)
   tab = open_dish()

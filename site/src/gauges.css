@@ -20,5 +20,9 @@
 dt b { text-transform: capitalize; }
 .total { padding-top: 0.3rem; border-top: 1px solid var(--border); }
 
-#chart svg { display: block; width: 100%; margin-bottom: 0.5rem; overflow: visible; border-bottom: 1px solid var(--border); }
+#chart svg { display: block; width: 100%; margin-bottom: 0.5rem; overflow: visible; }
+line { stroke: var(--border); }
+text { fill: var(--muted-foreground); font-size: 12.5px; }
+.count { text-anchor: end; dominant-baseline: central; }
+.time { text-anchor: middle; }
 polyline { fill: none; stroke: currentColor; stroke-width: 1.6; stroke-linejoin: round; }

@@ -1,7 +1,8 @@
 // The panel of readings.
 import icons { Icon }
-import ./cell { Form }
-import ./history { History, height, width }
+import ./cell { Form, molecules_at_first }
+import ./grid
+import ./history { History, height, seconds_shown, width }
 import ./readings { Readings }
 
 pub view Gauges(readings: Readings, watched: History) {
@@ -80,14 +81,34 @@ view Chart(watched: History) {
   <section id="chart">
     <h2>"One cell"</h2>
     <svg
-      viewBox="0 0 {width} {height}"
+      viewBox="-44 -22 {width + 50.0} {height + 40.0}"
       role="img"
       aria-label="A chart of the three forms in one cell"
     >
+      <Scales/>
       for form in Form.all {
         <polyline class={form.name} points={watched.points(form)}/>
       }
     </svg>
-    <small class="muted">"Its last ten seconds. Move the lens to watch another."</small>
+    <small class="muted">
+      if watched.cell() is some(at) {
+        place = grid.place_of(at)
+        "The cell at ({F64(place.x).to_fixed(1)}, {F64(place.y).to_fixed(1)}). "
+      }
+      "Move the lens to watch another."
+    </small>
   </section>
+}
+
+view Scales() {
+  <text x="-44" y="-12">"Molecules"</text>
+  for share in [0.0, 0.5, 1.0] key share.to_fixed(1) {
+    (x, y) = (width * share, height * (1.0 - share))
+    count = (share * molecules_at_first).to_int_clamped(0, molecules_at_first)
+    ago = (seconds_shown * (1.0 - share)).to_fixed(0)
+    <line x2={width} y1={y} y2={y}/>
+    <text class="count" x="-5" y={y}>{count.with_commas()}</text>
+    <line x1={x} x2={x} y1={height} y2={height + 4.0}/>
+    <text class="time" x={x} y={height + 16.0}>if share == 1.0 { "now" } else { "{ago} s ago" }</text>
+  }
 }

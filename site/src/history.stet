@@ -35,6 +35,13 @@ pub fn History.record(edit self, cell: Index, seconds: F64, counts: [Int]) {
   @samples.push(Sample { cell, seconds, counts })
 }
 
+// The cell that the lines are of.
+pub fn History.cell(self) -> Index? {
+  claim every sample in @samples { result == sample.cell }
+
+  @samples.last()?.cell
+}
+
 // The points of one form's line, as SVG writes them. The latest is at the right edge.
 pub fn History.points(self, form: Form) -> Text {
   latest = @samples.last() else return ""
