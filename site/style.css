@@ -73,8 +73,11 @@ canvas { width: 100%; height: 100%; cursor: crosshair; touch-action: none; }
   .readings { padding-top: 1.5rem; }
 }
 
+/* On a phone the dish stays at the top, and leaves room for the panels to scroll under it. */
 @media (max-width: 38rem) and (orientation: portrait) {
-  main { grid-template: "title" "stage" "controls" "readings" / 100%; }
+  html { --stage-height: calc(min(100vw, 55svh) + 3rem); scroll-padding-top: var(--stage-height); }
+  main { display: block; }
+  .stage { position: sticky; top: 0; z-index: 1; height: var(--stage-height); background: inherit; }
   .controls, .readings { padding-top: 0.5rem; }
 }
 

@@ -51,6 +51,7 @@ view Stage() {
       on.pointercancel={hand.release(event)}
       on.pointerleave={hand.leave()}
     ></canvas>
+    if lab.readings is not none { <measures.Clock/> }
     <p class="hint" role="status">{hand.tool.hint}</p>
     if lab.has_gpu == false {
       <p class="notice" role="alert">"This page needs WebGPU."</p>

@@ -399,6 +399,28 @@ test "when the lens moves, the chart shows the new cell and nothing of the last,
   }
 }
 
+test "on a phone, the whole dish and its clock stay in view while the panels scroll" {
+  set_time_limit(480s)
+  (width, height) = each((390, 800), (320, 520), (800, 390))
+  tab = open_dish(width, height)
+  tab.click("Pause")
+  for x in [-30, -10, 10, 30] { use_tool(tab, "Probe", vec2(F32(x), 0)) }
+  wait(100ms)
+  for control in ["Cut", "Last drops", "Save readings", "Remove probe D", "Pause"] {
+    tab.click(control)
+    for part in ["canvas", "#clock"] {
+      box = tab.bounding_box(css(part))
+      expect box.y >= 0.0 and box.y + box.height <= F64(height)
+    }
+  }
+
+  tab.scroll_by("Pause", 0.0, 5000.0)
+  (dish, chart) = (tab.bounding_box(css("canvas")), tab.bounding_box(css("#chart svg")))
+  expect dish.y == 0.0 and dish.height > 280.0 and not dish.overlaps(chart)
+  expect chart.y >= 0.0 and chart.y + chart.height <= F64(height)
+  expect not tab.overflows_horizontally(css("html"))
+}
+
 test "keys pick up a tool, pause, hide the tips and open the help" {
   tab = open_tab("/")
   for key in ["2", "p", "t"] { tab.press(key) }

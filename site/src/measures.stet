@@ -1,4 +1,4 @@
-// The part of the panel that a lab report's numbers come from.
+// The clock, and the part of the panel that a lab report's numbers come from.
 import browser
 import fields
 import extra/data_table
@@ -7,11 +7,12 @@ import ./lab
 import ./probe { Letter }
 import ./sheet
 
+// This goes in a corner by the dish, so that a phone shows it along with the Pause button.
+pub view Clock() {
+  <dl id="clock"><dt>"Clock"</dt><dd>"{lab.seconds.to_fixed(1)} s"</dd></dl>
+}
+
 pub view Measures() {
-  <section id="clock">
-    <h2>"Clock"</h2>
-    <dl><div><dt>"Since pouring"</dt><dd>"{lab.seconds.to_fixed(1)} s"</dd></div></dl>
-  </section>
   <Probes/>
   <Ruler/>
 }
