@@ -429,6 +429,8 @@ test "keys pick up a tool, pause, hide the tips and open the help" {
 
   each(tab.press("?"), tab.click("How it works"))
   expect tab.has_text(css("dialog"), "Each conversion spends a unit of fuel.")
+  expect tab.has_text(css("dialog"), "The speed is the wavelength divided by the period")
+  expect tab.has_text(css("dialog"), "one that slants across them reads long")
   expect tab.has_text(css("dialog"), "Pause, or go on")
   tab.click("Close")
   expect tab.count(css("dialog")) == 0

@@ -60,4 +60,16 @@ view Explanation() {
     "The loose end of a cut wave curls in behind itself, and becomes a spiral. Its tip is a point "
     "with all three colors around it."
   </p>
+  <h2>"How fast is a wave?"</h2>
+  <p>
+    "Turn Stirring down, and let the waves settle. A probe gives their period, and the ruler their "
+    "wavelength. The speed is the wavelength divided by the period: 25 cells in 2.9 seconds is "
+    "about 8.6 cells a second. Lay the ruler square to the fronts, since one that slants across "
+    "them reads long."
+  </p>
+  <p>
+    "To check that, set two probes less than a wavelength apart, one straight ahead of the other "
+    "on a wave's way. Divide the distance between them by the time from a flash of the first to "
+    "the next flash of the second. “Save readings” gives you their places and times."
+  </p>
 }
