@@ -11,7 +11,7 @@ import ./glass
 import ./marks { inked }
 
 // A tick reaches this far to each side of the ruler.
-const tick_reach: F32 = 3
+const tick_reach: F32 = 4
 
 data Line { from: Vec2, to: Vec2, half_width: F32 }
 
@@ -19,7 +19,7 @@ data Line { from: Vec2, to: Vec2, half_width: F32 }
 pub fn draw_ruler(edit pass: RenderPass, reading: Reading, blur: F32) {
   (from, to, heading) = (reading.ruler.from, reading.ruler.to, reading.ruler.heading())
   across = vec2(-heading.y, heading.x) * tick_reach
-  var lines = reading.ticks.map(at => Line { from: at - across, to: at + across, half_width: 0.35 })
+  var lines = reading.ticks.map(at => Line { from: at - across, to: at + across, half_width: 0.42 })
   lines.push(Line { from, to, half_width: 0.3 })
   pass.draw_quads(
     gpu.Buffer.of(lines),
@@ -32,7 +32,7 @@ pub fn draw_ruler(edit pass: RenderPass, reading: Reading, blur: F32) {
 // A tick lies on the brightest part of a wave, so it needs a wider dark edge than a tip's mark.
 fn line_color(line: Line, place: Vec2, blur: F32) -> Rgba {
   outside = distance_to_line(place, line.from, line.to) - line.half_width
-  backed(inked(white, outside, blur), outside - 0.45, blur)
+  backed(inked(white, outside, blur), outside - 0.8, blur)
 }
 
 // Puts a dark shape behind some ink. The pixel is `outside` that shape by this much.
