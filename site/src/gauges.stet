@@ -109,6 +109,8 @@ view Scales() {
     <line x2={width} y1={y} y2={y}/>
     <text class="count" x="-5" y={y}>{count.with_commas()}</text>
     <line x1={x} x2={x} y1={height} y2={height + 4.0}/>
-    <text class="time" x={x} y={height + 16.0}>if share == 1.0 { "now" } else { "{ago} s ago" }</text>
+    <text class="time" x={x} y={height + 16.0}>
+      if share == 1.0 { "now" } else { "{ago} s ago" }
+    </text>
   }
 }

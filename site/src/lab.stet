@@ -86,7 +86,7 @@ task play {
 
   // A step can move the tips too.
   claim before scene.draw {
-    after Dish.step returned _ { Dish.advance returned _ }
+    after Notebook.step returned _ { Dish.advance returned _ }
   }
 
   // Time passes only in the notebook's steps, so the probes see every one.

@@ -107,23 +107,28 @@ pub fn Notebook.step(edit self, edit dish: Dish) {
   })
 
   // The record gains just the flashes of this step.
-  claim @flashes
-    == old @flashes
-      + @probes
-        .filter(each => is_flash((old dish).spot(each.cell), dish.spot(each.cell)))
-        .map(each => Flash {
-          dish: @dishes,
-          step: dish.steps_taken(),
-          letter: each.letter,
-          cell: each.cell,
-          period: each.period,
-          fuel: dish.spot(each.cell).fuel,
-        })
+  claim @flashes == old @flashes + flashes_of(@probes, old dish, dish, @dishes)
 
   before = @probes.map(each => dish.spot(each.cell))
   dish.step()
   @steps += 1
   for k in 0..@probes.size {
+    invariant @dishes == old @dishes and @steps == old @steps + 1
+    invariant @probes.size == old @probes.size and every j, was in old @probes {
+      @probes[j] == if j < k { was.after_step(@steps, before[j], dish.spot(was.cell)) } else { was }
+    }
+
+    invariant @flashes == old @flashes + flashes_of(@probes[..k], old dish, dish, @dishes)
+    invariant every n in 1..@flashes.size { comes_before(@flashes[n - 1], @flashes[n]) }
+    invariant every flash in @flashes {
+      flash.dish < @dishes
+        or (flash.dish == @dishes
+          and (flash.step < @steps
+            or (flash.step == @steps
+              and k > 0
+              and Int(flash.letter) <= Int(@probes[k - 1].letter))))
+    }
+
     Probe { letter, cell, flashes, .. } = @probes[k]
     after = dish.spot(cell)
     @probes[k] = @probes[k].after_step(@steps, before[k], after)
@@ -131,6 +136,19 @@ pub fn Notebook.step(edit self, edit dish: Dish) {
     period = @probes[k].period
     @flashes.push(Flash { dish: @dishes, step: @steps, letter, cell, period, fuel: after.fuel })
   }
+}
+
+// A flash for each probe whose cell has turned gold, between two states of the dish with this
+// number.
+spec fn flashes_of(probes: [Probe], before: Dish, after: Dish, number: Int) -> [Flash] {
+  probes.filter(each => is_flash(before.spot(each.cell), after.spot(each.cell))).map(each => Flash {
+    dish: number,
+    step: after.steps_taken(),
+    letter: each.letter,
+    cell: each.cell,
+    period: each.period,
+    fuel: after.spot(each.cell).fuel,
+  })
 }
 
 // Lets the probes see what a stroke has done, which they'd otherwise miss while the dish is paused.

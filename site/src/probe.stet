@@ -60,6 +60,9 @@ pub fn Probe.after_step(self, step: Int, before: Spot, after: Spot) -> Probe {
 // The probe once it has seen its cell between steps, when a pebble may have come or gone. No flash
 // can be missed then, so it goes on timing.
 pub fn Probe.after_glance(self, sight: Sight) -> Probe {
+  claim result == Probe { ..self, sight, period: result.period }
+  claim result.period == if sight is :covered | :faded { none } else { @period }
+
   Probe { ..self, sight, period: if sight == :clear { @period } else { none } }
 }
 
