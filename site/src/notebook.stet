@@ -113,7 +113,6 @@ pub fn Notebook.step(edit self, edit dish: Dish) {
   dish.step()
   @steps += 1
   for k in 0..@probes.size {
-    invariant @dishes == old @dishes and @steps == old @steps + 1
     invariant @probes.size == old @probes.size and every j, was in old @probes {
       @probes[j] == if j < k { was.after_step(@steps, before[j], dish.spot(was.cell)) } else { was }
     }
