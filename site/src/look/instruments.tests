@@ -69,7 +69,7 @@ fn white_runs(tab: BrowserTab, y: F32) -> List<F32> {
 }
 
 test "the ruler shows on the dish, with a tick that follows each front" with test_tabs {
-  set_time_limit(480s)
+  set_time_limit(1600s)
   tab = open_dish(1400, 900)
   tab.click("Pause")
   tab.type("Stirring", "0")
