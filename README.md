@@ -13,14 +13,14 @@ An oscillating reaction in a glass dish, written in Stet and drawn by WebGPU. On
 - Drop a **pebble**, or drag out a wall. The liquid under one is shut in. Its molecules still count toward the totals, and its fuel moves from the figure and the bar to a row of its own, "Under pebbles". Both figures are shares of a full dish. A wall stops waves.
 - Drop a **speck** of catalyst, which sends out rings.
 - Add **fuel**, to keep the dish going or to revive a patch of it.
-- Look through the **lens** at the cells and their molecules. The chart follows the cell that you point it at, and starts over when you point it at another.
+- Look through the **lens** at the cells and their molecules. The chart follows the cell that you point it at, names its place, and starts over when you point it at another.
 - **Lift** a pebble, a speck or the light away. Past 200 pebbles or 12 specks, the oldest goes by itself, even if it was part of a wall. A pebble that a later wall runs through counts as new, so the oldest wall goes first and leaves the newer ones whole.
 
-You can also turn "Trace the tips" off to hunt for them, pause, change the speed, stir harder or not at all, and pour a fresh dish in one of six patterns. "Last drops" shows the ending in about a minute. Press ? for the keys.
+You can also turn "Trace the tips" off to hunt for them, pause, change the speed, stir harder or not at all, and pour a fresh dish in one of six patterns. "Last drops" shows the ending in about a minute. Press ? for the keys. On a phone, the dish stays in view while the controls and readings scroll.
 
 ## Measuring the waves
 
-The **clock** gives the dish's own seconds since it was poured, and every time below goes by it. Places are in cells from the middle, with y running down.
+The **clock**, in a corner by the dish, gives the dish's own seconds since it was poured, and every time below goes by it. Places are in cells from the middle, with y running down.
 
 - A **probe** watches the cell that you press. There can be four, and each takes the first free letter from A to D. The page refuses a fifth, a press beyond the rim, one on a covered cell and one on a probe's own cell, and gives the first of those reasons that applies.
 - A probe **flashes** at each step that turns its cell gold from another color, unless the cell is then faded. A flash's **period** is the time since that probe's last flash in this dish. It has none if the cell was covered or faded at any step between.
@@ -35,11 +35,16 @@ Each probe and the ruler has a Remove button, and Lift leaves them alone. Pourin
 
 ## Limits
 
-- **Using a tool on the dish takes a pointer.** Keys pick one up, but can't cut, drop, lift or move the lens.
+- **Using a tool on the dish takes a pointer.** Keys pick one up, but can't cut, drop, lift, set a probe, lay the ruler or move the lens.
 - **A cut, fuel, the light and a speck reach over a wall,** as far as the pointer's ring shows. A speck beside a wall sends no rings through it, but shifts the flashes just beyond it by a fraction of a second. One that's dropped on a wall sends rings out on both sides.
 - **A full dish drops its oldest pebble,** without a word, after about eight walls from rim to rim. The wall in "Two gaps" is the first to go.
 - **A tip is marked at once, however briefly it lasts.** About 15 seconds into "Last drops", a torn front flickers with up to 18 marks besides those of the two spirals.
-- **Pouring doesn't ask first.** It replaces the liquid and all that was in it.
+- **Pouring doesn't ask first.** It replaces the liquid and all that was in it, apart from the probes and the ruler.
+- **Readings last until the page is closed or reloaded,** so save them first.
+- **A period is a whole number of steps, and a front moves on a cell at a time.** So a steady spiral's period wavers by a few hundredths of a second, and its wavelength by up to a cell.
+- **A pebble that's dropped on a probe and lifted in one pause** leaves it "Waiting". No step was hidden, so its next flash has a period.
+- **A ruler that grazes the glass** says "Blocked" if it leaves the liquid between two fronts.
+- **The lens hides the probes and the ruler that are under it,** and doesn't magnify them.
 - **Cells fade one by one, and the notice goes by the whole dish.** So a tip in a patch with fuel to spare can outlast "The dish has faded" by some seconds, or by longer if walls shut much of the dish in.
 - **A way past a pebble can be less than a cell wide on the screen.** Each stone is cut to the shape of the cells that it shuts, so liquid shows wherever it can pass between two, or between one and the glass. That's tested on canvases down to 390 pixels across, and a smaller one may lose the narrowest ways. A speck or a tip's mark can lie over one, and in a faded dish it's as dark as the rest. A join that's only just shut may let a little color through, though no liquid passes. The lens shows just which cells are shut.
 
@@ -49,7 +54,7 @@ These are proved, for every call that returns. That none panics is only tested.
 
 - **The three forms always add up to 333,970,000 molecules,** whatever is done to the dish. The panel is given each form's true total. That a fresh dish starts with that many is checked each time one is poured.
 - **Nothing converts without fuel.** In a step or a cut, a form converts only its own prey, only if it's there itself, and at exactly one unit of that cell's fuel for each molecule. Neither uses up the last of a form in a cell. In a step each form converts just what its rate asks for, as far as the fuel goes, and a cut only takes gold to rose and rose to blue. The rates themselves are only tested.
-- **Only the Fuel tool adds fuel,** and it fills no cell past full. Light, Pebble, Speck, Lens and Lift leave the liquid as it was. That a cut or a drop of fuel reaches the cells along its stroke, and no others, is only tested.
+- **Only the Fuel tool adds fuel,** and it fills no cell past full. Light, Pebble, Speck, Lens, Lift, Probe and Ruler leave the liquid as it was. That a cut or a drop of fuel reaches the cells along its stroke, and no others, is only tested.
 - **The open liquid's fuel, the fuel under pebbles and the conversions add up to all the fuel that was put in.** The panel is given the true amount of each. Its warning goes by the open liquid's fuel alone: "Running low" below an eighth of a full dish, and "Too little left" below 0.5%, when the page says that the dish has faded. That the figures allow for the latest stroke relies on Stet's experimental model of a page. Turning them into percentages, a bar and words is only tested.
 - **Hopping and refueling convert nothing.** They leave each form's total as it was, and hopping keeps the fuel's total too.
 - **Nothing changes the liquid under a pebble, or puts any beyond the rim:** no hop, reaction, cut or drop of fuel, from the moment that the pebble lands. Finding the cells that lie within a pebble's circle is only tested.
@@ -58,7 +63,12 @@ These are proved, for every call that returns. That none panics is only tested.
 - **A tip is found only where the colors make a full cycle, and once wherever they do.** A cell's color is the form that it has most of, and a tip is a corner where three open cells that haven't faded have the three colors. A cell has faded while it holds less than 0.5% of a full cell's fuel. The lens is given each cell's own color, however close two forms are.
 - **Each tip has one mark, with that tip's spin, within a cell's width of its corner** (1.001 widths, to allow for rounding). There are no other marks. That holds after each move of the dish, and the page's loop always makes a move between a stroke and the next frame, even while it's paused. The claim about the loop relies on Stet's experimental model of a page. That a mark is drawn at its place, with its arrows the right way round, is only tested, and so is the honeycomb's layout.
 - **With "Trace the tips" off, nothing in the picture is told where the tips are,** not even the lens. That the switch reaches the picture, that the marks come back, and that the panel counts them all along, are only tested.
-- **The chart never mixes two cells.** That it's given the cell under the lens, and draws it rightly, is only tested.
+- **The chart never mixes two cells.** That it's given the cell under the lens, and draws and names it rightly, is only tested.
+- **Each flash is recorded exactly once, at its own step, and nothing else is recorded.** A step adds one flash for each probe whose cell it has turned gold and left open and unfaded, with that cell's fuel. Nothing else adds one or takes one away, and they stay in order of dish, time and letter. That the dish takes no step without the probes is checked at every step. Numbering the dishes on the page, and writing the flashes as a file, are only tested.
+- **A period runs from that probe's last flash, and never spans a step at which its cell was covered or faded.** That's proved one step at a time, and so is the count of flashes. Starting a dish clears both, and keeps each probe's letter and cell. The panel's words and figures are only tested.
+- **There are at most four probes, and no two share a letter or a cell.** One is refused just when there are four already, or its cell is beyond the rim, covered or taken. Otherwise it takes the first free letter, and the others stay as they were. That each press sets one, under the pointer, and that the page gives the right reason, are only tested.
+- **Measuring never changes the dish.** A stroke of Probe or Ruler leaves all of it as it was. A step that probes watch is one ordinary step, which isn't told about them, and all other measuring is only given the dish to read. That a measured dish and a plain one stay alike through a whole run is tested too.
+- **Among the cells that the ruler crosses, a front is found just where gold adjoins blue, both open and unfaded.** The wavelength, or the reason that there's none, follows the rule above, so there's never a number while a hidden cell lies between two fronts. Finding those cells, and how far along each one is, is only tested.
 
 These are only tested:
 
@@ -68,7 +78,9 @@ These are only tested:
 - No pebble looks as if it closes a way that it leaves open, and a dragged wall looks solid.
 - A drag follows the pointer's path, and so does the lens. Only a finger or a held main button draws, and a stroke ends when it's canceled or the mouse moves without that button.
 - The current carries the tips, and piles no liquid up. Each path follows its own tip, and ends as usual when that fades. Fuel brings tips back.
-- All that's on the page: the waves, marks, paths, pebbles, specks, light, lens, chart and figures, and the fading.
+- The file's rows are the same at Normal, at Fast, and at Fast with 20 frames a second.
+- The ruler follows its drag, and a short drag changes nothing. Pouring and Lift leave it in place.
+- All that's on the page: the waves, marks, paths, pebbles, specks, light, lens, probes, ruler, clock, chart and figures, the fading, and the layout on a phone.
 
 It has only been run on Chromium's software GPU, so its frame rate on a real one is unknown. A step took 3 to 6 ms of one core, and there are 60 in a second.
 
@@ -80,7 +92,8 @@ It's all in site/src.
 |-|-|
 | The rules | cell, reaction, liquid, props and tips. dish.stet joins them, has the claims about each stroke and move, and runs as Wasm |
 | The rest of the dish | grid, current, recipes, tools, trails, readings and swatch |
+| Measuring | spot, probe, notebook, ruler and sheet. measures.stet has the clock and their part of the panel |
 | The picture | look/, starting at scene.stet |
 | The page | app.stet. lab.stet has the loop, and hand.stet the pointers |
 
-The page uses Stet's look, icons, dialog and shortcuts. It leaves out zoomable, since a drag on the dish is a stroke, and the lens shows what no zoom would; data_table, since the readings are a few labeled figures and not rows; and tooltips and toasts, since a tool's hint and the notice of a faded dish should stay up for as long as they apply.
+The page uses Stet's look, icons, dialog and shortcuts, data_table for the probes, and toasts to say why one is refused. It leaves out zoomable, since a drag on the dish is a stroke, and the lens shows what no zoom would; and tooltips, since a tool's hint should stay up for as long as it applies. The notice of a faded dish isn't a toast, for the same reason.
