@@ -1,6 +1,6 @@
 // Helpers for the tests that look at the page.
 import shading { Vec2, vec2 }
-import test_tabs { BrowserTab, TestColor, css, open_blank_tab, wait }
+import test_tabs { BoundingBox, BrowserTab, TestColor, css, open_blank_tab, wait }
 import ./cell { Form }
 import ./tips { Spin }
 
@@ -20,9 +20,12 @@ pub fn look(tab: BrowserTab) {
   tab.set_gpu_drawing(false)
 }
 
-// The dish is in the middle of the canvas, whose shorter side spans 212 cells.
 pub fn pixel_of(tab: BrowserTab, place: Vec2) -> (F64, F64) {
-  box = tab.bounding_box(css("canvas"))
+  pixel_in(tab.bounding_box(css("canvas")), place)
+}
+
+// The dish is in the middle of the canvas, whose shorter side spans 212 cells.
+fn pixel_in(box: BoundingBox, place: Vec2) -> (F64, F64) {
   scale = min(box.width, box.height) / 212.0
   (box.width / 2.0 + F64(place.x) * scale, box.height / 2.0 + F64(place.y) * scale)
 }
@@ -32,9 +35,20 @@ pub fn color_at(tab: BrowserTab, place: Vec2) -> TestColor {
   tab.color_at(css("canvas"), x, y)
 }
 
-// The form that a person would say that they saw at a place.
-pub fn form_at(tab: BrowserTab, place: Vec2) -> Form? {
-  TestColor { r, g, b, .. } = color_at(tab, place)
+// Each question to the tab is slow, so this asks for the canvas's size just once.
+pub fn colors_at(tab: BrowserTab, places: [Vec2]) -> List<TestColor> {
+  box = tab.bounding_box(css("canvas"))
+  places.map(place => {
+    (x, y) = pixel_in(box, place)
+    tab.color_at(css("canvas"), x, y)
+  })
+}
+
+pub fn form_at(tab: BrowserTab, place: Vec2) -> Form? { form_of(color_at(tab, place)) }
+
+// The form that a person would say that they saw.
+pub fn form_of(color: TestColor) -> Form? {
+  TestColor { r, g, b, .. } = color
   if r > 200 and g > 140 and b < g - 30 { return :gold }
   if r > 110 and r > 2 * g and r > b { return :rose }
   if b > 50 and b > r + 20 and b > g + 20 { return :blue }

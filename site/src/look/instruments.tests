@@ -1,6 +1,6 @@
 import random
 import test_tabs { BrowserTab, wait }
-import ../looking { brightness_at, color_at, drag, form_at, look, open_dish, point_at, use_tool }
+import ../looking { brightness_at, colors_at, drag, form_at, look, open_dish, point_at, use_tool }
 
 test "no tag is cut off or hides another, wherever the probes are and however close" {
   var luck = random.new(1)
@@ -58,10 +58,10 @@ test "each probe's letter shows on the dish, over any color or a pebble, until i
 // The runs of white along a line that's this far south of the middle, by where each begins.
 fn white_runs(tab: BrowserTab, y: F32) -> List<F32> {
   var starts = List<F32>(), was_white = false
-  for k in 10..192 {
-    color = color_at(tab, vec2(F32(k) / 2, y))
+  places = List.filled_by(182, k => vec2(5 + F32(k) / 2, y))
+  for k, color in colors_at(tab, places) {
     is_white = min(color.r, min(color.g, color.b)) > 235
-    if is_white and not was_white { starts.push(F32(k) / 2) }
+    if is_white and not was_white { starts.push(places[k].x) }
     was_white = is_white
   }
 

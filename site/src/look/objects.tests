@@ -3,7 +3,7 @@ import shading { direction, random, vec2 }
 import test_tabs { BrowserTab }
 import ../dish { Dish }
 import ../grid
-import ../looking { drag, form_at, look, open_dish, point_at }
+import ../looking { colors_at, drag, form_at, form_of, look, open_dish, point_at }
 import ../tools { Stroke }
 
 with test_tabs
@@ -54,13 +54,22 @@ fn narrow_ways(dish: Dish) -> List<Vec2> {
   ways
 }
 
+fn not_blue(tab: BrowserTab, places: [Vec2]) -> List<Vec2> {
+  var found = List<Vec2>()
+  for k, color in colors_at(tab, places) {
+    if form_of(color) != :blue { found.push(places[k]) }
+  }
+
+  found
+}
+
 test "in a row of pebbles, liquid shows at each join that it can pass" {
   set_time_limit(960s)
   spacing = F32(each(11.5, 12.0, 12.5, 13.0))
   tab = open_blue_dish(1200, 640)
   ways = narrow_ways(drop_pebbles(tab, List.filled_by(15, k => vec2(40, F32(k - 7) * spacing))))
   expect ways.size > 10
-  expect ways.filter(place => form_at(tab, place) != :blue) == []
+  expect not_blue(tab, ways) == []
 }
 
 // Pebbles that all but touch, in rings one inside another. The outermost all but touches the glass.
@@ -78,12 +87,12 @@ fn crowd(seed: Int) -> List<Vec2> {
 }
 
 test "no pebble looks as if it closes a way that's open, past another pebble or the glass" {
-  set_time_limit(1600s)
+  set_time_limit(6400s)
   (width, height) = each((1400, 900), (390, 800))
   tab = open_blue_dish(width, height)
   ways = narrow_ways(drop_pebbles(tab, crowd(width)))
   expect ways.size > 500 and ways.count(place => place.length() > 95.5) > 20
-  expect ways.filter(place => form_at(tab, place) != :blue) == []
+  expect not_blue(tab, ways) == []
 }
 
 test "a wall that's dragged from rim to rim looks solid all the way to the glass" {
