@@ -13,10 +13,16 @@ An oscillating reaction in a glass dish, written in Stet and drawn by WebGPU. On
 - Drop a **pebble**, or drag out a wall. The liquid under one is shut in. Its molecules still count toward the totals, and its fuel moves from the figure and the bar to a row of its own, "Under pebbles". Both figures are shares of a full dish. A wall stops waves.
 - Drop a **speck** of catalyst, which sends out rings.
 - Add **fuel**, to keep the dish going or to revive a patch of it.
-- Look through the **lens** at the cells and their molecules. The chart follows the cell that you point it at, names its place, and starts over when you point it at another.
+- Look through the **lens** at the cells and their molecules. The chart follows the cell that you point it at, names its place, and starts over when you point it at another. Where the readings scroll by themselves beside the dish, picking up the Lens brings the chart into view.
 - **Lift** a pebble, a speck or the light away. Past 200 pebbles or 12 specks, the oldest goes by itself, even if it was part of a wall. A pebble that a later wall runs through counts as new, so the oldest wall goes first and leaves the newer ones whole.
 
 You can also turn "Trace the tips" off to hunt for them, pause, change the speed, stir harder or not at all, and pour a fresh dish in one of six patterns. "Last drops" shows the ending in about a minute. Press ? for the keys. On a phone, the dish stays in view while the controls and readings scroll.
+
+## Mixing
+
+**Mix** (key M) spreads each form, and the fuel, evenly through the open liquid, at once and on both sides of any wall. The dish shows one flat color, with no wave and no tip, and the reaction goes on from there. The tips' marks go at once, and their paths end as usual.
+
+It's the same dish afterward. The clock, the chart and the probes go on by their usual rules, so a cell that mixing turns gold hasn't flashed. Pebbles, specks, the light, the lens, probes and the ruler stay in place. It works while the dish is paused, and changes neither that, nor Stirring, the speed or the tool in hand.
 
 ## Measuring the waves
 
@@ -37,6 +43,7 @@ Each probe and the ruler has a Remove button, and Lift leaves them alone. Pourin
 
 - **Using a tool on the dish takes a pointer.** Keys pick one up, but can't cut, drop, lift, set a probe, lay the ruler or move the lens.
 - **A cut, fuel, the light and a speck reach over a wall,** as far as the pointer's ring shows. A speck beside a wall sends no rings through it, but shifts the flashes just beyond it by a fraction of a second. One that's dropped on a wall sends rings out on both sides.
+- **Mix leaves the liquid under a pebble as it was,** since that's shut in. So lifting the pebble uncovers a patch of the old pattern, which can start a wave.
 - **A full dish drops its oldest pebble,** without a word, after about eight walls from rim to rim. The wall in "Two gaps" is the first to go.
 - **A tip is marked at once, however briefly it lasts.** About 15 seconds into "Last drops", a torn front flickers with up to 18 marks besides those of the two spirals.
 - **Pouring doesn't ask first.** It replaces the liquid and all that was in it, apart from the probes and the ruler.
