@@ -472,3 +472,24 @@ test "a cell is seen to be covered as soon as a pebble lands, and clear as soon 
   dish.press(:lift, vec2(20, 0))
   expect cells.all(at => dish.spot(at).sight == :clear)
 }
+
+// The number is what this gave before there was a Mix button.
+test "a dish that nobody mixes runs exactly as it always has" {
+  set_time_limit(120s)
+  var dish = Dish(:storm, 7), luck = random.new(7)
+  for tool in Tool.all {
+    [from, to] = List.filled_by(2, _ => vec2(F32(luck.float()), F32(luck.float())) * 120 - 60)
+      else panic("there are two")
+    dish.apply(Stroke { tool, from, to })
+    dish.advance(15)
+  }
+
+  var fingerprint = 0
+  for each in dish.liquid.cells {
+    for count in [each.gold, each.rose, each.blue, each.fuel] {
+      fingerprint = (fingerprint * 31 + count) % 1_000_000_007
+    }
+  }
+
+  expect fingerprint == 695_918_254
+}
