@@ -1,6 +1,6 @@
-// One cell of the dish, and the only three ways in which it can change: molecules convert, they hop
-// to a neighbor, or fuel is added. Other modules decide how much of each they'd like, and can't
-// break the rules here whatever they ask for.
+// One cell of the dish, and the only four ways in which it can change: molecules convert, they hop
+// to a neighbor, fuel is added, or cells are pooled and shared out again. Other modules decide how
+// much of each they'd like, and can't break the rules here whatever they ask for.
 
 // The limit is far more than a cell ever holds. It spares the hot loops their tests for overflow.
 pub type Count = Int where 0 <= it <= 1_000_000_000
@@ -147,4 +147,51 @@ pub fn Cell.refuel(edit self, wanted: Count) -> Count {
   added = min(wanted, max(full_fuel - @fuel, 0))
   @fuel += added
   added
+}
+
+// All that some cells hold between them, and how many cells they are.
+pub type Pool {
+  pub readonly cells: Int = 0,
+  pub readonly gold: Int = 0,
+  pub readonly rose: Int = 0,
+  pub readonly blue: Int = 0,
+  pub readonly fuel: Int = 0,
+}
+
+pub fn Pool.new() -> Pool { Pool {} }
+
+pub fn Pool.add(edit self, cell: Cell) {
+  @cells += 1
+  @gold += cell.gold
+  @rose += cell.rose
+  @blue += cell.blue
+  @fuel += cell.fuel
+}
+
+// What the cell at this place in the line gets when the pool is shared out. The odd molecules of
+// every form go to the head of the line, so a form that leads in the pool trails in no cell.
+pub fn Pool.portion(self, place: Int) -> Cell {
+  require 0 <= place < @cells
+
+  tilt = @tilt(place)
+  Cell {
+    gold: even_share(@gold, @cells, place) + tilt,
+    rose: even_share(@rose, @cells, place) - tilt,
+    blue: even_share(@blue, @cells, place),
+    fuel: even_share(@fuel, @cells, place),
+  }
+}
+
+fn even_share(total: Int, cells: Int, place: Int) -> Int {
+  total / cells + if place < total % cells { 1 } else { 0 }
+}
+
+// Whether the forms are so nearly level that their odd molecules could give cells all three colors.
+fn Pool.is_level(self) -> Bool { @gold < @rose < @blue < @gold + @cells }
+
+// Three colors could meet in a tip. So half of a level pool's cells trade a rose for a gold with
+// the other half, which leaves none of them blue. If there's an odd cell, the first trades twice.
+fn Pool.tilt(self, place: Int) -> Int {
+  if not @is_level() { return 0 }
+  if place == 0 { 1 + @cells % 2 } else if place < @cells / 2 { 1 } else { -1 }
 }

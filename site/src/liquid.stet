@@ -1,6 +1,6 @@
 // All the liquid in the dish. Other modules can only change it through these methods, so its rules
 // hold whatever a student does.
-import ./cell { Cell, Count, Form, Hops, exchange, is_paid_for, is_refueled }
+import ./cell { Cell, Count, Form, Hops, Pool, exchange, is_paid_for, is_refueled }
 import ./grid { Index, around }
 import ./reaction { has_same_forms, is_quenched, is_step }
 
@@ -126,6 +126,23 @@ pub fn Liquid.hop(edit self, sites: [Site], edit dice: u32) {
       hops = hops_between(before[at], before[next], flow, roll(edit dice))
       @cells.edit_two(at, next, (edit from, edit to) => exchange(edit from, edit to, hops))
     }
+  }
+}
+
+// Spreads each form, and the fuel, evenly over the open cells.
+pub fn Liquid.mix(edit self, sites: [Site]) {
+  require sites.size == grid.size
+
+  var pool = Pool()
+  for at in 0..grid.size {
+    if sites[at].is_open { pool.add(@cells[at]) }
+  }
+
+  var served = 0
+  for at in 0..grid.size {
+    if not sites[at].is_open { continue }
+    @cells[at] = pool.portion(served)
+    served += 1
   }
 }
 
