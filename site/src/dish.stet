@@ -37,8 +37,8 @@ pub unique type Dish {
     @liquid.fuel_poured == old @liquid.fuel_poured
       and fuel_in(@liquid.cells) <= fuel_in(old @liquid.cells)
   }
-  // Only time, a cut or a drop of fuel changes the liquid.
-  claim every method except [step, advance, apply, cut, add_fuel] {
+  // Only time, a cut, a drop of fuel or mixing changes the liquid.
+  claim every method except [step, advance, apply, cut, add_fuel, mix] {
     identical(@liquid, old @liquid)
   }
 
@@ -114,6 +114,14 @@ fn Dish.survey(edit self) {
 // Sets the strength of the current, where 1.0 is its usual one.
 export fn Dish.stir(edit self, stirring: F32) {
   if stirring != @stirring { (@stirring, @needs_survey) = (stirring, true) }
+}
+
+// Mixes the open liquid as one, on both sides of any wall.
+export fn Dish.mix(edit self) {
+  // A stroke in this frame may have dropped a pebble, or lifted one.
+  if @needs_survey { @survey() }
+  @liquid.mix(@sites)
+  @advance(0)
 }
 
 export fn Dish.apply(edit self, stroke: Stroke) {

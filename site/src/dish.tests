@@ -493,3 +493,67 @@ test "a dish that nobody mixes runs exactly as it always has" {
 
   expect fingerprint == 695_918_254
 }
+
+fn Dish.open_cells(self) -> List<Cell> {
+  grid.cells_near(vec2(0, 0), 100).filter(at => @sites[at].is_open).map(at => @liquid.cells[at])
+}
+
+test "mixing leaves one color and no tip in any recipe, with the same totals, props and time" {
+  set_time_limit(120s)
+  var dish = Dish(Recipe.all[each(0..6)], 1)
+  dish.drag(:pebble, vec2(20, -110), vec2(20, 110))
+  for tool in [Tool.lamp, :speck, :cut] { dish.press(tool, vec2(-50, 20)) }
+  dish.advance(8)
+  (before, placed) = (dish.readings(), dish.placed())
+  dish.mix()
+  expect dish.readings() == Readings { ..before, clockwise: 0, counterclockwise: 0 }
+  expect dish.placed() == placed and dish.steps_taken() == 8
+  expect dish.marks().is_empty() and dish.corners().is_empty()
+  expect Set.of(dish.open_cells().map(Cell.color)).size == 1
+}
+
+test "mixing leaves the liquid under a new pebble alone, and takes in what was just uncovered" {
+  (covered, uncovered) = (vec2(40, 0), vec2(-40, 0))
+  var dish = Dish(:single, 1)
+  dish.press(:pebble, uncovered)
+  dish.advance(0)
+  before = dish.cell_at(covered)
+  dish.press(:pebble, covered)
+  dish.press(:lift, uncovered)
+  dish.mix()
+  expect dish.cell_at(covered) == before
+  expect (dish.cell_at(uncovered).gold - dish.cell_at(vec2(0, 0)).gold).abs() <= 1
+}
+
+test "mixing leaves no tip even when the three forms are level to within a molecule a cell" {
+  var dish = Dish(:single, 1)
+
+  // Of 33,397 odd molecules, gold gets 11,100, rose 11,101 and blue the rest. Shared out plainly,
+  // they'd leave a single rose cell between a band of gold and one of blue.
+  inside = grid.cells_near(vec2(0, 0), 100)
+  var cells = List.filled(grid.size, cell.dry)
+  for k, at in inside {
+    cells[at] =
+      Cell(if k < 11_100 { 3334 } else { 3333 }, if 11_100 <= k < 22_201 { 3334 } else { 3333 })
+  }
+
+  dish.liquid = Liquid(cells)
+  dish.advance(0)
+  before = dish.readings()
+  dish.mix()
+  expect dish.marks().is_empty() and dish.full_cycles(0).is_empty()
+  expect dish.readings() == Readings { ..before, clockwise: 0, counterclockwise: 0 }
+}
+
+test "a mixed spiral's mark goes at once, and its path fades as any other's does" {
+  set_time_limit(120s)
+  var dish = Dish(:single, 1)
+  dish.run(1)
+  path = dish.paths()
+  dish.mix()
+  expect dish.marks().is_empty() and not path.is_empty() and dish.paths() == path
+  dish.advance(100)
+  expect dish.paths().size == path.size and dish.paths().all(piece => piece.freshness == 0.5)
+  dish.advance(100)
+  expect dish.paths().is_empty()
+}
