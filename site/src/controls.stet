@@ -49,17 +49,20 @@ pub view Settings() {
         </button>
       }
     </div>
-    <label>
-      "Stirring"
-      <input
-        type="range"
-        min="0"
-        max="250"
-        step="10"
-        value={lab.stirring}
-        on.input={lab.stir(value)}
-      />
-    </label>
+    <div class="stirring">
+      <label>
+        "Stirring"
+        <input
+          type="range"
+          min="0"
+          max="250"
+          step="10"
+          value={lab.stirring}
+          on.input={lab.stir(value)}
+        />
+      </label>
+      <button on.click={hand.mix()}><Icon name={icons.blend}/>"Mix"</button>
+    </div>
     <label>
       "Trace the tips"
       <input type="checkbox" role="switch" checked={lab.shows_tips} on.change={lab.toggle_tips()}/>

@@ -557,3 +557,12 @@ test "a mixed spiral's mark goes at once, and its path fades as any other's does
   dish.advance(100)
   expect dish.paths().is_empty()
 }
+
+test "a fresh spiral mixes to about 1,855 gold, 3,301 rose and 4,844 blue in every cell" {
+  var dish = Dish(:single, 2)
+  dish.mix()
+  for each in dish.open_cells() {
+    expect (each.gold - 1855).abs() <= 1 and (each.rose - 3301).abs() <= 1
+    expect (each.blue - 4844).abs() <= 1 and each.fuel == full_fuel
+  }
+}

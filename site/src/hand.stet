@@ -1,4 +1,4 @@
-// The pointers that are on the dish, and the strokes that they've made since the last frame.
+// The pointers that are on the dish, and what's been done to it since the last frame.
 import browser
 import shading { Vec2, vec2 }
 import ./look/camera
@@ -24,7 +24,10 @@ data Grip { start: Vec2, at: Vec2 }
 
 // Several students can have a finger on the dish at once, so each pointer has its own entry.
 var held = Map<Int, Grip>()
-var strokes: List<Stroke> = []
+
+// These wait in one line, since it matters whether a stroke came before a mixing or after it.
+pub type Deed = stroke(Stroke) | mix
+var deeds: List<Deed> = []
 
 pub fn pick_up(chosen: Tool) { @tool = chosen }
 
@@ -39,7 +42,9 @@ pub fn press(event: PointerEvent) {
   at = place_of(event)
   @held[event.id] = Grip { start: at, at }
   move(event)
-  if @tool == :probe { @strokes.push(Stroke { tool: :probe, from: at, to: at }) }
+  if @tool == :probe {
+    @deeds.push(:stroke(Stroke { tool: :probe, from: at, to: at }))
+  }
 }
 
 pub fn move(event: PointerEvent) {
@@ -48,7 +53,7 @@ pub fn move(event: PointerEvent) {
   Grip { start, at: from } = @held.get(event.id) else return
 
   // A probe is set by the press alone.
-  if @tool != :probe { @strokes.push(Stroke { tool: @tool, from, to }) }
+  if @tool != :probe { @deeds.push(:stroke(Stroke { tool: @tool, from, to })) }
   @held[event.id] = Grip { start, at: to }
   if @tool == :lens { @lens_at = to }
   if @tool == :ruler { stretch(event.id, start, to) }
@@ -79,4 +84,8 @@ pub fn release_if_let_go(event: PointerEvent) {
 
 pub fn leave() { @hovering = none }
 
-pub fn take_strokes() -> List<Stroke> { replace(edit @strokes, []) }
+pub fn mix() { @deeds.push(:mix) }
+
+pub fn cancel_mixing() { @deeds.retain(deed => deed is not :mix) }
+
+pub fn take_deeds() -> List<Deed> { replace(edit @deeds, []) }

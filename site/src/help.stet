@@ -5,7 +5,7 @@ import ./hand
 import ./lab
 import ./tools { Tool }
 
-type Order = pick_up(Tool) | pause | trace_tips | explain
+type Order = pick_up(Tool) | pause | mix | trace_tips | explain
 
 fn commands() -> List<Command<Order>> {
   var all = Tool.all.map(tool => Command {
@@ -15,6 +15,7 @@ fn commands() -> List<Command<Order>> {
   })
 
   all.push(Command { id: :pause, label: "Pause, or go on", keys: "p" })
+  all.push(Command { id: :mix, label: "Mix the dish", keys: "m" })
   all.push(Command { id: :trace_tips, label: "Show or hide the tips", keys: "t" })
   all.push(Command { id: :explain, label: "Open this sheet", keys: "?" })
   all
@@ -28,6 +29,7 @@ pub fn press(event: KeyEvent) {
   match order {
     :pick_up(tool) => hand.pick_up(tool)
     :pause => lab.toggle_pause()
+    :mix => hand.mix()
     :trace_tips => lab.toggle_tips()
     :explain => @is_open = true
   }
@@ -71,5 +73,11 @@ view Explanation() {
     "To check that, set two probes less than a wavelength apart, one straight ahead of the other "
     "on a wave's way. Divide the distance between them by the time from a flash of the first to "
     "the next flash of the second. “Save readings” gives you their places and times."
+  </p>
+  <h2>"What if it's mixed?"</h2>
+  <p>
+    "“Mix” wipes the pattern away, and the whole liquid then changes color at once. Waves need an "
+    "unmixed dish. Time a mixed dish against a spiral: pour “One spiral”, set a probe and note its "
+    "period. Then mix, wait for a few more flashes, and see which period is shorter."
   </p>
 }

@@ -48,6 +48,9 @@ pub fn stir(percent: Int) { @stirring = percent }
 pub fn pour(chosen: Recipe) {
   @recipe = chosen
   @pourings += 1
+
+  // A mixing that's still waiting for its frame was meant for the last dish.
+  hand.cancel_mixing()
 }
 
 pub fn remove_probe(letter: Letter) { @notebook.remove_probe(letter) }
@@ -101,9 +104,14 @@ task play {
     now = await Window.next_frame()
     steps = pacer.steps_for(now - last_frame, @speed)
     last_frame = now
-    for stroke in hand.take_strokes() {
-      dish.apply(stroke)
-      if stroke.tool == :probe { set_probe(grid.cell_at(stroke.to), dish) }
+    for deed in hand.take_deeds() {
+      match deed {
+        :stroke(stroke) => {
+          dish.apply(stroke)
+          if stroke.tool == :probe { set_probe(grid.cell_at(stroke.to), dish) }
+        }
+        :mix => dish.mix()
+      }
     }
 
     if @has_gpu != true { continue }

@@ -5,7 +5,7 @@ import ./looking { drag, open_dish, pixel_of, point_at, use_tool }
 with test_tabs
 
 // What the ticket's cases call "Set up".
-fn set_up() -> BrowserTab {
+pub fn set_up() -> BrowserTab {
   tab = open_dish()
   tab.click("Pause")
   tab.type("Stirring", "0")
@@ -14,7 +14,7 @@ fn set_up() -> BrowserTab {
   tab
 }
 
-fn clock(tab: BrowserTab) -> Text { tab.texts(css("#clock dd"))[0] }
+pub fn clock(tab: BrowserTab) -> Text { tab.texts(css("#clock dd"))[0] }
 
 test "the clock gives the dish's own seconds, and starts over when one is poured" {
   set_time_limit(480s)
@@ -40,7 +40,7 @@ fn set_probes(tab: BrowserTab, xs: [F32]) {
   wait(100ms)
 }
 
-fn probes(tab: BrowserTab) -> List<Text> {
+pub fn probes(tab: BrowserTab) -> List<Text> {
   tab.texts(css("#probes tbody tr")).map(row => row.replace(" Remove", ""))
 }
 
@@ -90,13 +90,13 @@ test "a pebble covers a probe even while the dish is paused, and Lift leaves the
   expect probes(tab) == ["A 2 Waiting"]
 }
 
-fn lay_ruler(tab: BrowserTab, from_x: F32, to_x: F32) {
+pub fn lay_ruler(tab: BrowserTab, from_x: F32, to_x: F32) {
   tab.click("Ruler")
   drag(tab, vec2(from_x, 0), vec2(to_x, 0))
 }
 
 // Its length and the wavelength, once the panel has caught up.
-fn ruler(tab: BrowserTab) -> List<Text> {
+pub fn ruler(tab: BrowserTab) -> List<Text> {
   wait(300ms)
   tab.texts(css("#ruler dd"))
 }
@@ -161,7 +161,7 @@ test "each finger sets a probe of its own, and one that rests doesn't disturb an
 }
 
 // Downloads the file, and returns the rows below its header.
-fn saved_rows(tab: BrowserTab) -> List<Text> {
+pub fn saved_rows(tab: BrowserTab) -> List<Text> {
   tab.click("Save readings")
   file = tab.downloads().last() else panic("there should be a file")
   lines = file.text().lines().map(line => Text(line))
@@ -171,12 +171,12 @@ fn saved_rows(tab: BrowserTab) -> List<Text> {
 
 fn column(rows: [Text], k: Int) -> List<Text> { rows.map(row => Text(row.split(',').list()[k])) }
 
-fn seconds_shown(tab: BrowserTab) -> F64 {
+pub fn seconds_shown(tab: BrowserTab) -> F64 {
   clock(tab).replace(" s", "").to_float() else panic("it should be a number")
 }
 
 // No speed is over three times the usual, so each wait stops short of the time, or just past it.
-fn run_to(tab: BrowserTab, seconds: F64, speed: Str = "Fast") {
+pub fn run_to(tab: BrowserTab, seconds: F64, speed: Str = "Fast") {
   tab.click(speed)
   while seconds_shown(tab) < seconds {
     wait(Duration.from_ms(((seconds - seconds_shown(tab)) * 333.0).to_int_clamped(17, 60_000)))

@@ -1,0 +1,92 @@
+import shading { Vec2, vec2 }
+import test_tabs { BrowserTab, css, wait }
+import ./looking { color_at, colors_at, drag, ink_at, is_stone, look, open_dish, use_tool }
+import ./measures { clock, lay_ruler, probes, ruler, set_up }
+
+with test_tabs
+
+fn set_up_with_probes() -> BrowserTab {
+  tab = set_up()
+  for place in [vec2(40, 0), vec2(-50, 30)] { use_tool(tab, "Probe", place) }
+  tab
+}
+
+// Waits until the panel has caught up, too.
+fn mix(tab: BrowserTab) {
+  tab.click("Mix")
+  wait(300ms)
+}
+
+fn tips(tab: BrowserTab) -> List<Text> { tab.texts(css("#tips dd")) }
+
+// The dish darkens toward the glass, so this compares places that are as far from the middle.
+fn is_flat(tab: BrowserTab) -> Bool {
+  look(tab)
+  [20, 45].all(distance => {
+    colors = colors_at(
+      tab,
+      List.filled_by(10, k => shading.direction(0.5 + F32(k) * 0.58) * F32(distance)),
+    )
+    colors.all(
+      color => (color.r - colors[0].r).abs()
+          + (color.g - colors[0].g).abs()
+          + (color.b - colors[0].b).abs()
+        <= 3
+    )
+  })
+}
+
+test "Mix wipes a spiral away to one flat color, and leaves the dish paused" {
+  set_time_limit(480s)
+  tab = set_up_with_probes()
+  lay_ruler(tab, 10, 94)
+  expect ruler(tab) == ["84.0 cells", "31.0 cells"] and tips(tab) == ["1", "0"]
+  expect not is_flat(tab) and ink_at(tab, vec2(0, 0)) == :clockwise
+  totals = tab.texts(css("#molecules dd, #fuel dd"))
+
+  mix(tab)
+  expect is_flat(tab) and ink_at(tab, vec2(0, 0)) is none
+  expect ruler(tab) == ["84.0 cells", "Too few fronts"] and tips(tab) == ["0", "0"]
+  expect tab.texts(css("#molecules dd, #fuel dd")) == totals
+  expect probes(tab) == ["A 0 Waiting", "B 0 Waiting"] and clock(tab) == "0.0 s"
+  expect tab.texts(css(".tools [aria-pressed=true]")) == ["Ruler"] and tab.value("Stirring") == "0"
+  expect tab.attribute("Pause", "aria-pressed") == "true"
+}
+
+test "M mixes a running storm, which runs on with the same tool in hand and no tip" {
+  set_time_limit(960s)
+  tab = open_dish()
+  tab.set_frame_rate(10)
+  tab.click("Storm")
+  wait(10s)
+  expect tips(tab).sum(count => count.to_int() else panic("it should be a number")) > 10
+
+  tab.press("m")
+  for _ in 0..60 {
+    wait(500ms)
+    expect tips(tab) == ["0", "0"]
+  }
+
+  expect clock(tab) == "40.0 s" and tab.value("Stirring") == "100"
+  expect tab.texts(css(".controls [aria-pressed=true]")) == ["Cut", "Normal"]
+}
+
+test "in one frame, Mix reaches a dish that was just poured, and not one that's poured next" {
+  set_time_limit(480s)
+  (clicks, left) = each((["One spiral", "Mix"], "0"), (["Mix", "One spiral"], "1"))
+  tab = set_up()
+  for label in clicks { tab.click(label) }
+  wait(300ms)
+  expect tips(tab) == [left, "0"]
+}
+
+test "in one frame, Mix takes its turn among the strokes" {
+  set_time_limit(480s)
+  is_cut_last = each(false, true)
+  tab = set_up()
+  tab.click("Cut")
+  if is_cut_last { tab.click("Mix") }
+  drag(tab, vec2(45, -30), vec2(45, 30))
+  if not is_cut_last { tab.click("Mix") }
+  expect is_flat(tab) == not is_cut_last
+}
