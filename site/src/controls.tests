@@ -1,7 +1,7 @@
 import shading { Vec2, vec2 }
 import test_tabs { BrowserTab, css, wait }
 import ./looking { color_at, colors_at, drag, ink_at, is_stone, look, open_dish, use_tool }
-import ./measures { clock, lay_ruler, probes, ruler, set_up }
+import ./measures { clock, lay_ruler, probes, ruler, run_to, saved_rows, set_up }
 
 with test_tabs
 
@@ -89,4 +89,24 @@ test "in one frame, Mix takes its turn among the strokes" {
   drag(tab, vec2(45, -30), vec2(45, 30))
   if not is_cut_last { tab.click("Mix") }
   expect is_flat(tab) == not is_cut_last
+}
+
+test "the clock, the probes, the chart and the file go on through a mixing, as one dish" {
+  set_time_limit(960s)
+  tab = set_up_with_probes()
+  tab.set_frame_rate(20)
+  run_to(tab, 30.0)
+  before = (clock(tab), probes(tab), tab.attribute(css("polyline.gold"), "points"))
+  expect probes(tab) == ["A 10 2.90 s", "B 10 2.90 s"]
+  mix(tab)
+  expect (clock(tab), probes(tab), tab.attribute(css("polyline.gold"), "points")) == before
+
+  run_to(tab, 40.0)
+  expect probes(tab).map(row => row[..4]) == ["A 13", "B 13"]
+  rows = saved_rows(tab).map(row => row.split(',').list().map(field => Text(field)))
+  expect rows.size == 26 and rows.all(row => row[0] == "2")
+  for letter in ["A", "B"] {
+    times = rows.filter(row => row[1] == letter).filter_map(row => row[4].to_float())
+    for k, seconds in [30.9, 34.8, 39.55] { expect (times[10 + k] - seconds).abs() <= 0.1 }
+  }
 }

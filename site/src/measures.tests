@@ -171,7 +171,7 @@ pub fn saved_rows(tab: BrowserTab) -> List<Text> {
 
 fn column(rows: [Text], k: Int) -> List<Text> { rows.map(row => Text(row.split(',').list()[k])) }
 
-pub fn seconds_shown(tab: BrowserTab) -> F64 {
+fn seconds_shown(tab: BrowserTab) -> F64 {
   clock(tab).replace(" s", "").to_float() else panic("it should be a number")
 }
 
