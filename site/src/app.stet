@@ -26,7 +26,7 @@ view Page() {
       <controls.Settings/>
       <controls.Recipes/>
     </aside>
-    <aside class="readings" aria-label="Readings">
+    <aside id="readings" class="readings" aria-label="Readings">
       if lab.readings is some(readings) {
         <Measures/>
         <Gauges readings={readings} watched={lab.watched}/>

@@ -110,3 +110,35 @@ test "the clock, the probes, the chart and the file go on through a mixing, as o
     for k, seconds in [30.9, 34.8, 39.55] { expect (times[10 + k] - seconds).abs() <= 0.1 }
   }
 }
+
+fn is_chart_in_view(tab: BrowserTab, height: Int) -> Bool {
+  chart = tab.bounding_box(css("#chart"))
+  chart.y >= 0.0 and chart.y + chart.height <= F64(height)
+}
+
+test "on a laptop, picking up the Lens brings the whole chart into view, and the dish stays put" {
+  set_time_limit(480s)
+  tab = open_dish(1366, 650)
+  tab.click("Pause")
+  for x in [-30, -10, 10, 30] { use_tool(tab, "Probe", vec2(F32(x), 0)) }
+  wait(100ms)
+  dish = tab.bounding_box(css("canvas"))
+  tab.press("5")
+  expect probes(tab).size == 4 and not is_chart_in_view(tab, 650)
+
+  each(tab.press("6"), tab.click("Lens"))
+  expect is_chart_in_view(tab, 650) and tab.bounding_box(css("canvas")) == dish
+}
+
+test "where the readings scroll with the page, picking up the Lens scrolls nothing" {
+  set_time_limit(480s)
+  (width, height) = each((390, 800), (800, 1100), (1000, 600))
+  tab = open_dish(width, height)
+  tab.click("Pause")
+  wait(100ms)
+  before = tab.bounding_boxes(css("canvas, .tools, #chart"))
+  tab.press("6")
+  expect tab.texts(css(".tools [aria-pressed=true]")) == ["Lens"]
+  expect tab.bounding_boxes(css("canvas, .tools, #chart")) == before
+  expect not is_chart_in_view(tab, height)
+}

@@ -12,6 +12,10 @@ pub view Gauges(readings: Readings, watched: History) {
   <Chart watched={watched}/>
 }
 
+// The chart comes last, so this scrolls the panel past its end. That does nothing in a layout where
+// the panel scrolls with the page, and so it never moves the dish.
+pub fn show_chart() { Window.scroll("readings", 0, 1_000_000) }
+
 view Molecules(readings: Readings) {
   <section id="molecules">
     <h2>"Molecules"</h2>

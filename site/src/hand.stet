@@ -1,6 +1,7 @@
 // The pointers that are on the dish, and what's been done to it since the last frame.
 import browser
 import shading { Vec2, vec2 }
+import ./gauges
 import ./look/camera
 import ./ruler { Ruler }
 import ./tools { Stroke, Tool }
@@ -29,7 +30,10 @@ var held = Map<Int, Grip>()
 pub type Deed = stroke(Stroke) | mix
 var deeds: List<Deed> = []
 
-pub fn pick_up(chosen: Tool) { @tool = chosen }
+pub fn pick_up(chosen: Tool) {
+  @tool = chosen
+  if chosen == :lens { gauges.show_chart() }
+}
 
 fn place_of(event: PointerEvent) -> Vec2 {
   size = vec2(F32(max(event.width, 1.0)), F32(max(event.height, 1.0)))
