@@ -157,6 +157,7 @@ pub type Pool {
   pub readonly blue: Int = 0,
   pub readonly fuel: Int = 0,
 }
+  claim @cells >= 0 and @gold >= 0 and @rose >= 0 and @blue >= 0 and @fuel >= 0
 
 pub fn Pool.new() -> Pool { Pool {} }
 
@@ -172,7 +173,19 @@ pub fn Pool.add(edit self, cell: Cell) {
 // every form go to the head of the line, so a form that leads in the pool trails in no cell.
 pub fn Pool.portion(self, place: Int) -> Cell {
   require 0 <= place < @cells
+  claim @is_fair(result) and result.color() != @missing_color()
+  claim every form: Form {
+    if @is_led_by(form) { result.color() == form }
+  }
 
+  claim result.gold == @gold_before(place + 1) - @gold_before(place)
+  claim result.rose == @rose_before(place + 1) - @rose_before(place)
+  claim result.blue == @blue_before(place + 1) - @blue_before(place)
+  claim result.fuel == @fuel_before(place + 1) - @fuel_before(place)
+
+  proof shares_keep_order(@gold, @rose, @cells, place)
+  proof shares_keep_order(@rose, @blue, @cells, place)
+  proof shares_keep_order(@blue, @gold, @cells, place)
   tilt = @tilt(place)
   Cell {
     gold: even_share(@gold, @cells, place) + tilt,
@@ -183,7 +196,25 @@ pub fn Pool.portion(self, place: Int) -> Cell {
 }
 
 fn even_share(total: Int, cells: Int, place: Int) -> Int {
+  require total >= 0, 0 <= place < cells
+  claim result == shared_before(total, cells, place + 1) - shared_before(total, cells, place)
+
   total / cells + if place < total % cells { 1 } else { 0 }
+}
+
+proof fn shares_keep_order(a: Int, b: Int, cells: Int, place: Int) {
+  require a >= 0, b >= 0, 0 <= place < cells
+
+  spec gap = even_share(a, cells, place) - even_share(b, cells, place)
+  claim if a >= b + cells {
+    gap >= 1
+  } else if a >= b {
+    0 <= gap <= 1
+  } else if a > b - cells {
+    -1 <= gap <= 0
+  } else {
+    gap <= -1
+  }
 }
 
 // Whether the forms are so nearly level that their odd molecules could give cells all three colors.
@@ -194,4 +225,53 @@ fn Pool.is_level(self) -> Bool { @gold < @rose < @blue < @gold + @cells }
 fn Pool.tilt(self, place: Int) -> Int {
   if not @is_level() { return 0 }
   if place == 0 { 1 + @cells % 2 } else if place < @cells / 2 { 1 } else { -1 }
+}
+
+// Whether a cell has the pool's average of everything, give or take the odd molecules and the tilt.
+pub spec fn Pool.is_fair(self, cell: Cell) -> Bool {
+  @cells > 0
+    and -1 <= cell.gold - @gold / @cells <= 3
+    and -2 <= cell.rose - @rose / @cells <= 2
+    and 0 <= cell.blue - @blue / @cells <= 1
+    and 0 <= cell.fuel - @fuel / @cells <= 1
+}
+
+// Whether a form is ahead of both the others by at least a molecule for each cell.
+pub spec fn Pool.is_led_by(self, form: Form) -> Bool {
+  match form {
+    :gold => @gold >= max(@rose, @blue) + @cells
+    :rose => @rose >= max(@gold, @blue) + @cells
+    :blue => @blue >= max(@gold, @rose) + @cells
+  }
+}
+
+// A color that no portion has.
+pub spec fn Pool.missing_color(self) -> Form {
+  if @rose <= @gold {
+    :rose
+  } else if @blue >= @gold + @cells and @blue > @rose {
+    :gold
+  } else {
+    :blue
+  }
+}
+
+// How much has been shared out by the time that this place in the line is reached.
+pub spec fn Pool.gold_before(self, place: Int) -> Int {
+  shared_before(@gold, @cells, place) + @tilted_before(place)
+}
+
+pub spec fn Pool.rose_before(self, place: Int) -> Int {
+  shared_before(@rose, @cells, place) - @tilted_before(place)
+}
+
+pub spec fn Pool.blue_before(self, place: Int) -> Int { shared_before(@blue, @cells, place) }
+pub spec fn Pool.fuel_before(self, place: Int) -> Int { shared_before(@fuel, @cells, place) }
+
+spec fn shared_before(total: Int, cells: Int, place: Int) -> Int {
+  if cells <= 0 { 0 } else { place * (total / cells) + min(place, total % cells) }
+}
+
+spec fn Pool.tilted_before(self, place: Int) -> Int {
+  if place == 0 or not @is_level() { 0 } else { @cells % 2 + min(place, 2 * (@cells / 2) - place) }
 }

@@ -2,7 +2,10 @@
 import shading { Vec2 }
 import ./cell { Cell, Form, full_fuel, has_converted, is_refueled }
 import ./grid
-import ./liquid { Liquid, Site, are_totals_paid_for, count_in, fuel_in }
+import ./liquid {
+  Liquid, Site, are_totals_paid_for, count_in, fuel_in, have_same_totals, is_mixed,
+  takes_leading_color,
+}
 import ./props { Kind, Prop, Props, has_wall, is_survey_of, leave_open }
 import ./readings { Readings, measure, open_fuel }
 import ./recipes { Recipe }
@@ -69,6 +72,7 @@ export fn Dish.step(edit self) {
 
   // All that converts is one reaction.
   claim Liquid.react.calls.size == 1 and Liquid.quench never called and Liquid.new never called
+  claim Liquid.mix never called
   claim are_totals_paid_for(old @liquid.cells, @liquid.cells)
 
   if @needs_survey { @survey() }
@@ -92,6 +96,7 @@ export fn Dish.advance(edit self, steps: Size) {
 
   // As time passes, all that converts is one reaction in each step.
   claim Liquid.react.calls.size == steps and Liquid.quench never called and Liquid.new never called
+  claim Liquid.mix never called
   claim are_totals_paid_for(old @liquid.cells, @liquid.cells)
 
   if @needs_survey { @survey() }
@@ -118,8 +123,18 @@ export fn Dish.stir(edit self, stirring: F32) {
 
 // Mixes the open liquid as one, on both sides of any wall.
 export fn Dish.mix(edit self) {
+  claim is_survey_of(@props.all, @sites) and is_mixed(@liquid.cells, @sites)
+  claim takes_leading_color(old @liquid.cells, @liquid.cells, @sites)
+  claim @marks().is_empty() and @corners().is_empty()
+
+  // It's the same dish afterward.
+  claim have_same_totals(@liquid.cells, old @liquid.cells)
+  claim @liquid.conversions == old @liquid.conversions
+  claim identical(@props, old @props) and identical(@stirring, old @stirring) and @age == old @age
+
   // A stroke in this frame may have dropped a pebble, or lifted one.
   if @needs_survey { @survey() }
+  prove every at in 0..grid.size { grid.is_in_dish(at) or not @sites[at].is_open }
   @liquid.mix(@sites)
   @advance(0)
 }

@@ -27,7 +27,7 @@ pub spec fn fuel_in(cells: [Cell]) -> Int { cells.sum(each => each.fuel) }
 
 pub spec fn count_in(cells: [Cell], form: Form) -> Int { cells.sum(each => each.count(form)) }
 
-spec fn have_same_totals(a: [Cell], b: [Cell]) -> Bool {
+pub spec fn have_same_totals(a: [Cell], b: [Cell]) -> Bool {
   count_in(a, :gold) == count_in(b, :gold)
     and count_in(a, :rose) == count_in(b, :rose)
     and count_in(a, :blue) == count_in(b, :blue)
@@ -129,21 +129,119 @@ pub fn Liquid.hop(edit self, sites: [Site], edit dice: u32) {
   }
 }
 
+// Whether all the open cells are alike, and one of the colors is in none of them.
+pub spec fn is_mixed(cells: [Cell], sites: [Site]) -> Bool {
+  require cells.size == grid.size, sites.size == grid.size
+
+  (any form: Form { lacks_color(cells, sites, form) }) and every a in 0..grid.size {
+    every b in 0..grid.size {
+      if sites[a].is_open and sites[b].is_open { are_alike(cells[a], cells[b]) }
+    }
+  }
+}
+
+pub spec fn lacks_color(cells: [Cell], sites: [Site], form: Form) -> Bool {
+  require cells.size == grid.size, sites.size == grid.size
+
+  every at in 0..grid.size {
+    if sites[at].is_open { cells[at].color() != form }
+  }
+}
+
+spec fn are_alike(a: Cell, b: Cell) -> Bool {
+  (a.fuel - b.fuel).abs() <= 1 and every form: Form { (a.count(form) - b.count(form)).abs() <= 4 }
+}
+
+// Whether every open cell has the color of the form that led the others by a molecule a cell. With
+// a smaller lead, there may be too few odd molecules to put it ahead in all of them.
+pub spec fn takes_leading_color(before: [Cell], after: [Cell], sites: [Site]) -> Bool {
+  require before.size == grid.size, after.size == grid.size, sites.size == grid.size
+
+  every form: Form {
+    rival = max(
+      held_before(before, sites, grid.size, form.prey()),
+      held_before(before, sites, grid.size, form.prey().prey()),
+    )
+    if held_before(before, sites, grid.size, form) >= rival + open_before(sites, grid.size) {
+      every at in 0..grid.size {
+        if sites[at].is_open { after[at].color() == form }
+      }
+    }
+  }
+}
+
 // Spreads each form, and the fuel, evenly over the open cells.
 pub fn Liquid.mix(edit self, sites: [Site]) {
   require sites.size == grid.size
 
+  // Mixing converts nothing, spends nothing, and loses nothing to rounding.
+  claim have_same_totals(@cells, old @cells) and @conversions == old @conversions
+  claim every at in 0..grid.size { sites[at].is_open or @cells[at] == (old @cells)[at] }
+  claim is_mixed(@cells, sites) and takes_leading_color(old @cells, @cells, sites)
+
   var pool = Pool()
   for at in 0..grid.size {
+    invariant pool.cells == open_before(sites, at)
+    invariant pool.gold == held_before(@cells, sites, at, :gold)
+    invariant pool.rose == held_before(@cells, sites, at, :rose)
+    invariant pool.blue == held_before(@cells, sites, at, :blue)
+    invariant pool.fuel == fuel_before(@cells, sites, at)
+    invariant if pool.cells == 0 { pool == Pool() }
+
     if sites[at].is_open { pool.add(@cells[at]) }
   }
 
   var served = 0
   for at in 0..grid.size {
+    invariant served == open_before(sites, at)
+    invariant @cells.size == grid.size and every k in 0..grid.size {
+      if k < at and sites[k].is_open {
+        pool.is_fair(@cells[k]) and @cells[k].color() != pool.missing_color() and every form: Form {
+          if pool.is_led_by(form) { @cells[k].color() == form }
+        }
+      } else {
+        @cells[k] == (old @cells)[k]
+      }
+    }
+
+    invariant count_in(@cells, :gold)
+      == count_in(old @cells, :gold)
+        + pool.gold_before(served)
+        - held_before(old @cells, sites, at, :gold)
+    invariant count_in(@cells, :rose)
+      == count_in(old @cells, :rose)
+        + pool.rose_before(served)
+        - held_before(old @cells, sites, at, :rose)
+    invariant count_in(@cells, :blue)
+      == count_in(old @cells, :blue)
+        + pool.blue_before(served)
+        - held_before(old @cells, sites, at, :blue)
+    invariant fuel_in(@cells)
+      == fuel_in(old @cells) + pool.fuel_before(served) - fuel_before(old @cells, sites, at)
+
     if not sites[at].is_open { continue }
     @cells[at] = pool.portion(served)
     served += 1
   }
+}
+
+// How many of the cells before this one are open, and what those hold.
+spec fn open_before(sites: [Site], end: Int) -> Int {
+  require 0 <= end <= sites.size
+
+  sites[..end].count(site => site.is_open)
+}
+
+spec fn held_before(cells: [Cell], sites: [Site], end: Int, form: Form) -> Int {
+  require 0 <= end <= cells.size <= sites.size
+
+  range_list(0, end).sum(at => if sites[at].is_open { Int(cells[at].count(form)) } else { 0 })
+}
+
+spec fn fuel_before(cells: [Cell], sites: [Site], end: Int) -> Int {
+  require 0 <= end <= cells.size <= sites.size
+
+  range_list(0, end).sum(at => if sites[at].is_open { Int(cells[at].fuel) } else { 0 })
 }
 
 // Chances are counted in 65,536ths.

@@ -3,7 +3,7 @@
 import shading { Vec2, vec2 }
 import ./cell { Cell, Form, full_fuel }
 import ./grid { Index, around }
-import ./liquid { Site }
+import ./liquid { Site, lacks_color }
 
 pub type Spin = clockwise | counterclockwise
 
@@ -91,9 +91,9 @@ pub fn find(cells: [Cell], sites: [Site]) -> List<Tip> {
   // No tip is counted twice.
   claim are_distinct(result)
 
-  // Nobody is shown a spiral in a dish that lacks one of the colors.
+  // Nobody is shown a spiral in a dish whose open liquid lacks one of the colors.
   claim every form: Form {
-    if cells.all(each => each.color() != form) { result.is_empty() }
+    if lacks_color(cells, sites, form) { result.is_empty() }
   }
 
   // Nor is anyone shown one in a dish that has gone dark all over.
