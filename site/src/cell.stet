@@ -184,7 +184,6 @@ pub fn Pool.portion(self, place: Int) -> Cell {
   claim result.fuel == @fuel_before(place + 1) - @fuel_before(place)
 
   proof shares_keep_order(@gold, @rose, @cells, place)
-  proof shares_keep_order(@rose, @blue, @cells, place)
   proof shares_keep_order(@blue, @gold, @cells, place)
   tilt = @tilt(place)
   Cell {
