@@ -566,3 +566,14 @@ test "a fresh spiral mixes to about 1,855 gold, 3,301 rose and 4,844 blue in eve
     expect (each.blue - 4844).abs() <= 1 and each.fuel == full_fuel
   }
 }
+
+test "where blue only just leads rose, mixing leaves them a molecule apart at most, and no tip" {
+  set_time_limit(120s)
+  var dish = Dish(:storm, 2)
+  dish.advance(135)
+  dish.mix()
+  expect dish.marks().is_empty()
+  expect Form.all.filter(form => dish.open_cells().any(each => each.color() == form))
+    == [:rose, :blue]
+  expect dish.open_cells().all(each => (each.rose - each.blue).abs() <= 1)
+}
