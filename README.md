@@ -20,7 +20,7 @@ You can also turn "Trace the tips" off to hunt for them, pause, change the speed
 
 ## Mixing
 
-**Mix** (key M) spreads each form, and the fuel, evenly through the open liquid, at once and on both sides of any wall. The dish shows one flat color, with no wave and no tip, and the reaction goes on from there. The tips' marks go at once, and their paths end as usual.
+**Mix** (key M) spreads each form, and the fuel, evenly through the open liquid, at once and on both sides of any wall. The dish shows one flat color, with no wave and no tip, and the reaction goes on from there. The tips' marks go at once, and their paths fade as usual once time passes. A speck or the light soon makes new waves in a mixed dish.
 
 It's the same dish afterward. The clock, the chart and the probes go on by their usual rules, so a cell that mixing turns gold hasn't flashed. Pebbles, specks, the light, the lens, probes and the ruler stay in place. It works while the dish is paused, and changes neither that, nor Stirring, the speed or the tool in hand.
 
@@ -44,6 +44,7 @@ Each probe and the ruler has a Remove button, and Lift leaves them alone. Pourin
 - **Using a tool on the dish takes a pointer.** Keys pick one up, but can't cut, drop, lift, set a probe, lay the ruler or move the lens.
 - **A cut, fuel, the light and a speck reach over a wall,** as far as the pointer's ring shows. A speck beside a wall sends no rings through it, but shifts the flashes just beyond it by a fraction of a second. One that's dropped on a wall sends rings out on both sides.
 - **Mix leaves the liquid under a pebble as it was,** since that's shut in. So lifting the pebble uncovers a patch of the old pattern, which can start a wave.
+- **Mix can't split a molecule, and converts none.** So on the rare step when the two leading forms are level to within a molecule a cell, some cells may count as one color and some as the other. The lens shows that, and if they're gold and blue the ruler can tick their border. There's still no tip.
 - **A full dish drops its oldest pebble,** without a word, after about eight walls from rim to rim. The wall in "Two gaps" is the first to go.
 - **A tip is marked at once, however briefly it lasts.** About 15 seconds into "Last drops", a torn front flickers with up to 18 marks besides those of the two spirals.
 - **Pouring doesn't ask first.** It replaces the liquid and all that was in it, apart from the probes and the ruler.
@@ -64,7 +65,10 @@ These are proved, for every call that returns. That none panics is only tested.
 - **Only the Fuel tool adds fuel,** and it fills no cell past full. Light, Pebble, Speck, Lens, Lift, Probe and Ruler leave the liquid as it was. That a cut or a drop of fuel reaches the cells along its stroke, and no others, is only tested.
 - **The open liquid's fuel, the fuel under pebbles and the conversions add up to all the fuel that was put in.** The panel is given the true amount of each. Its warning goes by the open liquid's fuel alone: "Running low" below an eighth of a full dish, and "Too little left" below 0.5%, when the page says that the dish has faded. That the figures allow for the latest stroke relies on Stet's experimental model of a page. Turning them into percentages, a bar and words is only tested.
 - **Hopping and refueling convert nothing.** They leave each form's total as it was, and hopping keeps the fuel's total too.
-- **Nothing changes the liquid under a pebble, or puts any beyond the rim:** no hop, reaction, cut or drop of fuel, from the moment that the pebble lands. Finding the cells that lie within a pebble's circle is only tested.
+- **Mixing converts nothing, and loses nothing.** It keeps each form's total and the fuel's, and leaves the clock, Stirring, pebbles, specks and light as they were.
+- **Mixing leaves no wave and no tip in the open liquid.** Any two open cells then differ by at most four molecules of a form, and one unit of fuel. They all have the leading form's color, if it led by a molecule a cell, and they never have all three colors, so no mark is left. That the picture looks flat is only tested.
+- **No step or stroke mixes the dish.** That the page mixes it just when it's asked to, and that an unmixed dish runs as it did before there was a Mix button, are only tested.
+- **Nothing changes the liquid under a pebble, or puts any beyond the rim:** no hop, reaction, cut, drop of fuel or mixing, from the moment that the pebble lands. Finding the cells that lie within a pebble's circle is only tested.
 - **A drag of pebbles leaves one over each cell along it,** even in a full dish, unless all 200 pebbles lie along it. That's proved of each move of the pointer. That the moves join up is only tested, and so are finding the cells along them and the outcome, that a wall stops a wave.
 - **There are never more than 200 pebbles, 12 specks and one light.** When another is added, the oldest of its kind goes, and nothing else does. A drag of pebbles takes away no speck or light. Where there's room to add one is only tested, and so is keeping them in order of age.
 - **A tip is found only where the colors make a full cycle, and once wherever they do.** A cell's color is the form that it has most of, and a tip is a corner where three open cells that haven't faded have the three colors. A cell has faded while it holds less than 0.5% of a full cell's fuel. The lens is given each cell's own color, however close two forms are.
@@ -85,6 +89,8 @@ These are only tested:
 - No pebble looks as if it closes a way that it leaves open, and a dragged wall looks solid.
 - A drag follows the pointer's path, and so does the lens. Only a finger or a held main button draws, and a stroke ends when it's canceled or the mouse moves without that button.
 - The current carries the tips, and piles no liquid up. Each path follows its own tip, and ends as usual when that fades. Fuel brings tips back.
+- A mixed dish flashes as one, and grows no tip by itself. Mix leaves the pause, the speed, the tool, the probes, the ruler and the chart alone. It takes its turn among the strokes, and never reaches a dish that's poured after it.
+- Picking up the Lens shows the whole chart on a laptop, and scrolls nothing where the readings scroll with the page.
 - The file's rows are the same at Normal, at Fast, and at Fast with 20 frames a second.
 - The ruler follows its drag, and a short drag changes nothing. Pouring and Lift leave it in place.
 - All that's on the page: the waves, marks, paths, pebbles, specks, light, lens, probes, ruler, clock, chart and figures, the fading, and the layout on a phone.
@@ -101,6 +107,6 @@ It's all in site/src.
 | The rest of the dish | grid, current, recipes, tools, trails, readings and swatch |
 | Measuring | spot, probe, notebook, ruler and sheet. measures.stet has the clock and their part of the panel |
 | The picture | look/, starting at scene.stet |
-| The page | app.stet. lab.stet has the loop, and hand.stet the pointers |
+| The page | app.stet. lab.stet has the loop, and hand.stet the pointers and what waits for the next frame |
 
 The page uses Stet's look, icons, dialog and shortcuts, data_table for the probes, and toasts to say why one is refused. It leaves out zoomable, since a drag on the dish is a stroke, and the lens shows what no zoom would; and tooltips, since a tool's hint should stay up for as long as it applies. The notice of a faded dish isn't a toast, for the same reason.
