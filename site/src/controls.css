@@ -12,7 +12,7 @@ button[aria-pressed="true"] { color: #fbd77f; background: #fbc84f1f; border-colo
 .settings label { display: flex; align-items: center; justify-content: space-between; gap: 1rem; margin-top: 0.6rem; }
 .settings [type="range"] { flex: 1; min-width: 0; }
 
-.stirring { display: grid; grid-template-columns: minmax(0, 1fr) auto; gap: 0.75rem; margin-top: 0.4rem; }
+.stirring { display: grid; grid-template-columns: minmax(0, 1fr) auto; gap: 0.75rem; margin-top: 0.6rem; }
 .stirring label { margin-top: 0; }
 
 .recipes { display: grid; grid-template-columns: 1fr 1fr; gap: 0.4rem; }
