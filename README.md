@@ -58,30 +58,50 @@ Each probe and the ruler has a Remove button, and Lift leaves them alone. Pourin
 
 ## The rules
 
-These are proved, for every call that returns. That none panics is only tested.
+The rules below are proved, apart from what each says is only tested. A *step* is a sixtieth of a second of the dish's time, and a cell is *open* if it's inside the rim and not under a pebble. They all share these gaps:
 
-- **The three forms always add up to 333,970,000 molecules,** whatever is done to the dish. The panel is given each form's true total. That a fresh dish starts with that many is checked each time one is poured.
-- **Nothing converts without fuel.** In a step or a cut, a form converts only its own prey, only if it's there itself, and at exactly one unit of that cell's fuel for each molecule. Neither uses up the last of a form in a cell. In a step each form converts just what its rate asks for, as far as the fuel goes, and a cut only takes gold to rose and rose to blue. The rates themselves are only tested.
-- **Only the Fuel tool adds fuel,** and it fills no cell past full. Light, Pebble, Speck, Lens, Lift, Probe and Ruler leave the liquid as it was. That a cut or a drop of fuel reaches the cells along its stroke, and no others, is only tested.
-- **The open liquid's fuel, the fuel under pebbles and the conversions add up to all the fuel that was put in.** The panel is given the true amount of each. Its warning goes by the open liquid's fuel alone: "Running low" below an eighth of a full dish, and "Too little left" below 0.5%, when the page says that the dish has faded. That the figures allow for the latest stroke relies on Stet's experimental model of a page. Turning them into percentages, a bar and words is only tested.
-- **Hopping and refueling convert nothing.** They leave each form's total as it was, and hopping keeps the fuel's total too.
+- **The proofs stop at the screen.** They cover the dish and the figures that it gives the page. That the buttons, keys and pointer do the right thing, and that the picture, the panel and the saved file show those figures rightly, is only tested.
+- **Finding which cells something touches is only tested,** whether it's a stroke, a pebble, a probe or the ruler. So is the honeycomb's layout.
+- That nothing panics is only tested.
+- That the marks and the fuel's figures allow for the latest stroke, even while the dish is paused, is proved by Stet's model of a page, which is experimental.
+
+### Molecules and fuel
+
+- **The three forms always add up to 333,970,000 molecules,** whatever is done to the dish, and the panel is given each form's true total. That a fresh dish starts with that many is checked each time one is poured.
+- **Nothing converts without fuel.** Each molecule that's converted costs exactly one unit of its cell's fuel. A form converts only its own prey, only where it's present itself, and never the last of that prey in a cell. In a step it converts what its rate asks for, as far as the fuel goes. The rates themselves are only tested. A cut only takes gold to rose, and rose to blue.
+- **Hopping and refueling convert nothing.** They keep each form's total, and hopping keeps the fuel's too.
+- **Only the Fuel tool adds fuel,** and it fills no cell past full. Light, Pebble, Speck, Lens, Lift, Probe and Ruler leave the liquid as it was.
+- **The open liquid's fuel, the fuel under pebbles and the conversions add up to all the fuel that was put in.** The panel is given the true amount of each. Its warning goes by the open liquid's fuel alone: "Running low" below an eighth of a full dish, and "Too little left" below 0.5%, when the dish is said to have faded.
+
+### Mix
+
 - **Mixing converts nothing, and loses nothing.** It keeps each form's total and the fuel's, and leaves the clock, Stirring, pebbles, specks and light as they were.
-- **Mixing leaves no wave and no tip in the open liquid.** Any two open cells then differ by at most four molecules of a form, and one unit of fuel. They all have the leading form's color, if it led by a molecule a cell, and they never have all three colors, so no mark is left. That the picture looks flat is only tested.
-- **No step or stroke mixes the dish.** That the page mixes it just when it's asked to, and that an unmixed dish runs as it did before there was a Mix button, are only tested.
-- **Nothing changes the liquid under a pebble, or puts any beyond the rim:** no hop, reaction, cut, drop of fuel or mixing, from the moment that the pebble lands. Finding the cells that lie within a pebble's circle is only tested.
-- **A drag of pebbles leaves one over each cell along it,** even in a full dish, unless all 200 pebbles lie along it. That's proved of each move of the pointer. That the moves join up is only tested, and so are finding the cells along them and the outcome, that a wall stops a wave.
-- **There are never more than 200 pebbles, 12 specks and one light.** When another is added, the oldest of its kind goes, and nothing else does. A drag of pebbles takes away no speck or light. Where there's room to add one is only tested, and so is keeping them in order of age.
-- **A tip is found only where the colors make a full cycle, and once wherever they do.** A cell's color is the form that it has most of, and a tip is a corner where three open cells that haven't faded have the three colors. A cell has faded while it holds less than 0.5% of a full cell's fuel. The lens is given each cell's own color, however close two forms are.
-- **Each tip has one mark, with that tip's spin, within a cell's width of its corner** (1.001 widths, to allow for rounding). There are no other marks. That holds after each move of the dish, and the page's loop always makes a move between a stroke and the next frame, even while it's paused. The claim about the loop relies on Stet's experimental model of a page. That a mark is drawn at its place, with its arrows the right way round, is only tested, and so is the honeycomb's layout.
-- **With "Trace the tips" off, nothing in the picture is told where the tips are,** not even the lens. That the switch reaches the picture, that the marks come back, and that the panel counts them all along, are only tested.
-- **The chart never mixes two cells.** That it's given the cell under the lens, and draws and names it rightly, is only tested.
-- **Each flash is recorded exactly once, at its own step, and nothing else is recorded.** A step adds one flash for each probe whose cell it has turned gold and left open and unfaded, with that cell's fuel. Nothing else adds one or takes one away, and they stay in order of dish, time and letter. That the dish takes no step without the probes is checked at every step. Numbering the dishes on the page, and writing the flashes as a file, are only tested.
-- **A period runs from that probe's last flash, and never spans a step at which its cell was covered or faded.** That's proved one step at a time, and so is the count of flashes. Starting a dish clears both, and keeps each probe's letter and cell. The panel's words and figures are only tested.
-- **There are at most four probes, and no two share a letter or a cell.** One is refused just when there are four already, or its cell is beyond the rim, covered or taken. Otherwise it takes the first free letter, and the others stay as they were. That each press sets one, under the pointer, and that the page gives the right reason, are only tested.
-- **Measuring never changes the dish.** A stroke of Probe or Ruler leaves all of it as it was. A step that probes watch is one ordinary step, which isn't told about them, and all other measuring is only given the dish to read. That a measured dish and a plain one stay alike through a whole run is tested too.
-- **Among the cells that the ruler crosses, a front is found just where gold adjoins blue, both open and unfaded.** The wavelength, or the reason that there's none, follows the rule above, so there's never a number while a hidden cell lies between two fronts. Finding those cells, and how far along each one is, is only tested.
+- **Mixing leaves no wave and no tip in the open liquid.** Any two open cells then differ by at most four molecules of a form, and one unit of fuel. They're all one color, unless the two leading forms are level to within a molecule a cell. This is proved only of the moment of mixing, and not of what the dish does afterward.
+- **No step or stroke mixes the dish.** That an unmixed dish runs as it did before there was a Mix button is only tested.
 
-These are only tested:
+### Pebbles, specks and the light
+
+- **Nothing changes the liquid under a pebble, or puts any beyond the rim:** no hop, reaction, cut, drop of fuel or mixing, from the moment that the pebble lands.
+- **A drag of pebbles leaves one over each cell along it,** even in a full dish, unless all 200 pebbles lie along it. That's proved of each move of the pointer. That the moves join up into a wall that stops a wave is only tested.
+- **There are never more than 200 pebbles, 12 specks and one light.** Adding one too many takes away the oldest of its kind, and nothing else. A drag of pebbles takes away no speck or light. Where there's room to add one is only tested, and so is keeping them in order of age.
+
+### Tips and the lens
+
+- **A tip is found only where the colors make a full cycle, and once wherever they do.** A cell's color is the form that it has most of, and a tip is a corner where three open cells that haven't faded have the three colors. A cell has faded while it holds less than 0.5% of a full cell's fuel.
+- **Each tip has one mark, with that tip's spin, within a cell's width of its corner** (1.001 widths, to allow for rounding). There are no other marks.
+- **With "Trace the tips" off, nothing in the picture is told where the tips are,** not even the lens.
+- **The lens is given each cell's own color,** however close two forms are.
+- **The chart never joins one cell's past to another's.** That it's given the cell under the lens is only tested.
+
+### Probes and the ruler
+
+- **Each flash is recorded exactly once, at its own step, and nothing else is recorded.** Each has its cell's fuel, none is ever taken away, and they stay in order of dish, time and letter. That the probes miss no step is checked at every step.
+- **A period runs from that probe's last flash, and never spans a step at which its cell was covered or faded.** That's proved one step at a time, and so is the count of flashes. A fresh dish clears both, and keeps each probe's letter and cell.
+- **There are at most four probes, and no two share a letter or a cell.** One is refused just when there are four already, or its cell is beyond the rim, covered or taken. Otherwise it takes the first free letter, and the others stay as they were. Which reason a refusal gives is only tested.
+- **Measuring never changes the dish.** Setting a probe or laying the ruler leaves all of it as it was, and a step is the same whether or not probes watch it.
+- **Among the cells that the ruler crosses, a front is found just where gold adjoins blue, both open and unfaded.** The wavelength, or the reason that there's none, follows the rule in "Measuring the waves". So there's never a number while a covered or faded cell lies between two fronts. How far along the ruler each front lies is only tested, and the wavelength's figure and the ticks both depend on that.
+
+### Only tested
 
 - The reaction takes a cell through the colors in order. It slows under the light or on little fuel, and quickens at a speck. Molecules and fuel spread to the cells around them.
 - A stroke across a front makes two lasting spirals that turn opposite ways.
@@ -89,9 +109,10 @@ These are only tested:
 - No pebble looks as if it closes a way that it leaves open, and a dragged wall looks solid.
 - A drag follows the pointer's path, and so does the lens. Only a finger or a held main button draws, and a stroke ends when it's canceled or the mouse moves without that button.
 - The current carries the tips, and piles no liquid up. Each path follows its own tip, and ends as usual when that fades. Fuel brings tips back.
-- A mixed dish flashes as one, and grows no tip by itself. Mix leaves the pause, the speed, the tool, the probes, the ruler and the chart alone. It takes its turn among the strokes, and never reaches a dish that's poured after it.
+- A mixed dish flashes as one, and grows no tip by itself, though REVIEWS.md has a rare case in which it does.
+- Mix leaves the pause, the speed, the tool, the probes, the ruler and the chart alone. It takes its turn among the strokes, and never reaches a dish that's poured after it.
 - Picking up the Lens shows the whole chart on a laptop, and scrolls nothing where the readings scroll with the page.
-- The file's rows are the same at Normal, at Fast, and at Fast with 20 frames a second.
+- The file's rows are the same at Normal, at Fast, and at Fast with 20 frames a second. A measured dish and a plain one stay alike through a whole run.
 - The ruler follows its drag, and a short drag changes nothing. Pouring and Lift leave it in place.
 - All that's on the page: the waves, marks, paths, pebbles, specks, light, lens, probes, ruler, clock, chart and figures, the fading, and the layout on a phone.
 
