@@ -577,3 +577,56 @@ test "where blue only just leads rose, mixing leaves them a molecule apart at mo
     == [:rose, :blue]
   expect dish.open_cells().all(each => (each.rose - each.blue).abs() <= 1)
 }
+
+// Finds the tips once a frame, as the page does. A frame has one step at Normal, and three at Fast.
+fn Dish.run_to(edit self, step: Int, steps_in_a_frame: Size = 1) {
+  @advance(0)
+  while @age < step { @advance(steps_in_a_frame) }
+}
+
+// Whether the line that's drawn behind a mark runs unbroken back to this time, and no further.
+fn Dish.traces_back(self, mark: Mark, seconds: F64) -> Bool {
+  pieces = @paths()
+  var first = pieces.find_last_where(
+    piece => piece.spin == mark.spin and (piece.to - mark.at).length() < 0.6
+  ) else return false
+
+  while first > 0 and pieces[first - 1].to == pieces[first].from { first -= 1 }
+  (@seconds() - 60.0 * F64(1 - pieces[first].freshness) - seconds).abs() <= 0.5
+}
+
+test "a spiral under the light builds up its orbit, and a distant tip's path isn't joined on" {
+  set_time_limit(480s)
+  pace = each(Size(1), 3)
+  var dish = Dish(:single, 2)
+  dish.stir(0)
+  dish.press(:lamp, vec2(0, 0))
+  dish.run_to(61 * 60, steps_in_a_frame: pace)
+  expect dish.marks().size == 1 and dish.traces_back(dish.marks()[0], 16.7)
+}
+
+test "a stirred spiral keeps its path when the light is put on it" {
+  set_time_limit(480s)
+  var dish = Dish(:single, 2)
+  dish.run_to(5 * 60)
+  dish.press(:lamp, vec2(0, 0))
+  dish.run_to(20 * 60)
+  expect dish.marks().size == 1 and dish.traces_back(dish.marks()[0], 0.0)
+  dish.run_to(58 * 60)
+  expect dish.marks().size == 1 and dish.traces_back(dish.marks()[0], 39.7)
+}
+
+fn Dish.mark_at(self, place: Vec2) -> Mark {
+  @marks().first_where(mark => (mark.at - place).length() < 0.1) else panic("no tip is there")
+}
+
+test "a tip that hard stirring moves six cells in a step keeps its path" {
+  set_time_limit(960s)
+  var dish = Dish(:single, 2)
+  dish.stir(2.5)
+  dish.run_to(13_691)
+  expect dish.mark_at(vec2(-35.9, 24.9)).spin == :counterclockwise
+  dish.advance(1)
+  moved = dish.mark_at(vec2(-39.1, 30))
+  expect moved.spin == :counterclockwise and dish.traces_back(moved, 205.1)
+}
