@@ -1,4 +1,6 @@
-import shading { vec2 }
+import math { tau }
+import random
+import shading { direction, vec2 }
 
 fn mark(x: F32, spin: Spin = :clockwise) -> Mark { Mark { at: vec2(x, 0), spin } }
 
@@ -42,4 +44,70 @@ test "a path outlasts its tip by a few seconds" {
   expect trails.segments().map(piece => piece.freshness) == [0.5]
   trails.follow([], 200)
   expect trails.segments().is_empty()
+}
+
+// A slow model of the rule in README.md, for runs too short for anything to fade away.
+data Path { tip: Mark, first_step: Int, places: List<Vec2> }
+data Model { living: List<Path> = [], fading: List<Path> = [] }
+
+fn Path.gap_to(self, tip: Mark) -> F32 { (@tip.at - tip.at).length() }
+
+fn Path.led_to(self, tip: Mark) -> Path {
+  is_new_place = (tip.at - @places[@places.size - 1]).length() >= 0.6
+  Path { ..self, tip, places: if is_new_place { @places + [tip.at] } else { @places } }
+}
+
+fn Model.see(edit self, tips: [Mark], step: Int) {
+  var gone = replace(edit @living, [])
+  for tip in tips {
+    near = gone.filter(path => path.tip.spin == tip.spin and path.gap_to(tip) < 5)
+    own = near.min_by(path => path.gap_to(tip))
+      else Path { tip, first_step: step, places: [tip.at] }
+    gone.retain(path => path != own)
+    @living.push(own.led_to(tip))
+  }
+
+  for lost in gone.sorted_by(path => path.first_step) {
+    heirs = @living
+      .filter(path => path.tip.spin == lost.tip.spin and lost.gap_to(path.tip) <= 15)
+      .filter(path => path.first_step > lost.first_step and F64(step - path.first_step) / 60 <= 0.5)
+    if heirs.min_by(path => lost.gap_to(path.tip)) is some(heir) {
+      @living = @living.map(path => if path == heir { lost.led_to(heir.tip) } else { path })
+      @fading.push(heir)
+    } else {
+      @fading.push(lost)
+    }
+  }
+}
+
+fn Model.lines(self) -> List<(Vec2, Vec2, Spin)> {
+  (@fading + @living).flat_map(path => {
+    List.filled_by(path.places.size - 1, k => (path.places[k], path.places[k + 1], path.tip.spin))
+  })
+}
+
+test "however tips come, go and leap, their paths are those that the rule gives" (seed: u32) {
+  var luck = random.new(seed), trails = Trails(), model = Model {}, tips = List<Mark>(), step = 0
+  while step < 190 {
+    tips.retain(_ => luck.below(10) > 0)
+    for edit tip in tips {
+      farthest = if luck.below(10) == 0 { 20.0 } else { 1.0 }
+      tip.at += direction(F32(luck.float()) * tau) * F32(luck.float() * farthest)
+    }
+
+    for _ in 0..luck.below(3) {
+      at = vec2(F32(luck.float()), F32(luck.float())) * 40
+      tips.push(Mark { at, spin: Spin.all[luck.below(2)] })
+    }
+
+    luck.shuffle(edit tips)
+    trails.follow(tips, step)
+    model.see(tips, step)
+    (drawn, lines) = (trails.segments(), model.lines())
+    expect drawn.size == lines.size
+    expect drawn.all(piece => lines.has((piece.from, piece.to, piece.spin)))
+
+    // A frame has no step while the dish is paused, and at most six.
+    step += luck.below(7)
+  }
 }
