@@ -47,6 +47,7 @@ Each probe and the ruler has a Remove button, and Lift leaves them alone. Pourin
 - **Mix can't split a molecule, and converts none.** So on the rare step when the two leading forms are level to within a molecule a cell, some cells may count as one color and some as the other. The lens shows that, and if they're gold and blue the ruler can tick their border. There's still no tip.
 - **A full dish drops its oldest pebble,** without a word, after about eight walls from rim to rim. The wall in "Two gaps" is the first to go.
 - **A tip is marked at once, however briefly it lasts.** About 15 seconds into "Last drops", a torn front flickers with up to 18 marks besides those of the two spirals.
+- **Which tip is which can be a guess,** so a path follows one rule. From frame to frame, a tip keeps the nearest path of its spin that ends under 5 cells away. When a tip goes, its path passes to the nearest tip of the same spin that's within 15 cells, and whose own path is both newer and at most half a second old. That short path then fades. If several go at once, the oldest path chooses first. With no such tip the path fades, even if the spiral goes on.
 - **Pouring doesn't ask first.** It replaces the liquid and all that was in it, apart from the probes and the ruler.
 - **Readings last until the page is closed or reloaded,** so save them first.
 - **A period is a whole number of steps, and a front moves on a cell at a time.** So a steady spiral's period wavers by a few hundredths of a second, and its wavelength by up to a cell.
@@ -89,6 +90,7 @@ The rules below are proved, apart from what each says is only tested. A *step* i
 
 - **A tip is found only where the colors make a full cycle, and once wherever they do.** A cell's color is the form that it has most of, and a tip is a corner where three open cells that haven't faded have the three colors. A cell has faded while it holds less than 0.5% of a full cell's fuel.
 - **Each tip has one mark, with that tip's spin, within a cell's width of its corner** (1.001 widths, to allow for rounding). There are no other marks.
+- **A path never passes to a tip of the other spin, or to one more than 15 cells away.** That it does pass on when it should, and to which tip, is only tested.
 - **With "Trace the tips" off, nothing in the picture is told where the tips are,** not even the lens.
 - **The lens is given each cell's own color,** however close two forms are.
 - **The chart never joins one cell's past to another's.** That it's given the cell under the lens is only tested.
@@ -108,7 +110,7 @@ The rules below are proved, apart from what each says is only tested. A *step* i
 - A wall has no gap: at 180 angles from rim to rim, dragged quickly or slowly, through older pebbles, across other walls in a full dish, or closed into a ring. Lift takes away just what it touches.
 - No pebble looks as if it closes a way that it leaves open, and a dragged wall looks solid.
 - A drag follows the pointer's path, and so does the lens. Only a finger or a held main button draws, and a stroke ends when it's canceled or the mouse moves without that button.
-- The current carries the tips, and piles no liquid up. Each path follows its own tip, and ends as usual when that fades. Fuel brings tips back.
+- The current carries the tips, and piles no liquid up. A spiral keeps its path under the light and in hard stirring, by the rule in "Limits", and the path ends as usual when its tip fades. Fuel brings tips back.
 - A mixed dish flashes as one, and grows no tip by itself, though REVIEWS.md has a rare case in which it does.
 - Mix leaves the pause, the speed, the tool, the probes, the ruler and the chart alone. It takes its turn among the strokes, and never reaches a dish that's poured after it.
 - Picking up the Lens shows the whole chart on a laptop, and scrolls nothing where the readings scroll with the page.

@@ -10,6 +10,12 @@ const afterlife = 200
 // A tip that's found farther than this from the end of a trail is taken to be a new one.
 const longest_jump: F32 = 5
 
+// But when a tip goes, its trail can pass to a new one that's as far away as this.
+const longest_handover: F32 = 15
+
+// A tip is new enough for that until its own trail is over this many steps old.
+const oldest_heir = 30
+
 // A trail gets a new point each time that its tip has moved this far.
 const stride: F32 = 0.6
 
@@ -20,42 +26,107 @@ pub data Segment { from: Vec2, to: Vec2, spin: Spin, freshness: F32 }
 
 data Point { at: Vec2, step: Int }
 
-// `mark` is where its tip was at the step `last_seen`.
-data Trail { mark: Mark, last_seen: Int = 0, points: List<Point> = [] }
+// It began at the step `first_seen`, and `mark` is where its tip was at the step `last_seen`.
+data Trail { mark: Mark, first_seen: Int, last_seen: Int = 0, points: List<Point> = [] }
 
 pub type Trails { followed: List<Trail> = [], ended: List<Trail> = [], now: Int = 0 }
 
 pub fn Trails.new() -> Trails { Trails {} }
+
+// Whether a trail has no line yet, or leads on from one of these.
+spec fn Trail.comes_from(self, trails: [Trail]) -> Bool {
+  @points.size <= 1 or any before in trails { @leads_on_from(before) }
+}
+
+// Whether it's the same trail, with a tip of the same spin within 15 cells, and no other new point.
+spec fn Trail.leads_on_from(self, before: Trail) -> Bool {
+  @first_seen == before.first_seen
+    and @mark.spin == before.mark.spin
+    and (before.mark.at - @mark.at).length() <= 15
+    and every point in @points {
+      identical(point.at, @mark.at) or any earlier in before.points { identical(point, earlier) }
+    }
+}
+
+spec fn Trail.is_among(self, trails: [Trail]) -> Bool {
+  any trail in trails { identical(trail, self) }
+}
 
 // Takes the tips that were found at this step.
 pub fn Trails.follow(edit self, marks: [Mark], step: Int) {
   // No mark lingers after its tip has gone, and none is left out.
   claim identical(@marks(), marks)
 
+  // A path never passes to a tip of the other spin, or to one more than 15 cells away.
+  claim every trail in @followed { trail.comes_from(old @followed) }
+
   var unclaimed = replace(edit @followed, [])
   for mark in marks {
-    var trail = take_nearest(edit unclaimed, mark) else Trail { mark }
+    invariant every trail in @followed { trail.comes_from(old @followed) }
+    invariant every trail in unclaimed { trail.is_among(old @followed) }
+
+    var trail = take_nearest(edit unclaimed, mark) else Trail { mark, first_seen: step }
     trail.extend_to(mark, step)
     @followed.push(trail)
   }
 
-  @ended.append(unclaimed)
+  // A tip can show as several for a moment, and the one that lasts may not have the trail.
+  unclaimed.sort_by(trail => trail.first_seen)
+  for gone in take unclaimed {
+    invariant every trail in @followed { trail.comes_from(old @followed) }
+
+    @ended.push(pass_on(gone, edit @followed, step))
+  }
+
   @ended.retain(trail => step - trail.last_seen < afterlife)
   @now = step
 }
 
 // A spiral never changes its spin, which tells the two of a new pair apart however close they are.
 fn take_nearest(edit trails: List<Trail>, mark: Mark) -> Trail? {
+  claim every trail in trails { trail.is_among(old trails) }
+  claim if result is some(taken) {
+    taken.is_among(old trails) and taken.mark.spin == mark.spin and taken.distance_to(mark) < 5
+  }
+
   var nearest: Int? = none, reach = longest_jump
   for k, trail in trails {
-    distance = (trail.mark.at - mark.at).length()
+    invariant reach <= 5
+      and if nearest is some(at) {
+        0 <= at < k and trails[at].mark.spin == mark.spin and trails[at].distance_to(mark) < 5
+      }
+
+    distance = trail.distance_to(mark)
     if trail.mark.spin == mark.spin and distance < reach { (nearest, reach) = (k, distance) }
   }
 
-  trails.swap_remove(try nearest)
+  trails.remove(try nearest)
 }
 
+// Gives a trail to the nearest tip that can take it, and returns whichever trail is left over.
+fn pass_on(take trail: Trail, edit followed: List<Trail>, step: Int) -> Trail {
+  heirs = List.filled_by(followed.size, k => k).filter(k => trail.can_pass_to(followed[k], step))
+  nearest = heirs.min_by(k => trail.distance_to(followed[k].mark)) else return trail
+  trail.extend_to(followed[nearest].mark, step)
+  replace(edit followed[nearest], trail)
+}
+
+fn Trail.can_pass_to(self, heir: Trail, step: Int) -> Bool {
+  heir.mark.spin == @mark.spin
+    and @distance_to(heir.mark) <= longest_handover
+    and heir.first_seen > @first_seen
+    and step - heir.first_seen <= oldest_heir
+}
+
+fn Trail.distance_to(self, mark: Mark) -> F32 { (@mark.at - mark.at).length() }
+
 fn Trail.extend_to(edit self, mark: Mark, step: Int) {
+  claim identical(@mark, mark) and @first_seen == old @first_seen
+  claim @points.size <= old @points.size + 1
+  claim every point in @points {
+    identical(point.at, mark.at) or any earlier in old @points { identical(point, earlier) }
+  }
+
   (@mark, @last_seen) = (mark, step)
   @points.retain(point => step - point.step < memory)
   if @points.last() is some(last) and (mark.at - last.at).length() < stride { return }

@@ -46,6 +46,53 @@ test "a path outlasts its tip by a few seconds" {
   expect trails.segments().is_empty()
 }
 
+// A tip that began at step 0 comes to 1. Another is first seen at `born`, and the first goes
+// at 100.
+fn after_losing_tip(other: Mark, born: Int) -> List<(F32, F32)> {
+  var trails = Trails()
+  trails.follow([mark(0)], 0)
+  trails.follow([mark(1)], 1)
+  if born < 100 { trails.follow([mark(1), other], born) }
+  trails.follow([other], 100)
+  trails.spans()
+}
+
+test "a path passes to a tip of its spin within 15 cells, whose own is half a second old at most" {
+  expect after_losing_tip(mark(16), 70) == [(0, 1), (1, 16)]
+  expect after_losing_tip(mark(16), 100) == [(0, 1), (1, 16)]
+  expect after_losing_tip(mark(16.01), 70) == [(0, 1)]
+  expect after_losing_tip(mark(16), 69) == [(0, 1)]
+  expect after_losing_tip(mark(2, spin: :counterclockwise), 70) == [(0, 1)]
+}
+
+test "a path doesn't pass to a tip whose own is as old, or older" {
+  var trails = Trails()
+  trails.follow([mark(10)], 0)
+  trails.follow([mark(10), mark(0)], each(0, 1))
+  trails.follow([mark(10)], 2)
+  expect trails.spans().is_empty()
+}
+
+test "when two tips go at once, the older path takes the nearest new tip, and the other the next" {
+  var trails = Trails()
+  trails.follow([mark(0)], 0)
+  trails.follow([mark(17), mark(0)], 1)
+  trails.follow([mark(-12), mark(30), mark(10)], 2)
+  expect trails.spans() == [(17, 30), (0, 10)]
+}
+
+test "a path that's been passed on keeps its age, and the one that it replaces fades" {
+  var trails = Trails()
+  trails.follow([mark(-20)], 0)
+  trails.follow([mark(-20), mark(0)], 1)
+  trails.follow([mark(-20), mark(0), mark(-7)], 50)
+  trails.follow([mark(-20), mark(-8)], 51)
+  trails.follow([mark(-8)], 52)
+  expect trails.spans() == [(-7, -8), (0, -8)]
+  trails.follow([mark(-8)], 251)
+  expect trails.spans() == [(0, -8)]
+}
+
 // A slow model of the rule in README.md, for runs too short for anything to fade away.
 data Path { tip: Mark, first_step: Int, places: List<Vec2> }
 data Model { living: List<Path> = [], fading: List<Path> = [] }
