@@ -71,6 +71,26 @@ test "M mixes a running storm, which runs on with the same tool in hand and no t
   expect tab.texts(css(".controls [aria-pressed=true]")) == ["Cut", "Normal"]
 }
 
+fn run_for(tab: BrowserTab, time: Duration) {
+  tab.click("Normal")
+  wait(time)
+  tab.click("Pause")
+  wait(300ms)
+}
+
+test "Last drops shows no tip when it's paused just as its mixed forms are level" {
+  set_time_limit(480s)
+  tab = open_dish()
+  for label in ["Pause", "Last drops"] { tab.click(label) }
+  wait(100ms)
+  run_for(tab, 14_183ms)
+  expect tab.texts(css("#fuel dd"))[1] == "2,857,238,588"
+  mix(tab)
+  run_for(tab, 1650ms)
+  expect clock(tab) == "15.8 s"
+  expect tips(tab) == ["0", "0"] and is_flat(tab)
+}
+
 test "in one frame, Mix reaches a dish that was just poured, and not one that's poured next" {
   set_time_limit(480s)
   (clicks, left) = each((["One spiral", "Mix"], "0"), (["Mix", "One spiral"], "1"))

@@ -630,3 +630,31 @@ test "a tip that hard stirring moves six cells in a step keeps its path" {
   moved = dish.mark_at(vec2(-39.1, 30))
   expect moved.spin == :counterclockwise and dish.traces_back(moved, 205.1)
 }
+
+test "a mixed dish sprouts no tip as its three forms pass each other" {
+  set_time_limit(240s)
+  var dish = Dish(:dregs, each(u32(2), 3))
+  dish.advance(851)
+  dish.mix()
+  for _ in 0..600 {
+    dish.advance(1)
+    expect dish.marks().size == 0
+  }
+}
+
+// The number is what this gave when any three colors made a tip, however nearly alike their cells.
+test "unmixed, Last drops has the same tips at every step as it always has, until it fades" {
+  set_time_limit(480s)
+  var dish = Dish(:dregs, 2), fingerprint = 0
+  for _ in 0..90 * 60 {
+    dish.advance(1)
+    for tip in dish.found {
+      for number in [dish.age, tip.corner.first, tip.corner.second, Int(tip.spin)] {
+        fingerprint = (fingerprint * 31 + number) % 1_000_000_007
+      }
+    }
+  }
+
+  expect dish.readings().supply == :spent and dish.marks().is_empty()
+  expect fingerprint == 923_141_207
+}

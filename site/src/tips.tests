@@ -49,6 +49,35 @@ test "a corner is no tip if any one of its cells has less than 0.5% of its fuel"
   expect find(cells, open_sites()).size == tips
 }
 
+// A poured cell has just 10,000 molecules, so these hop into an empty one.
+fn holding(gold: Int, rose: Int, blue: Int) -> Cell {
+  var filled = cell.dry
+  for source in [Cell(10_000, 0), Cell(0, 10_000), Cell(0, 0)] {
+    var from = copy source
+    cell.exchange(edit from, edit filled, cell.Hops { gold, rose, blue, fuel: 10_000 })
+  }
+
+  filled
+}
+
+// How many tips there are when these are the only open cells, and meet at a corner.
+fn tips_among(three: [Cell]) -> Int {
+  Corner { first, second, third } = corner_of(grid.cell_at(vec2(0, 0)), each(1, 2))
+  var cells = List.filled(grid.size, cell.dry)
+  var sites = List.filled(grid.size, Site { is_open: false })
+  for k, at in [first, second, third] {
+    (cells[at], sites[at]) = (three[k], Site { is_open: true })
+  }
+
+  find(cells, sites).size
+}
+
+test "three colors are a tip only if two of the cells differ by more than 50 molecules of a form" {
+  (rose, blue) = (holding(3317, 3367, 3317), holding(3317, 3317, 3367))
+  (gold, tips) = each((3367, 0), (3368, 1))
+  expect tips_among([holding(gold, 3317, 3317), rose, blue]) == tips
+}
+
 test "a mark is within a cell's width of its corner" (a: (u8, u8), b: (u8, u8), c: (u8, u8)) {
   tip = Tip { corner: corner_of(0, 1), spin: :clockwise }
   var cells = List.filled(grid.side + 1, Cell(Int(a.0) * 19, Int(a.1) * 19))
