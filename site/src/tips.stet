@@ -66,6 +66,18 @@ spec fn has_tips_of(at: Int, cells: [Cell], sites: [Site], tips: [Tip]) -> Bool 
   }
 }
 
+// Whether each form's greatest count around a corner is within 50 of its least.
+spec fn is_all_but_even(cells: [Cell], corner: Corner) -> Bool {
+  require cells.size == grid.size
+
+  every form: Form {
+    a = cells[corner.first].count(form)
+    b = cells[corner.second].count(form)
+    c = cells[corner.third].count(form)
+    max(a, max(b, c)) <= min(a, min(b, c)) + 50
+  }
+}
+
 spec fn are_distinct(tips: [Tip]) -> Bool {
   every later in 0..tips.size {
     every earlier in 0..later { not tips[earlier].corner.is_same_as(tips[later].corner) }
@@ -98,6 +110,9 @@ pub fn find(cells: [Cell], sites: [Site]) -> List<Tip> {
 
   // Nor is anyone shown one in a dish that has gone dark all over.
   claim if cells.all(each => each.fuel < 15_000) { result.is_empty() }
+
+  // Nor where the liquid is all but even, whatever the rest of the dish is like.
+  claim every tip in result { not is_all_but_even(cells, tip.corner) }
 
   var tips = List<Tip>()
   for at in 0..grid.size - grid.side {
