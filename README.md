@@ -88,7 +88,8 @@ The rules below are proved, apart from what each says is only tested. A *step* i
 
 ### Tips and the lens
 
-- **A tip is found only where the colors make a full cycle, and once wherever they do.** A cell's color is the form that it has most of, and a tip is a corner where three open cells that haven't faded have the three colors. A cell has faded while it holds less than 0.5% of a full cell's fuel.
+- **A tip is found only where the colors make a full cycle, and never where the liquid is all but even.** A cell's color is the form that it has most of. A tip is a corner where three open cells that haven't faded have the three colors, and two of them differ by more than 50 molecules of some form. A cell has faded while it holds less than 0.5% of a full cell's fuel.
+- **Every corner that meets all those conditions is found, once.**
 - **Each tip has one mark, with that tip's spin, within a cell's width of its corner** (1.001 widths, to allow for rounding). There are no other marks.
 - **A path never passes to a tip of the other spin, or to one more than 15 cells away.** That it does pass on when it should, and to which tip, is only tested.
 - **With "Trace the tips" off, nothing in the picture is told where the tips are,** not even the lens.
@@ -111,7 +112,7 @@ The rules below are proved, apart from what each says is only tested. A *step* i
 - No pebble looks as if it closes a way that it leaves open, and a dragged wall looks solid.
 - A drag follows the pointer's path, and so does the lens. Only a finger or a held main button draws, and a stroke ends when it's canceled or the mouse moves without that button.
 - The current carries the tips, and piles no liquid up. A spiral keeps its path under the light and in hard stirring, by the rule in "Limits", and the path ends as usual when its tip fades. Fuel brings tips back.
-- A mixed dish flashes as one, and grows no tip by itself, though REVIEWS.md has a rare case in which it does.
+- A mixed dish flashes as one, and grows no tip by itself, even as its three forms pass each other.
 - Mix leaves the pause, the speed, the tool, the probes, the ruler and the chart alone. It takes its turn among the strokes, and never reaches a dish that's poured after it.
 - Picking up the Lens shows the whole chart on a laptop, and scrolls nothing where the readings scroll with the page.
 - The file's rows are the same at Normal, at Fast, and at Fast with 20 frames a second. A measured dish and a plain one stay alike through a whole run.

@@ -88,7 +88,11 @@ test "Last drops shows no tip when it's paused just as its mixed forms are level
   mix(tab)
   run_for(tab, 1650ms)
   expect clock(tab) == "15.8 s"
-  expect tips(tab) == ["0", "0"] and is_flat(tab)
+  expect tips(tab) == ["0", "0"]
+
+  // It's in the top third of the dish that cells of all three colors are jumbled together.
+  look(tab)
+  for x in -50..=50 by 5 { expect ink_at(tab, vec2(F32(x), -60)) is none }
 }
 
 test "in one frame, Mix reaches a dish that was just poured, and not one that's poured next" {

@@ -61,7 +61,7 @@ spec fn is_mark_of(mark: Mark, tip: Tip, cells: [Cell], sites: [Site]) -> Bool {
     and identical(mark.at, tip.place(cells))
     and (mark.at - tip.corner.place()).length() < 1.001
     and tip.corner.is_real()
-    and tips.makes_full_cycle(cells, sites, tip)
+    and tips.is_tip(cells, sites, tip)
 }
 
 // Takes one step, for a caller that has to see each of them. The tips are left as they were, so

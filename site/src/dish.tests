@@ -362,14 +362,19 @@ test "each mark in a storm is beside three cells of three colors, and turns from
   }
 }
 
-// The corners at which three open cells have the three colors, and each has this much fuel.
-fn Dish.full_cycles(self, least_fuel: Int) -> List<Vec2> {
+// The corners at which three open cells have the three colors, and each has this much fuel. Two of
+// them have to differ by `least_gap` molecules of some form.
+fn Dish.full_cycles(self, least_fuel: Int, least_gap: Int = 0) -> List<Vec2> {
   var corners = List<Vec2>()
   for at in grid.cells_near(vec2(0, 0), 100) {
     for way in 1..3 {
       three = [Int(at), at + grid.around[way], at + grid.around[way + 1]]
       if three.all(k => @sites[k].is_open and @liquid.cells[k].fuel >= least_fuel)
-          and Form.all.all(form => three.any(k => @liquid.cells[k].color() == form)) {
+          and Form.all.all(form => three.any(k => @liquid.cells[k].color() == form))
+          and Form.all.any(form => {
+            counts = three.map(k => Int(@liquid.cells[k].count(form))).sorted()
+            counts[2] - counts[0] >= least_gap
+          }) {
         [a, b, c] = three.map(k => grid.place_of(k)) else panic("there are three")
         corners.push((a + b + c) / 3)
       }
@@ -395,7 +400,7 @@ test "Last drops has its tips traced until it fades, and then only where fuel is
   dish.run(20)
   dish.press(:fuel, vec2(-50, 50))
   dish.run(7)
-  expect dish.corners().map(mark => mark.at) == dish.full_cycles(15_000)
+  expect dish.corners().map(mark => mark.at) == dish.full_cycles(15_000, least_gap: 51)
   expect not dish.marks().is_empty()
   expect dish.marks().all(mark => (mark.at - vec2(-50, 50)).length() <= 60)
 }

@@ -1,9 +1,13 @@
 // Finds the tips of the spirals. A tip is a corner of the honeycomb around which the colors make a
-// full cycle, and haven't faded.
+// full cycle, haven't faded, and aren't all but even.
 import shading { Vec2, vec2 }
 import ./cell { Cell, Form, full_fuel }
 import ./grid { Index, around }
 import ./liquid { Site, lacks_color }
+
+// Cells that differ by no more than this many molecules of any form look alike. As a mixed dish's
+// forms pass each other, its odd molecules can give such cells all three colors.
+const faint_difference = 50
 
 pub type Spin = clockwise | counterclockwise
 
@@ -40,7 +44,7 @@ spec fn shows_color(cell: Cell, site: Site) -> Bool {
 
 // Whether a corner's three colors can be seen, and each has its prey just ahead of it, going round
 // the way that it spins.
-pub spec fn makes_full_cycle(cells: [Cell], sites: [Site], tip: Tip) -> Bool {
+spec fn makes_full_cycle(cells: [Cell], sites: [Site], tip: Tip) -> Bool {
   require cells.size == grid.size, sites.size == grid.size
 
   Corner { first, second, third } = tip.corner
@@ -54,14 +58,26 @@ pub spec fn makes_full_cycle(cells: [Cell], sites: [Site], tip: Tip) -> Bool {
     }
 }
 
-// Whether each full cycle at this cell's corners is among the tips.
+// Whether there's a full cycle, and two of its cells differ by more than 50 molecules of some form.
+pub spec fn is_tip(cells: [Cell], sites: [Site], tip: Tip) -> Bool {
+  require cells.size == grid.size, sites.size == grid.size
+
+  (a, b, c) = (cells[tip.corner.first], cells[tip.corner.second], cells[tip.corner.third])
+  makes_full_cycle(cells, sites, tip) and any form: Form {
+    (a.count(form) - b.count(form)).abs() > 50
+      or (b.count(form) - c.count(form)).abs() > 50
+      or (c.count(form) - a.count(form)).abs() > 50
+  }
+}
+
+// Whether each tip at this cell's corners is among these.
 spec fn has_tips_of(at: Int, cells: [Cell], sites: [Site], tips: [Tip]) -> Bool {
   require cells.size == grid.size, sites.size == grid.size, 0 <= at < grid.size - grid.side
 
   every way in 1..3 {
     every spin: Spin {
       tip = Tip { corner: corner_of(at, way), spin }
-      if makes_full_cycle(cells, sites, tip) { tips.has(tip) }
+      if is_tip(cells, sites, tip) { tips.has(tip) }
     }
   }
 }
@@ -87,13 +103,13 @@ spec fn are_distinct(tips: [Tip]) -> Bool {
 pub fn find(cells: [Cell], sites: [Site]) -> List<Tip> {
   require cells.size == grid.size, sites.size == grid.size
 
-  // A tip is found only where the colors make a full cycle, and wherever they do.
-  claim every tip in result { tip.corner.is_real() and makes_full_cycle(cells, sites, tip) }
+  // A tip is found only where the colors make a full cycle in uneven liquid, and wherever they do.
+  claim every tip in result { tip.corner.is_real() and is_tip(cells, sites, tip) }
   claim every at in 0..grid.size - grid.side { has_tips_of(at, cells, sites, result) }
 
   // This says "wherever" without trusting the search's own list of corners.
   claim every tip: Tip {
-    if tip.corner.is_real() and makes_full_cycle(cells, sites, tip) {
+    if tip.corner.is_real() and is_tip(cells, sites, tip) {
       any found in result {
         found.spin == tip.spin and found.corner.is_same_as(tip.corner)
       }
@@ -140,7 +156,14 @@ inline fn tip_at(corner: Corner, cells: [Cell], sites: [Site]) -> Tip? {
     return none
   }
 
+  if not are_uneven(cells[first], cells[second], cells[third]) { return none }
   Tip { corner, spin: if a.prey() == b { :clockwise } else { :counterclockwise } }
+}
+
+fn are_uneven(a: Cell, b: Cell, c: Cell) -> Bool { differ(a, b) or differ(b, c) or differ(c, a) }
+
+fn differ(a: Cell, b: Cell) -> Bool {
+  Form.all.any(form => (a.count(form) - b.count(form)).abs() > faint_difference)
 }
 
 pub fn Corner.place(self) -> Vec2 {
