@@ -135,9 +135,9 @@ test "the clock, the probes, the chart and the file go on through a mixing, as o
   }
 }
 
-fn is_chart_in_view(tab: BrowserTab, height: Int) -> Bool {
-  chart = tab.bounding_box(css("#chart"))
-  chart.y >= 0.0 and chart.y + chart.height <= F64(height)
+fn is_in_view(tab: BrowserTab, part: Str, height: Int) -> Bool {
+  box = tab.bounding_box(css(part))
+  box.y >= 0.0 and box.y + box.height <= F64(height)
 }
 
 test "on a laptop, picking up the Lens brings the whole chart into view, and the dish stays put" {
@@ -148,10 +148,10 @@ test "on a laptop, picking up the Lens brings the whole chart into view, and the
   wait(100ms)
   dish = tab.bounding_box(css("canvas"))
   tab.press("5")
-  expect probes(tab).size == 4 and not is_chart_in_view(tab, 650)
+  expect probes(tab).size == 4 and not is_in_view(tab, "#chart", 650)
 
   each(tab.press("6"), tab.click("Lens"))
-  expect is_chart_in_view(tab, 650) and tab.bounding_box(css("canvas")) == dish
+  expect is_in_view(tab, "#chart", 650) and tab.bounding_box(css("canvas")) == dish
 }
 
 test "where the readings scroll with the page, picking up the Lens scrolls nothing" {
@@ -164,5 +164,32 @@ test "where the readings scroll with the page, picking up the Lens scrolls nothi
   tab.press("6")
   expect tab.texts(css(".tools [aria-pressed=true]")) == ["Lens"]
   expect tab.bounding_boxes(css("canvas, .tools, #chart")) == before
-  expect not is_chart_in_view(tab, height)
+  expect not is_in_view(tab, "#chart", height)
+}
+
+// The panel is at its longest with four probes and a ruler.
+fn open_with_instruments(width: Int, height: Int) -> BrowserTab {
+  tab = open_dish(width, height)
+  tab.click("Pause")
+  for x in [-30, -10, 10, 30] { use_tool(tab, "Probe", vec2(F32(x), 0)) }
+  lay_ruler(tab, 10, 94)
+  expect ruler(tab).size == 2 and probes(tab).size == 4
+  tab
+}
+
+test "on a laptop, the Probe and the Ruler each bring the readings of both back after the Lens" {
+  set_time_limit(480s)
+  tab = open_with_instruments(1366, 650)
+  dish = tab.bounding_box(css("canvas"))
+  tab.press("6")
+  expect not is_in_view(tab, "#probes table", 650)
+
+  each(
+    tab.press("8"),
+    tab.press("9"),
+    tab.click(css(".tools button", text: "Probe")),
+    tab.click("Ruler"),
+  )
+  expect is_in_view(tab, "#probes", 650) and is_in_view(tab, "#ruler", 650)
+  expect tab.bounding_box(css("canvas")) == dish
 }
