@@ -2,6 +2,7 @@ import shading { Vec2, vec2 }
 import test_tabs { BrowserTab, css, wait }
 import ./looking { color_at, colors_at, drag, ink_at, is_stone, look, open_dish, use_tool }
 import ./measures { clock, lay_ruler, probes, ruler, run_to, saved_rows, set_up }
+import ./tools { Tool }
 
 with test_tabs
 
@@ -192,4 +193,35 @@ test "on a laptop, the Probe and the Ruler each bring the readings of both back 
   )
   expect is_in_view(tab, "#probes", 650) and is_in_view(tab, "#ruler", 650)
   expect tab.bounding_box(css("canvas")) == dish
+}
+
+// The parts of the panel that a student reads while holding a tool.
+table readings_for(tool: Tool) -> List<Text> {
+  :lens            => ["#chart"]
+  :probe or :ruler => ["#probes", "#ruler"]
+  :cut or :lamp or :pebble or :speck or :fuel or :lift => []
+}
+
+test "however the page is scrolled, a tool shows its readings beside the dish, and moves nothing else" {
+  set_time_limit(960s)
+  (width, height, scrolls_alone) = each(
+    (1366, 650, true),
+    (1160, 400, true),
+    (390, 800, false),
+    (800, 1100, false),
+    (1000, 600, false),
+  )
+  tab = open_with_instruments(width, height)
+  for tool in Tool.all {
+    for distance in [-5000.0, 150.0, 5000.0] {
+      tab.scroll_by(css("#molecules"), 0.0, distance)
+      shown = if scrolls_alone { readings_for(tool) } else { [] }
+      still = css(if shown.is_empty() { "canvas, .tools, #probes" } else { "canvas, .tools" })
+      before = tab.bounding_boxes(still)
+      tab.press("{Int(tool) + 1}")
+      expect tab.texts(css(".tools [aria-pressed=true]")) == [tool.label]
+      expect shown.filter(part => not is_in_view(tab, part, height)) == []
+      expect tab.bounding_boxes(still) == before
+    }
+  }
 }
