@@ -37,6 +37,8 @@ The **clock**, in a corner by the dish, gives the dish's own seconds since it wa
 
 A wave's speed is its wavelength divided by its period. It's also the distance between two probes along its way, divided by the time that it takes from one to the other. **Lay the ruler square to the fronts, since one that slants across them reads long.**
 
+Where the readings scroll by themselves beside the dish, picking up the Probe or the Ruler brings the readings of both into view.
+
 Each probe and the ruler has a Remove button, and Lift leaves them alone. Pouring keeps them in place, and restarts the clock, the counts and the periods. They work while the dish is paused, and with "Trace the tips" off. Each flash is recorded exactly once, at its own step, whatever the speed or frame rate, and measuring never changes the dish.
 
 ## Limits
@@ -114,7 +116,7 @@ The rules below are proved, apart from what each says is only tested. A *step* i
 - The current carries the tips, and piles no liquid up. A spiral keeps its path under the light and in hard stirring, by the rule in "Limits", and the path ends as usual when its tip fades. Fuel brings tips back.
 - A mixed dish flashes as one, and grows no tip by itself, even as its three forms pass each other.
 - Mix leaves the pause, the speed, the tool, the probes, the ruler and the chart alone. It takes its turn among the strokes, and never reaches a dish that's poured after it.
-- Picking up the Lens shows the whole chart on a laptop, and scrolls nothing where the readings scroll with the page.
+- On a laptop, picking up the Lens shows the whole chart, and the Probe or the Ruler shows the readings of both. No tool moves the dish, or scrolls anything where the readings scroll with the page.
 - The file's rows are the same at Normal, at Fast, and at Fast with 20 frames a second. A measured dish and a plain one stay alike through a whole run.
 - The ruler follows its drag, and a short drag changes nothing. Pouring and Lift leave it in place.
 - All that's on the page: the waves, marks, paths, pebbles, specks, light, lens, probes, ruler, clock, chart and figures, the fading, and the layout on a phone.

@@ -182,17 +182,15 @@ test "on a laptop, the Probe and the Ruler each bring the readings of both back 
   set_time_limit(480s)
   tab = open_with_instruments(1366, 650)
   dish = tab.bounding_box(css("canvas"))
-  tab.press("6")
-  expect not is_in_view(tab, "#probes table", 650)
-
-  each(
-    tab.press("8"),
-    tab.press("9"),
-    tab.click(css(".tools button", text: "Probe")),
-    tab.click("Ruler"),
-  )
-  expect is_in_view(tab, "#probes", 650) and is_in_view(tab, "#ruler", 650)
-  expect tab.bounding_box(css("canvas")) == dish
+  for (key, label) in [("8", "Probe"), ("9", "Ruler")] {
+    for is_by_key in [true, false] {
+      tab.press("6")
+      expect not is_in_view(tab, "#probes table", 650)
+      if is_by_key { tab.press(key) } else { tab.click(css(".tools button", text: label)) }
+      expect is_in_view(tab, "#probes", 650) and is_in_view(tab, "#ruler", 650)
+      expect tab.bounding_box(css("canvas")) == dish
+    }
+  }
 }
 
 // The parts of the panel that a student reads while holding a tool.

@@ -3,6 +3,7 @@ import browser
 import shading { Vec2, vec2 }
 import ./gauges
 import ./look/camera
+import ./measures
 import ./ruler { Ruler }
 import ./tools { Stroke, Tool }
 
@@ -33,6 +34,7 @@ var deeds: List<Deed> = []
 pub fn pick_up(chosen: Tool) {
   @tool = chosen
   if chosen == :lens { gauges.show_chart() }
+  if chosen is :probe | :ruler { measures.show() }
 }
 
 fn place_of(event: PointerEvent) -> Vec2 {
