@@ -1,14 +1,16 @@
 import random
-import test_tabs { BrowserTab, css, wait }
+import test_tabs { BrowserTab, TestColor, css, wait }
 import ./cell { Form }
 import ./dish { Dish }
 import ./grid
-import ./looking { color_at, drag, is_stone, look, open_dish, pixel_of, point_at, use_tool }
+import ./looking {
+  color_at, colors_at, drag, is_stone, look, open_dish, pixel_of, point_at, use_tool,
+}
 
 with test_tabs
 
-fn open_paused(tool: Str) -> BrowserTab {
-  tab = open_dish()
+fn open_paused(tool: Str, width: Int = 1200) -> BrowserTab {
+  tab = open_dish(width)
   tab.click("Pause")
   tab.click("A pair")
   tab.click(tool)
@@ -157,4 +159,48 @@ test "whatever the mouse does, it works a tool just while its main button is hel
     wait(40ms)
     for form in Form.all { expect charted(tab, form) == [height_for(dish, lens, form)] }
   }
+}
+
+// The chart's caption and its lines.
+fn chart(tab: BrowserTab) -> (Text, List<List<Text>>) {
+  wait(100ms)
+  (tab.texts(css("#chart small"))[0], Form.all.map(form => charted(tab, form)))
+}
+
+// Some colors from all over the dish, which change if the lens moves.
+fn glimpse(tab: BrowserTab) -> List<TestColor> {
+  look(tab)
+  colors_at(tab, List.filled_by(16, k => shading.direction(F32(k) * 2.4) * F32(k * 6)))
+}
+
+test "a press beyond the rim leaves the lens and the chart alone, until it's dragged into the dish" {
+  set_time_limit(480s)
+  tab = open_paused("Lens", width: 1366)
+  drag(tab, vec2(30, 0), vec2(30, 0))
+  tab.click("Normal")
+  wait(3s)
+  tab.click("Pause")
+  (before, picture) = (chart(tab), glimpse(tab))
+  expect before.0.starts_with("The cell at (30.0, 0.0).") and before.1[0].size > 40
+
+  for place in [vec2(125, -100), vec2(100, 0)] {
+    drag(tab, place, place)
+    expect chart(tab) == before and glimpse(tab) == picture
+  }
+
+  drag(tab, vec2(125, -100), vec2(-40, 0))
+  expect chart(tab).0.starts_with("The cell at (-40.0, 0.0).") and glimpse(tab) != picture
+}
+
+test "the lens works over a pebble, and stays at the last cell when it's dragged past the rim" {
+  set_time_limit(480s)
+  tab = open_paused("Pebble", width: 1366)
+  drag(tab, vec2(40, 0), vec2(40, 0))
+  use_tool(tab, "Lens", vec2(40, 0))
+  expect chart(tab).0.starts_with("The cell at (40.0, 0.0).")
+
+  tab.pointer_down()
+  for x in [95.3, 95.8, 120.0] { point_at(tab, vec2(F32(x), 0)) }
+  tab.pointer_up()
+  expect chart(tab).0.starts_with("The cell at (95.0, 0.0).")
 }
