@@ -40,6 +40,9 @@ pub fn cell_at(place: Vec2) -> Index {
   }
 }
 
+// A place whose cell is inside the rim, whether or not it's under a pebble.
+pub type Inside = Vec2 where is_in_dish(cell_at(it))
+
 pub type Row = Int where 0 <= it < side
 
 pub fn row_above(y: F32) -> Row { (y / row_height + F32(middle)).to_int_clamped(0, side - 1) }

@@ -2,6 +2,7 @@
 import browser
 import shading { Vec2, vec2 }
 import ./gauges
+import ./grid
 import ./look/camera
 import ./measures
 import ./ruler { Ruler }
@@ -13,7 +14,7 @@ pub var tool = Tool.cut
 pub var hovering: Vec2? = none
 
 // The lens stays where it was last put.
-pub var lens_at = vec2(0, 0)
+pub var lens_at: grid.Inside = vec2(0, 0)
 
 // A ruler follows its drag, but replaces the last for good only when it's let go. So a drag that
 // comes back to its start changes nothing.

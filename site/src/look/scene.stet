@@ -4,6 +4,7 @@ import gpu
 import graphics { Frame, Texture }
 import shading { Camera2d, Rgb, Vec2, black, direction, tanh, transparent }
 import ../dish { Dish }
+import ../grid
 import ../probe { Probe }
 import ../props { Prop }
 import ../ruler { Reading }
@@ -21,7 +22,7 @@ import ./waves
 pub data Overlay {
   pointer: Vec2?,
   tool: Tool,
-  lens_at: Vec2,
+  lens_at: grid.Inside,
   shows_tips: Bool,
   probes: List<Probe>,
   ruler: Reading?,
