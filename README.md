@@ -13,7 +13,7 @@ An oscillating reaction in a glass dish, written in Stet and drawn by WebGPU. On
 - Drop a **pebble**, or drag out a wall. The liquid under one is shut in. Its molecules still count toward the totals, and its fuel moves from the figure and the bar to a row of its own, "Under pebbles". Both figures are shares of a full dish. A wall stops waves.
 - Drop a **speck** of catalyst, which sends out rings.
 - Add **fuel**, to keep the dish going or to revive a patch of it.
-- Look through the **lens** at the cells and their molecules. The chart follows the cell that you point it at, names its place, and starts over when you point it at another. Where the readings scroll by themselves beside the dish, picking up the Lens brings the chart into view.
+- Look through the **lens** at the cells and their molecules. The chart follows the cell that you point it at, names its place, and starts over when you point it at another. A press or a move whose cell is beyond the rim leaves both on the cell that they had. The lens works over pebbles. Where the readings scroll by themselves beside the dish, picking up the Lens brings the chart into view.
 - **Lift** a pebble, a speck or the light away. Past 200 pebbles or 12 specks, the oldest goes by itself, even if it was part of a wall. A pebble that a later wall runs through counts as new, so the oldest wall goes first and leaves the newer ones whole.
 
 You can also turn "Trace the tips" off to hunt for them, pause, change the speed, stir harder or not at all, and pour a fresh dish in one of six patterns. "Last drops" shows the ending in about a minute. Press ? for the keys. On a phone, the dish stays in view while the controls and readings scroll.
@@ -96,7 +96,7 @@ The rules below are proved, apart from what each says is only tested. A *step* i
 - **A path never passes to a tip of the other spin, or to one more than 15 cells away.** That it does pass on when it should, and to which tip, is only tested.
 - **With "Trace the tips" off, nothing in the picture is told where the tips are,** not even the lens.
 - **The lens is given each cell's own color,** however close two forms are.
-- **The chart never joins one cell's past to another's.** That it's given the cell under the lens is only tested.
+- **The chart never joins one cell's past to another's.** That it's given the cell under the lens is only tested. That the lens's cell is inside the rim is checked each time that it moves.
 
 ### Probes and the ruler
 
@@ -112,7 +112,7 @@ The rules below are proved, apart from what each says is only tested. A *step* i
 - A stroke across a front makes two lasting spirals that turn opposite ways.
 - A wall has no gap: at 180 angles from rim to rim, dragged quickly or slowly, through older pebbles, across other walls in a full dish, or closed into a ring. Lift takes away just what it touches.
 - No pebble looks as if it closes a way that it leaves open, and a dragged wall looks solid.
-- A drag follows the pointer's path, and so does the lens. Only a finger or a held main button draws, and a stroke ends when it's canceled or the mouse moves without that button.
+- A drag follows the pointer's path, and so does the lens while it's inside the rim. Only a finger or a held main button draws, and a stroke ends when it's canceled or the mouse moves without that button.
 - The current carries the tips, and piles no liquid up. A spiral keeps its path under the light and in hard stirring, by the rule in "Limits", and the path ends as usual when its tip fades. Fuel brings tips back.
 - A mixed dish flashes as one, and grows no tip by itself, even as its three forms pass each other.
 - Mix leaves the pause, the speed, the tool, the probes, the ruler and the chart alone. It takes its turn among the strokes, and never reaches a dish that's poured after it.

@@ -30,6 +30,15 @@ test "a stroke reaches the same cells as a search of the whole grid finds" {
   )
 }
 
+test "a place is inside the rim just when its cell is, however far off it is" {
+  for k in 0..360 {
+    way = shading.direction(F32(k) * tau / 360)
+    for distance in [0.0, 95.4, 96.6, 115.0, 200.0, 5000.0] {
+      expect (Inside.of(way * F32(distance)) is not none) == (distance < 96.0)
+    }
+  }
+}
+
 expect cells_near(vec2(0, 0), 500).size == cells_in_dish
 expect cells_near(vec2(0, 0), 1.1).size == 7
 expect cells_near(vec2(-500, 500), 9).is_empty()

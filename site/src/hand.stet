@@ -13,7 +13,7 @@ pub var tool = Tool.cut
 // Where to show the tool's reach.
 pub var hovering: Vec2? = none
 
-// The lens stays where it was last put.
+// The lens stays where it was last put in the dish.
 pub var lens_at: grid.Inside = vec2(0, 0)
 
 // A ruler follows its drag, but replaces the last for good only when it's let go. So a drag that
@@ -62,7 +62,7 @@ pub fn move(event: PointerEvent) {
   // A probe is set by the press alone.
   if @tool != :probe { @deeds.push(:stroke(Stroke { tool: @tool, from, to })) }
   @held[event.id] = Grip { start, at: to }
-  if @tool == :lens { @lens_at = to }
+  if @tool == :lens and grid.Inside.of(to) is some(place) { @lens_at = place }
   if @tool == :ruler { stretch(event.id, start, to) }
 }
 
