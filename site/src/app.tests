@@ -3,8 +3,8 @@ import test_tabs { BrowserTab, TestColor, css, open_tab, wait }
 import ./dish { Dish }
 import ./grid
 import ./looking {
-  brightness_at, color_at, drag, pixel_of, point_at, use_tool, form_at, ink_at, is_stone, look,
-  open_dish,
+  brightness_at, color_at, drag, pixel_of, point_at, use_tool, form_at, ink_at, is_green, is_stone,
+  look, open_dish,
 }
 import ./readings { Readings }
 import ./recipes { Recipe }
@@ -131,8 +131,6 @@ test "a ring round the pointer shows the tool's reach" {
   look(tab)
   expect brightness_at(tab, vec2(99, 90)) > 200 and brightness_at(tab, vec2(95, 90)) < 60
 }
-
-fn is_green(color: TestColor) -> Bool { color.g > color.r + 30 and color.r > color.b + 20 }
 
 test "pebbles, specks and light show where they're put, until they're lifted" {
   set_time_limit(480s)

@@ -67,6 +67,8 @@ pub fn is_stone(color: TestColor) -> Bool {
   60 < color.g < 180 and (color.r - color.g).abs() < 16 and (color.b - color.g).abs() < 16
 }
 
+pub fn is_green(color: TestColor) -> Bool { color.g > color.r + 30 and color.r > color.b + 20 }
+
 pub fn brightness_at(tab: BrowserTab, place: Vec2) -> Int {
   color = color_at(tab, place)
   color.r + color.g + color.b

@@ -3,7 +3,9 @@ import shading { direction, random, vec2 }
 import test_tabs { BrowserTab }
 import ../dish { Dish }
 import ../grid
-import ../looking { colors_at, drag, form_at, form_of, look, open_dish, point_at }
+import ../looking {
+  colors_at, drag, form_at, form_of, is_green, look, open_dish, point_at, use_tool,
+}
 import ../tools { Stroke }
 
 with test_tabs
@@ -105,4 +107,35 @@ test "a wall that's dragged from rim to rim looks solid all the way to the glass
   track = grid.cells_along(from, to, 0.5).map(at => grid.place_of(at))
   expect track.filter(place => form_at(tab, place) == :blue) == []
   expect form_at(tab, vec2(0, 0)) == :blue
+}
+
+fn shows_specks(tab: BrowserTab, places: [Vec2]) -> Bool {
+  point_at(tab, vec2(104, 104))
+  look(tab)
+  colors_at(tab, places).all(is_green)
+}
+
+test "a speck shows on top of a pebble, whichever was dropped first" {
+  set_time_limit(480s)
+  tab = open_dish()
+  for label in ["Pause", "One spiral"] { tab.click(label) }
+  for tool in ["Speck", "Pebble"] { use_tool(tab, tool, vec2(40, 0)) }
+  for tool in ["Pebble", "Speck"] { use_tool(tab, tool, vec2(-40, 0)) }
+  expect shows_specks(tab, [vec2(40, 0), vec2(-40, 0)])
+  expect colors_at(tab, [vec2(40, 4), vec2(-40, 4)]).all(color => form_of(color) is none)
+}
+
+test "a speck shows on top of a wall, even one that's dragged again" {
+  set_time_limit(480s)
+  (from, to) = (vec2(-60, 40), vec2(80, 40))
+  tab = open_dish()
+  for label in ["Pause", "Pebble"] { tab.click(label) }
+  drag(tab, from, to)
+  expect shows_specks(tab, [vec2(30, 40)])
+
+  use_tool(tab, "Speck", vec2(-30, 40))
+  tab.click("Pebble")
+  drag(tab, from, to)
+  expect shows_specks(tab, [vec2(30, 40), vec2(-30, 40)])
+  expect colors_at(tab, [vec2(34, 40), vec2(-34, 40)]).all(color => form_of(color) is none)
 }
