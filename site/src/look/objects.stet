@@ -15,11 +15,24 @@ pub fn draw_solids(
   blur: F32,
 ) {
   pass.draw_quads(
-    gpu.Buffer.of(props.filter(prop => prop.kind != :lamp)),
+    gpu.Buffer.of(solids_from_the_bottom(props)),
     :premultiplied,
     prop => Quad.square(prop.at, prop.radius + 2),
     (pixel, prop) => color_at(prop, pixel.position_2d(), picture, glow, blur),
   )
+}
+
+// Each of these is drawn over those before it.
+fn solids_from_the_bottom(props: [Prop]) -> List<Prop> {
+  // Every pebble and speck is drawn, and no pebble hides a speck.
+  claim is_permutation(result, props.filter(prop => prop.kind != :lamp))
+  claim every upper in 0..result.size {
+    every lower in 0..upper {
+      not (result[lower].kind == :speck and result[upper].kind == :pebble)
+    }
+  }
+
+  props.filter(prop => prop.kind != :lamp)
 }
 
 fn color_at(prop: Prop, place: Vec2, picture: gpu.Buffer<u32>, glow: Texture, blur: F32) -> Rgba {
