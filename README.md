@@ -11,7 +11,7 @@ An oscillating reaction in a glass dish, written in Stet and drawn by WebGPU. On
 - **Cut** across a gold front, and its two ends curl into a pair of spirals. The cut hurries the liquid round to blue, and spends fuel like any other conversion.
 - Shine a **light** that slows the reaction. It stays where you leave it.
 - Drop a **pebble**, or drag out a wall. The liquid under one is shut in. Its molecules still count toward the totals, and its fuel moves from the figure and the bar to a row of its own, "Under pebbles". Both figures are shares of a full dish. A wall stops waves.
-- Drop a **speck** of catalyst, which sends out rings.
+- Drop a **speck** of catalyst, which sends out rings. It shows on top of any pebble, whichever came first.
 - Add **fuel**, to keep the dish going or to revive a patch of it.
 - Look through the **lens** at the cells and their molecules. The chart follows the cell that you point it at, names its place, and starts over when you point it at another. A press or a move whose cell is beyond the rim leaves both on the cell that they had. The lens works over pebbles. Where the readings scroll by themselves beside the dish, picking up the Lens brings the chart into view.
 - **Lift** a pebble, a speck or the light away. Past 200 pebbles or 12 specks, the oldest goes by itself, even if it was part of a wall. A pebble that a later wall runs through counts as new, so the oldest wall goes first and leaves the newer ones whole.
@@ -86,6 +86,7 @@ The rules below are proved, apart from what each says is only tested. A *step* i
 
 - **Nothing changes the liquid under a pebble, or puts any beyond the rim:** no hop, reaction, cut, drop of fuel or mixing, from the moment that the pebble lands.
 - **A drag of pebbles leaves one over each cell along it,** even in a full dish, unless all 200 pebbles lie along it. That's proved of each move of the pointer. That the moves join up into a wall that stops a wave is only tested.
+- **Every pebble and speck is in the list that's drawn, and no pebble comes after a speck.** That a speck then shows on top is only tested.
 - **There are never more than 200 pebbles, 12 specks and one light.** Adding one too many takes away the oldest of its kind, and nothing else. A drag of pebbles takes away no speck or light. Where there's room to add one is only tested, and so is keeping them in order of age.
 
 ### Tips and the lens

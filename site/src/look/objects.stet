@@ -32,7 +32,7 @@ fn solids_from_the_bottom(props: [Prop]) -> List<Prop> {
     }
   }
 
-  props.filter(prop => prop.kind != :lamp)
+  props.filter(prop => prop.kind != :lamp).sorted_by(prop => prop.kind == :speck)
 }
 
 fn color_at(prop: Prop, place: Vec2, picture: gpu.Buffer<u32>, glow: Texture, blur: F32) -> Rgba {
