@@ -44,8 +44,11 @@ Each probe and the ruler has a Remove button, and Lift leaves them alone. Pourin
 ## Limits
 
 - **Using a tool on the dish takes a pointer.** Keys pick one up, but can't cut, drop, lift, set a probe, lay the ruler or move the lens.
+- **A held key repeats.** So a long press of P pauses and resumes by turns.
+- **In a small window, the student scrolls to the chart.** Where the readings scroll with the page, picking up a tool scrolls nothing.
 - **A cut, fuel, the light and a speck reach over a wall,** as far as the pointer's ring shows. A speck beside a wall sends no rings through it, but shifts the flashes just beyond it by a fraction of a second. One that's dropped on a wall sends rings out on both sides.
-- **Mix leaves the liquid under a pebble as it was,** since that's shut in. So lifting the pebble uncovers a patch of the old pattern, which can start a wave.
+- **Mix leaves the liquid under a pebble as it was,** since that's shut in. So lifting the pebble uncovers a patch of the old pattern, which can start a wave. Lifting a wall after Mix can start many spirals, so lift first and then mix.
+- **The ruler can tick fronts for a step as a mixed dish flashes,** since some cells turn gold a step before others.
 - **Mix can't split a molecule, and converts none.** So on the rare step when the two leading forms are level to within a molecule a cell, some cells may count as one color and some as the other. The lens shows that, and if they're gold and blue the ruler can tick their border. There's still no tip.
 - **A full dish drops its oldest pebble,** without a word, after about eight walls from rim to rim. The wall in "Two gaps" is the first to go.
 - **A tip is marked at once, however briefly it lasts.** About 15 seconds into "Last drops", a torn front flickers with up to 18 marks besides those of the two spirals.
@@ -54,6 +57,7 @@ Each probe and the ruler has a Remove button, and Lift leaves them alone. Pourin
 - **Readings last until the page is closed or reloaded,** so save them first.
 - **A period is a whole number of steps, and a front moves on a cell at a time.** So a steady spiral's period wavers by a few hundredths of a second, and its wavelength by up to a cell.
 - **A pebble that's dropped on a probe and lifted in one pause** leaves it "Waiting". No step was hidden, so its next flash has a period.
+- **Waves break in the light,** so a ruler across it can span a missing front and read double. "How it works" warns of this.
 - **A ruler that grazes the glass** says "Blocked" if it leaves the liquid between two fronts.
 - **The lens hides the probes and the ruler that are under it,** and doesn't magnify them.
 - **Cells fade one by one, and the notice goes by the whole dish.** So a tip in a patch with fuel to spare can outlast "The dish has faded" by some seconds, or by longer if walls shut much of the dish in.

@@ -429,6 +429,7 @@ test "keys pick up a tool, pause, hide the tips and open the help" {
   expect tab.has_text(css("dialog"), "Each conversion spends a unit of fuel.")
   expect tab.has_text(css("dialog"), "The speed is the wavelength divided by the period")
   expect tab.has_text(css("dialog"), "one that slants across them reads long")
+  expect tab.has_text(css("dialog"), "across the light can span a missing front and read double")
   expect tab.has_text(css("dialog"), "Pause, or go on")
   expect tab.texts(css("dialog dl div")).has("Mix the dish M")
   expect tab.has_text(css("dialog"), "Time a mixed dish against a spiral")

@@ -67,7 +67,8 @@ view Explanation() {
     "Turn Stirring down, and let the waves settle. A probe gives their period, and the ruler their "
     "wavelength. The speed is the wavelength divided by the period: 25 cells in 2.9 seconds is "
     "about 8.6 cells a second. Lay the ruler square to the fronts, since one that slants across "
-    "them reads long."
+    "them reads long. Keep it out of the light, too. Waves break there, so a ruler across the "
+    "light can span a missing front and read double."
   </p>
   <p>
     "To check that, set two probes less than a wavelength apart, one straight ahead of the other "
