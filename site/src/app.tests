@@ -6,6 +6,7 @@ import ./looking {
   brightness_at, color_at, drag, pixel_of, point_at, use_tool, form_at, ink_at, is_green, is_stone,
   look, open_dish,
 }
+import ./measures { run_to }
 import ./readings { Readings }
 import ./recipes { Recipe }
 import ./cell { Form }
@@ -55,6 +56,24 @@ test "each tip is marked in the ink of its spin, and leaves a path" {
   tab.click("Trace the tips")
   look(tab)
   expect dish.paths().all(piece => ink_at(tab, piece.to) is none)
+}
+
+test "at Fast, a spiral under the light is drawn with a path all the way round it" {
+  set_time_limit(1600s)
+  tab = open_dish(1200, 1000)
+  tab.click("Pause")
+  tab.type("Stirring", "0")
+  tab.click("One spiral")
+  use_tool(tab, "Light", vec2(0, 0))
+  run_to(tab, 61.0)
+  look(tab)
+  expect tab.texts(css("#tips dd")) == ["1", "0"]
+
+  // The orbit is about 16 cells from the middle, and its line is about a pixel wide.
+  for k in 0..6 {
+    across = List.filled_by(20, n => shading.direction(F32(k)) * (14 + F32(n) * 0.2))
+    expect across.any(place => ink_at(tab, place) == :clockwise)
+  }
 }
 
 test "a mark's arrows point the way that its spiral turns" {
