@@ -98,7 +98,7 @@ The rules below are proved, apart from what each says is only tested. A *step* i
 - **A tip is found only where the colors make a full cycle, and never where the liquid is all but even.** A cell's color is the form that it has most of. A tip is a corner where three open cells that haven't faded have the three colors, and two of them differ by more than 50 molecules of some form. A cell has faded while it holds less than 0.5% of a full cell's fuel.
 - **Every corner that meets all those conditions is found, once.**
 - **Each tip has one mark, with that tip's spin, within a cell's width of its corner** (1.001 widths, to allow for rounding). There are no other marks.
-- **A path never passes to a tip of the other spin, or to one more than 15 cells away.** That it does pass on when it should, and to which tip, is only tested.
+- **A path never passes to a tip of the other spin, or to one more than 15 cells away.** That it does pass on when it should, and to which tip, is only tested. So is joining its points into the line that's drawn.
 - **With "Trace the tips" off, nothing in the picture is told where the tips are,** not even the lens.
 - **The lens is given each cell's own color,** however close two forms are.
 - **The chart never joins one cell's past to another's.** That it's given the cell under the lens is only tested. That the lens's cell is inside the rim is checked each time that it moves.
