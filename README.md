@@ -4,7 +4,7 @@ An oscillating reaction in a glass dish, written in Stet and drawn by WebGPU. On
 
     stet run     # serves it at http://127.0.0.1:8080, for a browser that has WebGPU
     stet prove
-    stet test    # takes about 20 minutes, since its pictures are drawn in software
+    stet test    # takes about 30 minutes, since its pictures are drawn in software
 
 ## What you can do
 

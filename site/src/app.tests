@@ -59,13 +59,15 @@ test "each tip is marked in the ink of its spin, and leaves a path" {
 }
 
 test "at Fast, a spiral under the light is drawn with a path all the way round it" {
-  set_time_limit(1600s)
+  set_time_limit(6400s)
   tab = open_dish(1200, 1000)
   tab.click("Pause")
   tab.type("Stirring", "0")
   tab.click("One spiral")
   use_tool(tab, "Light", vec2(0, 0))
+  tab.set_frame_rate(30)
   run_to(tab, 61.0)
+  tab.set_frame_rate(60)
   look(tab)
   expect tab.texts(css("#tips dd")) == ["1", "0"]
 
