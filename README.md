@@ -50,9 +50,10 @@ Each probe and the ruler has a Remove button, and Lift leaves them alone. Pourin
 - **Mix leaves the liquid under a pebble as it was,** since that's shut in. So lifting the pebble uncovers a patch of the old pattern, which can start a wave. Lifting a wall after Mix can start many spirals, so lift first and then mix.
 - **The ruler can tick fronts for a step as a mixed dish flashes,** since some cells turn gold a step before others.
 - **Mix can't split a molecule, and converts none.** So on the rare step when the two leading forms are level to within a molecule a cell, some cells may count as one color and some as the other. The lens shows that, and if they're gold and blue the ruler can tick their border. There's still no tip.
+- **A mixed dish shows a faint mottle while its forms are level,** since each cell's leading form is drawn a shade ahead of the others.
 - **A full dish drops its oldest pebble,** without a word, after about eight walls from rim to rim. The wall in "Two gaps" is the first to go.
 - **A tip is marked at once, however briefly it lasts.** About 15 seconds into "Last drops", a torn front flickers with up to 18 marks besides those of the two spirals.
-- **Which tip is which can be a guess,** so a path follows one rule. From frame to frame, a tip keeps the nearest path of its spin that ends under 5 cells away. When a tip goes, its path passes to the nearest tip of the same spin that's within 15 cells, and whose own path is both newer and at most half a second old. That short path then fades. If several go at once, the oldest path chooses first. With no such tip the path fades, even if the spiral goes on.
+- **Which tip is which can be a guess,** so a path follows one rule. From frame to frame, a tip keeps the nearest path of its spin that ends under 5 cells away. When a tip goes, its path passes to the nearest tip of the same spin that's within 15 cells, and whose own path is both newer and at most half a second old. That short path then fades. If several go at once, the oldest path chooses first, and paths of the same age choose in the order that their tips were found. With no such tip the path fades, even if the spiral goes on.
 - **Pouring doesn't ask first.** It replaces the liquid and all that was in it, apart from the probes and the ruler.
 - **Readings last until the page is closed or reloaded,** so save them first.
 - **A period is a whole number of steps, and a front moves on a cell at a time.** So a steady spiral's period wavers by a few hundredths of a second, and its wavelength by up to a cell.
