@@ -3,10 +3,9 @@ import test_tabs { BrowserTab, TestColor, css, open_tab, wait }
 import ./dish { Dish }
 import ./grid
 import ./looking {
-  brightness_at, color_at, drag, pixel_of, point_at, use_tool, form_at, ink_at, is_green, is_stone,
-  look, open_dish,
+  brightness_at, color_at, conversions, drag, form_at, ink_at, is_green, is_in_view, is_stone, look,
+  open_dish, open_paused, pixel_of, point_at, run_to, set_probes, tip_counts, use_tool,
 }
-import ./measures { run_to }
 import ./readings { Readings }
 import ./recipes { Recipe }
 import ./cell { Form }
@@ -60,16 +59,13 @@ test "each tip is marked in the ink of its spin, and leaves a path" {
 
 test "at Fast, a spiral under the light is drawn with a path all the way round it" {
   set_time_limit(6400s)
-  tab = open_dish(1200, 1000)
-  tab.click("Pause")
-  tab.type("Stirring", "0")
-  tab.click("One spiral")
+  tab = open_paused(1200, 1000, stirring: 0, pouring: "One spiral")
   use_tool(tab, "Light", vec2(0, 0))
   tab.set_frame_rate(30)
   run_to(tab, 61.0)
   tab.set_frame_rate(60)
   look(tab)
-  expect tab.texts(css("#tips dd")) == ["1", "0"]
+  expect tip_counts(tab) == ["1", "0"]
 
   // The orbit is about 16 cells from the middle, and its line is about a pixel wide.
   for k in 0..6 {
@@ -80,8 +76,7 @@ test "at Fast, a spiral under the light is drawn with a path all the way round i
 
 test "a mark's arrows point the way that its spiral turns" {
   set_time_limit(480s)
-  tab = open_dish(1800, 1300)
-  tab.click("Pause")
+  tab = open_paused(1800, 1300)
   look(tab)
 
   // Going clockwise, the arrow on the right points down, so its long tail is above it.
@@ -96,15 +91,13 @@ test "a mark's arrows point the way that its spiral turns" {
 
 test "a pebble that's dropped on a tip takes its mark away, even while the dish is paused" {
   set_time_limit(480s)
-  tab = open_dish()
-  tab.click("Pause")
-  tab.click("One spiral")
+  tab = open_paused(pouring: "One spiral")
   look(tab)
   expect ink_at(tab, vec2(0, 0)) == :clockwise
   use_tool(tab, "Pebble", vec2(0, 0))
   wait(300ms)
   look(tab)
-  expect is_stone(color_at(tab, vec2(0, 0))) and tab.texts(css("#tips dd")) == ["0", "0"]
+  expect is_stone(color_at(tab, vec2(0, 0))) and tip_counts(tab) == ["0", "0"]
 }
 
 // Some places, well apart, at which the first dish has plenty of rose.
@@ -190,7 +183,7 @@ test "the panel counts the molecules, the fuel and the tips" {
   expect tab.texts(css("#molecules dd"))
     == [gold, rose, blue, 333_970_000].map(n => n.with_commas())
   expect tab.texts(css("#fuel dd")) == ["99.2%", shown.with_commas()]
-  expect tab.texts(css("#tips dd")) == ["1", "1"]
+  expect tip_counts(tab) == ["1", "1"]
 
   bar = tab.bounding_box(css("#fuel .bar")).width
   shares = [gold, rose, blue].map(count => F64(count) / 333_970_000.0) + [0.992]
@@ -206,9 +199,7 @@ fn drag_five_walls(tab: BrowserTab, tool: Str) {
 
 test "the fuel under pebbles has a row of its own, and is left out of the figure and the bar" {
   set_time_limit(480s)
-  tab = open_dish()
-  tab.click("Pause")
-  tab.click("A pair")
+  tab = open_paused(pouring: "A pair")
   drag_five_walls(tab, "Pebble")
   expect tab.texts(css("#fuel dl div")) == ["Left 67.5%", "Under pebbles 32.5%", "Conversions 0"]
   share = tab.bounding_box(css("#fuel .fuel")).width / tab.bounding_box(css("#fuel .bar")).width
@@ -225,7 +216,7 @@ test "pouring a fresh dish replaces the liquid and all that was in it" {
   wait(1s)
   tab.click("One spiral")
   look(tab)
-  expect tab.texts(css("#tips dd")) == ["1", "0"]
+  expect tip_counts(tab) == ["1", "0"]
   expect tab.texts(css("#fuel dd"))[0] == "100.0%"
   expect ink_at(tab, vec2(0, 0)) == :clockwise and not is_stone(color_at(tab, vec2(50, 0)))
 }
@@ -245,7 +236,7 @@ test "the dish fades as its fuel runs out, and a drop of fuel revives just a pat
 
   wait(90s)
   expect tab.is_visible("The dish has faded. Add some fuel, or pour a fresh one.")
-  expect tab.texts(css("#tips dd")) == ["0", "0"]
+  expect tip_counts(tab) == ["0", "0"]
   expect tab.texts(css("#fuel dt")) == ["Too little left", "Conversions"]
 
   tab.set_frame_rate(60)
@@ -254,10 +245,6 @@ test "the dish fades as its fuel runs out, and a drop of fuel revives just a pat
   look(tab)
   expect brightest_near(tab, vec2(0, 0)) > 220 and brightest_near(tab, vec2(0, 60)) < 170
   expect tab.count(css(".notice")) == 0
-}
-
-fn conversions(tab: BrowserTab) -> Int {
-  tab.texts(css("#fuel dd"))[1].replace(",", "").to_int() else panic("it should be a number")
 }
 
 // Each wait is long enough for the panel to catch up.
@@ -289,8 +276,7 @@ fn color_in_lens(tab: BrowserTab, center: Vec2, tip: Vec2, cell: grid.Index) -> 
 
 test "the lens shows a tip eight times as far out, with a cell of each color around it" {
   set_time_limit(480s)
-  tab = open_dish(1400, 900)
-  tab.click("Pause")
+  tab = open_paused(1400, 900)
   var dish = Dish(:pair, 1)
   dish.advance(0)
   tip = dish.corners()[0]
@@ -308,9 +294,7 @@ test "the lens shows a tip eight times as far out, with a cell of each color aro
 
 test "the lens marks a tip only while the tips are traced, and the panel counts it all along" {
   set_time_limit(480s)
-  tab = open_dish(1400, 900)
-  tab.click("Pause")
-  tab.click("One spiral")
+  tab = open_paused(1400, 900, pouring: "One spiral")
   var dish = Dish(:single, 1)
   dish.advance(0)
   tip = dish.corners()[0]
@@ -319,7 +303,7 @@ test "the lens marks a tip only while the tips are traced, and the panel counts 
   tab.click("Trace the tips")
   wait(300ms)
   look(tab)
-  expect ink_at(tab, tip.at) is none and tab.texts(css("#tips dd")) == ["1", "0"]
+  expect ink_at(tab, tip.at) is none and tip_counts(tab) == ["1", "0"]
   cells = grid.cells_near(tip.at, 0.7)
   expect Set.of(cells.map(at => color_in_lens(tab, tip.at, tip.at, at))).size == 3
 
@@ -364,8 +348,7 @@ test "over a band of rose, the lens shows mostly rose molecules" {
 
 test "the chart has a line for each form in the cell under the lens" {
   set_time_limit(480s)
-  tab = open_dish()
-  tab.click("Pause")
+  tab = open_paused()
   place = grid.place_of(grid.cell_at(rose_places()[0]))
   use_tool(tab, "Lens", place)
   tab.click("A pair")
@@ -380,8 +363,7 @@ test "the chart has a line for each form in the cell under the lens" {
 
 test "the chart has scales that agree with its lines, and names its cell's place" {
   set_time_limit(480s)
-  tab = open_dish()
-  tab.click("Pause")
+  tab = open_paused()
   wait(100ms)
   expect tab.has_text(css("#chart small"), "The cell at (0.0, 0.0).")
   use_tool(tab, "Lens", vec2(-20.4, 9.6))
@@ -421,16 +403,11 @@ test "when the lens moves, the chart shows the new cell and nothing of the last,
 test "on a phone, the whole dish and its clock stay in view while the panels scroll" {
   set_time_limit(480s)
   (width, height) = each((390, 800), (320, 520), (800, 390))
-  tab = open_dish(width, height)
-  tab.click("Pause")
-  for x in [-30, -10, 10, 30] { use_tool(tab, "Probe", vec2(F32(x), 0)) }
-  wait(100ms)
+  tab = open_paused(width, height)
+  set_probes(tab, [-30, -10, 10, 30])
   for control in ["Cut", "Last drops", "Save readings", "Remove probe D", "Pause"] {
     tab.click(control)
-    for part in ["canvas", "#clock"] {
-      box = tab.bounding_box(css(part))
-      expect box.y >= 0.0 and box.y + box.height <= F64(height)
-    }
+    for part in ["canvas", "#clock"] { expect is_in_view(tab, part, height) }
   }
 
   tab.scroll_by("Pause", 0.0, 5000.0)

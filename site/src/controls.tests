@@ -1,13 +1,15 @@
 import shading { Vec2, vec2 }
 import test_tabs { BrowserTab, css, wait }
-import ./looking { color_at, colors_at, drag, ink_at, is_stone, look, open_dish, use_tool }
-import ./measures { clock, lay_ruler, probes, ruler, run_to, saved_rows, set_up }
+import ./looking {
+  clock, colors_at, drag, ink_at, is_in_view, lay_ruler, look, open_dish, open_paused,
+  open_still_spiral, probes, ruler, run_for, run_to, saved_rows, set_probes, tip_counts, use_tool,
+}
 import ./tools { Tool }
 
 with test_tabs
 
-fn set_up_with_probes() -> BrowserTab {
-  tab = set_up()
+fn open_probed_spiral() -> BrowserTab {
+  tab = open_still_spiral()
   for place in [vec2(40, 0), vec2(-50, 30)] { use_tool(tab, "Probe", place) }
   tab
 }
@@ -17,8 +19,6 @@ fn mix(tab: BrowserTab) {
   tab.click("Mix")
   wait(300ms)
 }
-
-fn tips(tab: BrowserTab) -> List<Text> { tab.texts(css("#tips dd")) }
 
 // The dish darkens toward the glass, so this compares places that are as far from the middle.
 fn is_flat(tab: BrowserTab) -> Bool {
@@ -39,15 +39,15 @@ fn is_flat(tab: BrowserTab) -> Bool {
 
 test "Mix wipes a spiral away to one flat color, and leaves the dish paused" {
   set_time_limit(480s)
-  tab = set_up_with_probes()
+  tab = open_probed_spiral()
   lay_ruler(tab, 10, 94)
-  expect ruler(tab) == ["84.0 cells", "31.0 cells"] and tips(tab) == ["1", "0"]
+  expect ruler(tab) == ["84.0 cells", "31.0 cells"] and tip_counts(tab) == ["1", "0"]
   expect not is_flat(tab) and ink_at(tab, vec2(0, 0)) == :clockwise
   totals = tab.texts(css("#molecules dd, #fuel dd"))
 
   mix(tab)
   expect is_flat(tab) and ink_at(tab, vec2(0, 0)) is none
-  expect ruler(tab) == ["84.0 cells", "Too few fronts"] and tips(tab) == ["0", "0"]
+  expect ruler(tab) == ["84.0 cells", "Too few fronts"] and tip_counts(tab) == ["0", "0"]
   expect tab.texts(css("#molecules dd, #fuel dd")) == totals
   expect probes(tab) == ["A 0 Waiting", "B 0 Waiting"] and clock(tab) == "0.0 s"
   expect tab.texts(css(".tools [aria-pressed=true]")) == ["Ruler"] and tab.value("Stirring") == "0"
@@ -60,36 +60,28 @@ test "M mixes a running storm, which runs on with the same tool in hand and no t
   tab.set_frame_rate(10)
   tab.click("Storm")
   wait(10s)
-  expect tips(tab).sum(count => count.to_int() else panic("it should be a number")) > 10
+  expect tip_counts(tab).sum(count => count.to_int() else panic("it should be a number")) > 10
 
   tab.press("m")
   for _ in 0..60 {
     wait(500ms)
-    expect tips(tab) == ["0", "0"]
+    expect tip_counts(tab) == ["0", "0"]
   }
 
   expect clock(tab) == "40.0 s" and tab.value("Stirring") == "100"
   expect tab.texts(css(".controls [aria-pressed=true]")) == ["Cut", "Normal"]
 }
 
-fn run_for(tab: BrowserTab, time: Duration) {
-  tab.click("Normal")
-  wait(time)
-  tab.click("Pause")
-  wait(300ms)
-}
-
 test "Last drops shows no tip when it's paused just as its mixed forms are level" {
   set_time_limit(480s)
-  tab = open_dish()
-  for label in ["Pause", "Last drops"] { tab.click(label) }
+  tab = open_paused(pouring: "Last drops")
   wait(100ms)
   run_for(tab, 14_183ms)
   expect tab.texts(css("#fuel dd"))[1] == "2,857,238,588"
   mix(tab)
   run_for(tab, 1650ms)
   expect clock(tab) == "15.8 s"
-  expect tips(tab) == ["0", "0"]
+  expect tip_counts(tab) == ["0", "0"]
 
   // It's in the top third of the dish that cells of all three colors are jumbled together.
   look(tab)
@@ -99,16 +91,16 @@ test "Last drops shows no tip when it's paused just as its mixed forms are level
 test "in one frame, Mix reaches a dish that was just poured, and not one that's poured next" {
   set_time_limit(480s)
   (clicks, left) = each((["One spiral", "Mix"], "0"), (["Mix", "One spiral"], "1"))
-  tab = set_up()
+  tab = open_still_spiral()
   for label in clicks { tab.click(label) }
   wait(300ms)
-  expect tips(tab) == [left, "0"]
+  expect tip_counts(tab) == [left, "0"]
 }
 
 test "in one frame, Mix takes its turn among the strokes" {
   set_time_limit(480s)
   is_cut_last = each(false, true)
-  tab = set_up()
+  tab = open_still_spiral()
   tab.click("Cut")
   if is_cut_last { tab.click("Mix") }
   drag(tab, vec2(45, -30), vec2(45, 30))
@@ -118,7 +110,7 @@ test "in one frame, Mix takes its turn among the strokes" {
 
 test "the clock, the probes, the chart and the file go on through a mixing, as one dish" {
   set_time_limit(960s)
-  tab = set_up_with_probes()
+  tab = open_probed_spiral()
   tab.set_frame_rate(20)
   run_to(tab, 30.0)
   before = (clock(tab), probes(tab), tab.attribute(css("polyline.gold"), "points"))
@@ -136,17 +128,10 @@ test "the clock, the probes, the chart and the file go on through a mixing, as o
   }
 }
 
-fn is_in_view(tab: BrowserTab, part: Str, height: Int) -> Bool {
-  box = tab.bounding_box(css(part))
-  box.y >= 0.0 and box.y + box.height <= F64(height)
-}
-
 test "on a laptop, picking up the Lens brings the whole chart into view, and the dish stays put" {
   set_time_limit(480s)
-  tab = open_dish(1366, 650)
-  tab.click("Pause")
-  for x in [-30, -10, 10, 30] { use_tool(tab, "Probe", vec2(F32(x), 0)) }
-  wait(100ms)
+  tab = open_paused(1366, 650)
+  set_probes(tab, [-30, -10, 10, 30])
   dish = tab.bounding_box(css("canvas"))
   tab.press("5")
   expect probes(tab).size == 4 and not is_in_view(tab, "#chart", 650)
@@ -158,8 +143,7 @@ test "on a laptop, picking up the Lens brings the whole chart into view, and the
 test "where the readings scroll with the page, picking up the Lens scrolls nothing" {
   set_time_limit(480s)
   (width, height) = each((390, 800), (800, 1100), (1000, 600))
-  tab = open_dish(width, height)
-  tab.click("Pause")
+  tab = open_paused(width, height)
   wait(100ms)
   before = tab.bounding_boxes(css("canvas, .tools, #chart"))
   tab.press("6")
@@ -169,18 +153,16 @@ test "where the readings scroll with the page, picking up the Lens scrolls nothi
 }
 
 // The panel is at its longest with four probes and a ruler.
-fn open_with_instruments(width: Int, height: Int) -> BrowserTab {
-  tab = open_dish(width, height)
-  tab.click("Pause")
-  for x in [-30, -10, 10, 30] { use_tool(tab, "Probe", vec2(F32(x), 0)) }
+fn fill_the_panel(tab: BrowserTab) {
+  set_probes(tab, [-30, -10, 10, 30])
   lay_ruler(tab, 10, 94)
   expect ruler(tab).size == 2 and probes(tab).size == 4
-  tab
 }
 
 test "on a laptop, the Probe and the Ruler each bring the readings of both back after the Lens" {
   set_time_limit(480s)
-  tab = open_with_instruments(1366, 650)
+  tab = open_paused(1366, 650)
+  fill_the_panel(tab)
   dish = tab.bounding_box(css("canvas"))
   for (key, label) in [("8", "Probe"), ("9", "Ruler")] {
     for is_by_key in [true, false] {
@@ -209,7 +191,8 @@ test "however the page is scrolled, a tool shows its readings beside the dish, a
     (800, 1100, false),
     (1000, 600, false),
   )
-  tab = open_with_instruments(width, height)
+  tab = open_paused(width, height)
+  fill_the_panel(tab)
   for tool in Tool.all {
     for distance in [-5000.0, 150.0, 5000.0] {
       tab.scroll_by(css("#molecules"), 0.0, distance)

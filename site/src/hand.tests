@@ -4,18 +4,10 @@ import ./cell { Form }
 import ./dish { Dish }
 import ./grid
 import ./looking {
-  color_at, colors_at, drag, is_stone, look, open_dish, pixel_of, point_at, use_tool,
+  charted, color_at, colors_at, drag, is_stone, look, open_paused, pixel_of, point_at, use_tool,
 }
 
 with test_tabs
-
-fn open_paused(tool: Str, width: Int = 1200) -> BrowserTab {
-  tab = open_dish(width)
-  tab.click("Pause")
-  tab.click("A pair")
-  tab.click(tool)
-  tab
-}
 
 // Which of these places have a pebble over them.
 fn covered(tab: BrowserTab, places: [Vec2]) -> List<Bool> {
@@ -25,7 +17,7 @@ fn covered(tab: BrowserTab, places: [Vec2]) -> List<Bool> {
 
 test "a drag follows the pointer's path round a corner" {
   set_time_limit(480s)
-  tab = open_paused("Pebble")
+  tab = open_paused(pouring: "A pair", tool: "Pebble")
   places = [vec2(-30, -40), vec2(0, 0), vec2(-30, 0)]
   expect covered(tab, places) == [false, false, false]
 
@@ -48,7 +40,7 @@ const one_pebble = "Under pebbles 0.5%"
 
 test "the right button drops no pebble" {
   set_time_limit(480s)
-  tab = open_paused("Pebble")
+  tab = open_paused(pouring: "A pair", tool: "Pebble")
   point_at(tab, vec2(-40, 0))
   tab.right_click(css("canvas"))
   point_at(tab, vec2(40, 0))
@@ -60,7 +52,7 @@ test "the right button drops no pebble" {
 
 test "a pointer that's canceled leaves one pebble, and adds none when it moves on" {
   set_time_limit(480s)
-  tab = open_paused("Pebble")
+  tab = open_paused(pouring: "A pair", tool: "Pebble")
   (x, y) = pixel_of(tab, vec2(-40, 0))
   tab.finger_down(css("canvas"), x, y)
   tab.cancel_touch()
@@ -80,18 +72,12 @@ fn lose_the_release(tab: BrowserTab) { tab.fire_event(css("canvas"), "pointermov
 
 test "a stroke ends when the mouse moves with no button down" {
   set_time_limit(480s)
-  tab = open_paused("Pebble")
+  tab = open_paused(pouring: "A pair", tool: "Pebble")
   point_at(tab, vec2(-40, 0))
   tab.pointer_down()
   lose_the_release(tab)
   point_at(tab, vec2(40, 0))
   expect under_pebbles(tab) == one_pebble
-}
-
-// The heights of the points on one of the chart's lines, from the oldest.
-fn charted(tab: BrowserTab, form: Form) -> List<Text> {
-  points = tab.attribute(css("polyline.{form.name}"), "points") else panic("there should be a line")
-  points.split(' ').list().map(point => Text(point.cut(',').1 else panic("it should have a y")))
 }
 
 fn height_for(dish: Dish, place: Vec2, form: Form) -> Text {
@@ -101,7 +87,7 @@ fn height_for(dish: Dish, place: Vec2, form: Form) -> Text {
 test "the lens follows a drag, and so does the chart" {
   set_time_limit(480s)
   (from, to) = (vec2(-40, 0), vec2(40, 0))
-  tab = open_paused("Lens")
+  tab = open_paused(pouring: "A pair", tool: "Lens")
   spots = List.filled_by(12, k => to + shading.direction(F32(k)) * F32(k * 3))
   [pressed_at_end, pressed_at_start, dragged] = [(to, to), (from, from), (from, to)].map(
     ((start, end)) => {
@@ -130,7 +116,7 @@ type Step = move | press_or_let_go | right_click | cancel | lose_release
 // In a paused dish the chart shows where the lens is, so it tells which steps made a stroke.
 test "whatever the mouse does, it works a tool just while its main button is held" {
   set_time_limit(480s)
-  tab = open_paused("Lens")
+  tab = open_paused(pouring: "A pair", tool: "Lens")
   dish = Dish(:pair, 2)
   var luck = random.new(1), pointer = vec2(0, 0), lens = vec2(0, 0)
   var is_down = false, is_drawing = false
@@ -175,7 +161,7 @@ fn glimpse(tab: BrowserTab) -> List<TestColor> {
 
 test "a press beyond the rim leaves the lens and the chart alone, until it's dragged into the dish" {
   set_time_limit(480s)
-  tab = open_paused("Lens", width: 1366)
+  tab = open_paused(width: 1366, pouring: "A pair", tool: "Lens")
   drag(tab, vec2(30, 0), vec2(30, 0))
   tab.click("Normal")
   wait(3s)
@@ -194,7 +180,7 @@ test "a press beyond the rim leaves the lens and the chart alone, until it's dra
 
 test "the lens works over a pebble, and stays at the last cell when it's dragged past the rim" {
   set_time_limit(480s)
-  tab = open_paused("Pebble", width: 1366)
+  tab = open_paused(width: 1366, pouring: "A pair", tool: "Pebble")
   drag(tab, vec2(40, 0), vec2(40, 0))
   use_tool(tab, "Lens", vec2(40, 0))
   expect chart(tab).0.starts_with("The cell at (40.0, 0.0).")

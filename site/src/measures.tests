@@ -1,24 +1,15 @@
 import shading { vec2 }
 import test_tabs { BrowserTab, css, wait }
-import ./looking { drag, open_dish, pixel_of, point_at, use_tool }
+import ./looking {
+  clock, drag, lay_ruler, open_dish, open_paused, open_still_spiral, pixel_of, point_at, probes,
+  refusal, ruler, run_to, saved_rows, set_probes, use_tool,
+}
 
 with test_tabs
 
-// What the ticket's cases call "Set up".
-pub fn set_up() -> BrowserTab {
-  tab = open_dish()
-  tab.click("Pause")
-  tab.type("Stirring", "0")
-  tab.click("One spiral")
-  wait(100ms)
-  tab
-}
-
-pub fn clock(tab: BrowserTab) -> Text { tab.texts(css("#clock dd"))[0] }
-
 test "the clock gives the dish's own seconds, and starts over when one is poured" {
   set_time_limit(480s)
-  tab = set_up()
+  tab = open_still_spiral()
   wait(1s)
   expect clock(tab) == "0.0 s"
   tab.click("Slow")
@@ -34,22 +25,9 @@ test "the clock gives the dish's own seconds, and starts over when one is poured
   expect clock(tab) == "0.0 s"
 }
 
-// Presses the Probe tool at each of these distances east of the middle.
-fn set_probes(tab: BrowserTab, xs: [F32]) {
-  for x in xs { use_tool(tab, "Probe", vec2(x, 0)) }
-  wait(100ms)
-}
-
-pub fn probes(tab: BrowserTab) -> List<Text> {
-  tab.texts(css("#probes tbody tr")).map(row => row.replace(" Remove", ""))
-}
-
-// The newest toast comes first, and ends with its button.
-fn refusal(tab: BrowserTab) -> Text? { tab.texts(css(".toast")).first()?.replace(" ×", "") }
-
 test "a press sets one probe, even with a drag, and the page says why it refuses one" {
   set_time_limit(480s)
-  tab = set_up()
+  tab = open_still_spiral()
   tab.press("8")
   drag(tab, vec2(-40, 0), vec2(-40, 30))
   wait(100ms)
@@ -74,7 +52,7 @@ test "a press sets one probe, even with a drag, and the page says why it refuses
 
 test "a pebble covers a probe even while the dish is paused, and Lift leaves the probe alone" {
   set_time_limit(480s)
-  tab = set_up()
+  tab = open_still_spiral()
   tab.click("Trace the tips")
   set_probes(tab, [40])
   tab.click("Fast")
@@ -90,20 +68,9 @@ test "a pebble covers a probe even while the dish is paused, and Lift leaves the
   expect probes(tab) == ["A 2 Waiting"]
 }
 
-pub fn lay_ruler(tab: BrowserTab, from_x: F32, to_x: F32) {
-  tab.click("Ruler")
-  drag(tab, vec2(from_x, 0), vec2(to_x, 0))
-}
-
-// Its length and the wavelength, once the panel has caught up.
-pub fn ruler(tab: BrowserTab) -> List<Text> {
-  wait(300ms)
-  tab.texts(css("#ruler dd"))
-}
-
 test "the ruler gives a length and a wavelength, or says why it can't" {
   set_time_limit(480s)
-  tab = set_up()
+  tab = open_still_spiral()
   tab.click("Trace the tips")
   lay_ruler(tab, 10, 94)
   expect ruler(tab) == ["84.0 cells", "31.0 cells"]
@@ -127,7 +94,7 @@ test "the ruler gives a length and a wavelength, or says why it can't" {
 
 test "the ruler runs straight from the press, and a drag that comes back changes nothing" {
   set_time_limit(480s)
-  tab = set_up()
+  tab = open_still_spiral()
   tab.press("9")
   drag(tab, vec2(10, 0), vec2(94, 0))
   point_at(tab, vec2(0, 0))
@@ -143,7 +110,7 @@ test "the ruler runs straight from the press, and a drag that comes back changes
 
 test "each finger sets a probe of its own, and one that rests doesn't disturb another's ruler" {
   set_time_limit(480s)
-  tab = set_up()
+  tab = open_still_spiral()
   [a, b, c, d] = [vec2(-40, 0), vec2(-39, 0), vec2(10, 0), vec2(94, 0)].map(at => pixel_of(tab, at))
     else panic("there are four")
   for tool in ["Probe", "Ruler"] {
@@ -160,35 +127,11 @@ test "each finger sets a probe of its own, and one that rests doesn't disturb an
   expect probes(tab) == ["A 0 Waiting", "B 0 Waiting"]
 }
 
-// Downloads the file, and returns the rows below its header.
-pub fn saved_rows(tab: BrowserTab) -> List<Text> {
-  tab.click("Save readings")
-  file = tab.downloads().last() else panic("there should be a file")
-  lines = file.text().lines().map(line => Text(line))
-  expect file.name == "flashes.csv" and lines[0] == "dish,probe,x,y,seconds,period,fuel"
-  lines[1..]
-}
-
 fn column(rows: [Text], k: Int) -> List<Text> { rows.map(row => Text(row.split(',').list()[k])) }
-
-fn seconds_shown(tab: BrowserTab) -> F64 {
-  clock(tab).replace(" s", "").to_float() else panic("it should be a number")
-}
-
-// No speed is over three times the usual, so each wait stops short of the time, or just past it.
-pub fn run_to(tab: BrowserTab, seconds: F64, speed: Str = "Fast") {
-  tab.click(speed)
-  while seconds_shown(tab) < seconds {
-    wait(Duration.from_ms(((seconds - seconds_shown(tab)) * 333.0).to_int_clamped(17, 60_000)))
-  }
-
-  tab.click("Pause")
-  wait(300ms)
-}
 
 test "the file has only its header before any flash, and keeps a removed probe's rows" {
   set_time_limit(480s)
-  tab = set_up()
+  tab = open_still_spiral()
   set_probes(tab, [40, 50])
   expect saved_rows(tab).is_empty()
   run_to(tab, 3.0)
@@ -229,7 +172,7 @@ const thirty_seconds: List<Text> = [
 test "the rows are the same at any speed and frame rate, and pouring repeats the experiment" {
   set_time_limit(1600s)
   (speed, frames) = each(("Normal", 60), ("Fast", 60), ("Fast", 20))
-  tab = set_up()
+  tab = open_still_spiral()
   tab.set_frame_rate(frames)
   set_probes(tab, [40, 50])
   lay_ruler(tab, 10, 94)
@@ -255,10 +198,8 @@ test "the rows are the same at any speed and frame rate, and pouring repeats the
 
 test "in Last drops the periods grow as the fuel falls, until the probe's cell fades" {
   set_time_limit(1600s)
-  tab = open_dish()
+  tab = open_paused(pouring: "Last drops")
   tab.set_frame_rate(10)
-  tab.click("Pause")
-  tab.click("Last drops")
   set_probes(tab, [40])
   run_to(tab, 130.0)
   expect probes(tab) == ["A 9 Faded"] and tab.texts(css("#fuel dt"))[0] == "Too little left"

@@ -1,6 +1,8 @@
 import random
 import test_tabs { BrowserTab, wait }
-import ../looking { brightness_at, colors_at, drag, form_at, look, open_dish, point_at, use_tool }
+import ../looking {
+  brightness_at, colors_at, form_at, lay_ruler, look, open_paused, point_at, use_tool,
+}
 
 test "no tag is cut off or hides another, wherever the probes are and however close" {
   var luck = random.new(1)
@@ -34,9 +36,7 @@ fn letter_at(tab: BrowserTab, tag: Vec2) -> Letter? {
 test "each probe's letter shows on the dish, over any color or a pebble, until it's removed"
     with test_tabs {
   set_time_limit(480s)
-  tab = open_dish(1400, 900)
-  tab.click("Pause")
-  tab.click("One spiral")
+  tab = open_paused(1400, 900, pouring: "One spiral")
   tab.click("Trace the tips")
   look(tab)
   places = [vec2(57, 0), vec2(-68, 0), vec2(36, 0), vec2(-30, 0)]
@@ -70,13 +70,9 @@ fn white_runs(tab: BrowserTab, y: F32) -> List<F32> {
 
 test "the ruler shows on the dish, with a tick that follows each front" with test_tabs {
   set_time_limit(1600s)
-  tab = open_dish(1400, 900)
-  tab.click("Pause")
-  tab.type("Stirring", "0")
-  tab.click("One spiral")
+  tab = open_paused(1400, 900, stirring: 0, pouring: "One spiral")
   tab.click("Trace the tips")
-  tab.click("Ruler")
-  drag(tab, vec2(10, 0), vec2(94, 0))
+  lay_ruler(tab, 10, 94)
   point_at(tab, vec2(104, 104))
   look(tab)
   expect white_runs(tab, 0) == [10] and white_runs(tab, 2) == [29.5, 60.5, 91.5]

@@ -4,23 +4,18 @@ import test_tabs { BrowserTab }
 import ../dish { Dish }
 import ../grid
 import ../looking {
-  colors_at, drag, form_at, form_of, is_green, look, open_dish, point_at, use_tool,
+  colors_at, drag, form_at, form_of, is_green, look, open_paused, point_at, use_tool,
 }
 import ../tools { Stroke }
 
 with test_tabs
 
 // Wipes a paused dish to its resting blue, which is the hardest color to see in a narrow way.
-fn open_blue_dish(width: Int, height: Int) -> BrowserTab {
-  tab = open_dish(width, height)
-  tab.click("Pause")
-  tab.click("One spiral")
+fn wipe_to_blue(tab: BrowserTab) {
   tab.click("Trace the tips")
   for row in -6..=6 {
     drag(tab, vec2(-104, F32(row) * 16), vec2(104, F32(row) * 16))
   }
-
-  tab
 }
 
 // Presses Pebble at each place and looks. It returns a second dish, which has the same pebbles.
@@ -68,7 +63,8 @@ fn not_blue(tab: BrowserTab, places: [Vec2]) -> List<Vec2> {
 test "in a row of pebbles, liquid shows at each join that it can pass" {
   set_time_limit(960s)
   spacing = F32(each(11.5, 12.0, 12.5, 13.0))
-  tab = open_blue_dish(1200, 640)
+  tab = open_paused(pouring: "One spiral")
+  wipe_to_blue(tab)
   ways = narrow_ways(drop_pebbles(tab, List.filled_by(15, k => vec2(40, F32(k - 7) * spacing))))
   expect ways.size > 10
   expect not_blue(tab, ways) == []
@@ -91,7 +87,8 @@ fn crowd(seed: Int) -> List<Vec2> {
 test "no pebble looks as if it closes a way that's open, past another pebble or the glass" {
   set_time_limit(6400s)
   (width, height) = each((1400, 900), (390, 800))
-  tab = open_blue_dish(width, height)
+  tab = open_paused(width, height, pouring: "One spiral")
+  wipe_to_blue(tab)
   ways = narrow_ways(drop_pebbles(tab, crowd(width)))
   expect ways.size > 500 and ways.count(place => place.length() > 95.5) > 20
   expect not_blue(tab, ways) == []
@@ -100,7 +97,8 @@ test "no pebble looks as if it closes a way that's open, past another pebble or 
 test "a wall that's dragged from rim to rim looks solid all the way to the glass" {
   set_time_limit(480s)
   (from, to) = (vec2(95.8, 45.7), vec2(-106, -4.8))
-  tab = open_blue_dish(1200, 640)
+  tab = open_paused(pouring: "One spiral")
+  wipe_to_blue(tab)
   tab.click("Pebble")
   drag(tab, from, to)
   look(tab)
@@ -117,8 +115,7 @@ fn shows_specks(tab: BrowserTab, places: [Vec2]) -> Bool {
 
 test "a speck shows on top of a pebble, whichever was dropped first" {
   set_time_limit(480s)
-  tab = open_dish()
-  for label in ["Pause", "One spiral"] { tab.click(label) }
+  tab = open_paused(pouring: "One spiral")
   for tool in ["Speck", "Pebble"] { use_tool(tab, tool, vec2(40, 0)) }
   for tool in ["Pebble", "Speck"] { use_tool(tab, tool, vec2(-40, 0)) }
   expect shows_specks(tab, [vec2(40, 0), vec2(-40, 0)])
@@ -128,8 +125,7 @@ test "a speck shows on top of a pebble, whichever was dropped first" {
 test "a speck shows on top of a wall, even one that's dragged again" {
   set_time_limit(480s)
   (from, to) = (vec2(-60, 40), vec2(80, 40))
-  tab = open_dish()
-  for label in ["Pause", "Pebble"] { tab.click(label) }
+  tab = open_paused(tool: "Pebble")
   drag(tab, from, to)
   expect shows_specks(tab, [vec2(30, 40)])
 
