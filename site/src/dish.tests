@@ -2,41 +2,72 @@ import math { tau }
 import random
 import shading { Vec2, vec2 }
 import ./cell { Count, Form }
+import ./liquid { poured }
 import ./tools { Tool }
 
-fn Dish.cell_at(self, place: Vec2) -> Cell { @liquid.cells[grid.cell_at(place)] }
-
-fn Dish.color_at(self, place: Vec2) -> Form { @cell_at(place).color() }
-
-test "passing waves take a place through the colors in order" {
-  set_time_limit(120s)
-  var dish = Dish(:pair, 1), changes = 0
-  for _ in 0..140 {
-    before = dish.color_at(vec2(-60, 20))
-    dish.advance(4)
-    after = dish.color_at(vec2(-60, 20))
-    expect after == before or after.prey() == before
-    if after != before { changes += 1 }
-  }
-
-  expect changes >= 6
-}
-
-fn Dish.run(edit self, seconds: Int) {
-  for _ in 0..seconds * 15 { @advance(4) }
+// A dish that holds this liquid, and nothing else.
+pub fn dish_of(take liquid: Liquid) -> Dish {
+  var dish = Dish(:single, 1)
+  dish.liquid = liquid
+  dish
 }
 
 // A dish with one straight gold front, which runs down the middle and is heading east.
-fn straight_front(fuel: Count = cell.full_fuel) -> Dish {
-  var dish = Dish(:single, 1)
-  dish.liquid = Liquid(List.filled_by(grid.size, at => {
-    x = grid.place_of(at).x
-    if not grid.is_in_dish(at) { return cell.dry }
+pub fn straight_front(fuel: Count = full_fuel) -> Dish {
+  var dish = dish_of(poured(place => {
+    x = place.x
     Cell(if -4 < x < 0 { 9000 } else { 120 }, if -16 < x <= -4 { 9000 } else { 120 }, fuel: fuel)
   }))
 
   dish.advance(10)
   dish
+}
+
+// One spiral with no stirring, as the page's second dish.
+pub fn still_spiral() -> Dish {
+  var dish = Dish(:single, 2)
+  dish.stir(0)
+  dish
+}
+
+pub fn press(edit dish: Dish, tool: Tool, at: Vec2) {
+  dish.apply(Stroke { tool, from: at, to: at })
+}
+
+// Moves the pointer from one place to another in this many strokes.
+pub fn drag_tool(edit dish: Dish, tool: Tool, from: Vec2, to: Vec2, moves: Int = 1) {
+  places = List.filled_by(moves + 1, k => from.mix(to, F32(k) / F32(moves)))
+  for k in 0..moves {
+    dish.apply(Stroke { tool, from: places[k], to: places[k + 1] })
+  }
+}
+
+pub fn run_seconds(edit dish: Dish, seconds: Int) {
+  for _ in 0..seconds * 15 { dish.advance(4) }
+}
+
+// Finds the tips once a frame, as the page does. A frame has one step at Normal, and three at Fast.
+pub fn run_to_step(edit dish: Dish, step: Int, steps_in_a_frame: Size = 1) {
+  dish.advance(0)
+  while dish.age < step { dish.advance(steps_in_a_frame) }
+}
+
+pub fn cell_at(dish: Dish, place: Vec2) -> Cell { dish.liquid.cells[grid.cell_at(place)] }
+
+pub fn cell_color(dish: Dish, place: Vec2) -> Form { cell_at(dish, place).color() }
+
+test "passing waves take a place through the colors in order" {
+  set_time_limit(120s)
+  var dish = Dish(:pair, 1), changes = 0
+  for _ in 0..140 {
+    before = cell_color(dish, vec2(-60, 20))
+    dish.advance(4)
+    after = cell_color(dish, vec2(-60, 20))
+    expect after == before or after.prey() == before
+    if after != before { changes += 1 }
+  }
+
+  expect changes >= 6
 }
 
 const across_the_front = Stroke { tool: :cut, from: vec2(-20, 0), to: vec2(20, 0) }
@@ -46,28 +77,28 @@ test "a stroke breaks a front into a pair of spirals that turn opposite ways, an
   var dish = straight_front()
   expect dish.marks().is_empty()
   dish.apply(across_the_front)
-  dish.run(1)
+  run_seconds(edit dish, 1)
   expect dish.marks().map(mark => (mark.at.y < 0, mark.spin))
     == [(true, :clockwise), (false, :counterclockwise)]
 
   // By now the current has carried them both away from the stroke.
-  dish.run(9)
+  run_seconds(edit dish, 9)
   [north, south] = dish.marks() else panic("there should be two tips")
   expect south.at.y - north.at.y > 10
   expect (north.spin, south.spin) == (:clockwise, :counterclockwise)
 }
 
-fn Dish.press(edit self, tool: Tool, at: Vec2) { @apply(Stroke { tool, from: at, to: at }) }
-
 // How far east the gold front has come along this line.
 fn Dish.front_at(self, y: F32) -> Int {
-  List.filled_by(60, x => @color_at(vec2(F32(x), y))).find_last_where(color => color == :gold)
+  List
+      .filled_by(60, x => cell_color(self, vec2(F32(x), y)))
+      .find_last_where(color => color == :gold)
     else -1
 }
 
 test "a front falls behind under the lamp" {
   var dish = straight_front()
-  dish.press(:lamp, vec2(5, 20))
+  press(edit dish, :lamp, vec2(5, 20))
   dish.advance(80)
   expect 0 < dish.front_at(20) < dish.front_at(-20) - 4
 }
@@ -81,17 +112,11 @@ test "a quick drag lays a wall of pebbles that a front can't cross, until it's l
   dish.advance(90)
 
   // The liquid far from the front is getting ready to flash too, so compare with that.
-  far_gold = dish.cell_at(vec2(60, 0)).gold
+  far_gold = cell_at(dish, vec2(60, 0)).gold
   crossed = List
-    .filled_by(100, y => dish.cell_at(vec2(16, F32(y - 50))))
+    .filled_by(100, y => cell_at(dish, vec2(16, F32(y - 50))))
     .count(beyond => beyond.gold > far_gold + 100)
   expect crossed == if is_lifted { 100 } else { 0 }
-}
-
-// Moves the pointer from one place to another in this many strokes.
-fn Dish.drag(edit self, tool: Tool, from: Vec2, to: Vec2, moves: Int = 1) {
-  places = List.filled_by(moves + 1, k => from.mix(to, F32(k) / F32(moves)))
-  for k in 0..moves { @apply(Stroke { tool, from: places[k], to: places[k + 1] }) }
 }
 
 // Whether two open neighbors lie on opposite sides of a border, so that molecules can hop across.
@@ -118,11 +143,11 @@ test "a slanting wall meets the glass, so a speck on one side changes nothing on
     grid.cells_near(vec2(0, 0), 100).filter(at => (to - from).cross(grid.place_of(at) - from) > 0)
   [plain, specked] = [false, true].map(has_speck => {
     var dish = Dish(:single, 1)
-    dish.drag(:pebble, from, to)
+    drag_tool(edit dish, :pebble, from, to)
 
     // It's near the wall's end, but too far off to reach over the wall by itself.
-    if has_speck { dish.press(:speck, vec2(-90, 14)) }
-    dish.run(3)
+    if has_speck { press(edit dish, :speck, vec2(-90, 14)) }
+    run_seconds(edit dish, 3)
     dish.liquid.cells
   }) else panic("there are two")
 
@@ -138,9 +163,9 @@ test "a wall from rim to rim has no gap, at any angle and however fast it's drag
     along = shading.direction(F32(k) * tau / 180)
     middle = vec2(-along.y, along.x) * (shading.random(k) * 190 - 95)
     (from, to) = (middle - along * 110, middle + along * 110)
-    dish.drag(:pebble, from, to, moves: moves)
+    drag_tool(edit dish, :pebble, from, to, moves: moves)
     if dish.leaks_across(from, to) { leaky.push(k) }
-    dish.drag(:lift, from, to)
+    drag_tool(edit dish, :lift, from, to)
     expect dish.placed().is_empty()
   }
 
@@ -153,10 +178,10 @@ test "a wall has no gap where it meets a pebble that was there already" {
   var leaky = List<Int>()
   for k in 0..24 {
     var dish = Dish(:single, 1)
-    dish.press(:pebble, vec2(F32(k), F32(k % 3) * 2))
-    dish.press(:pebble, vec2(93, 3))
+    press(edit dish, :pebble, vec2(F32(k), F32(k % 3) * 2))
+    press(edit dish, :pebble, vec2(93, 3))
     expect dish.leaks_across(from, to)
-    dish.drag(:pebble, from, to)
+    drag_tool(edit dish, :pebble, from, to)
     if dish.leaks_across(from, to) { leaky.push(k) }
   }
 
@@ -169,7 +194,7 @@ test "a ring of pebbles has no gap where it ends" {
   for radius in 20..44 {
     var dish = Dish(:single, 1)
     ring = List.filled_by(121, k => shading.direction(F32(k) * tau / 120) * F32(radius))
-    for k in 0..120 { dish.drag(:pebble, ring[k], ring[k + 1]) }
+    for k in 0..120 { drag_tool(edit dish, :pebble, ring[k], ring[k + 1]) }
     if dish.leaks(place => place.length() < F32(radius)) { leaky.push(radius) }
   }
 
@@ -179,7 +204,7 @@ test "a ring of pebbles has no gap where it ends" {
 test "in a dish that's full of pebbles, the oldest wall goes to make a whole new one" {
   var dish = Dish(:single, 1)
   for row in -6..=6 {
-    dish.drag(:pebble, vec2(-110, F32(row) * 14), vec2(110, F32(row) * 14))
+    drag_tool(edit dish, :pebble, vec2(-110, F32(row) * 14), vec2(110, F32(row) * 14))
   }
 
   expect dish.placed().size == 200
@@ -190,13 +215,13 @@ test "in a dish that's full of pebbles, the oldest wall goes to make a whole new
 test "a new wall stays whole where it runs through the oldest pebble of a dish that fills up" {
   (from, to) = (vec2(-110, 0), vec2(110, 0))
   var dish = Dish(:single, 1)
-  dish.press(:pebble, vec2(-70, 0))
+  press(edit dish, :pebble, vec2(-70, 0))
   for y in [-90, -72, -54, -36, -18, 18, 36, 54, 72, 90] {
-    dish.drag(:pebble, vec2(-110, F32(y)), vec2(110, F32(y)))
+    drag_tool(edit dish, :pebble, vec2(-110, F32(y)), vec2(110, F32(y)))
   }
 
   expect dish.placed().size < 200
-  dish.drag(:pebble, from, to, moves: each(1, 150))
+  drag_tool(edit dish, :pebble, from, to, moves: each(1, 150))
   expect dish.placed().size == 200
   expect not dish.leaks_across(from, to)
 }
@@ -209,7 +234,7 @@ test "however many walls cross each other, the three newest have no gap" {
     along = shading.direction(shading.random(k) * tau)
     middle = vec2(-along.y, along.x) * (shading.random(k + 100) * 150 - 75)
     walls.push((middle - along * 110, middle + along * 110))
-    dish.drag(:pebble, walls[k].0, walls[k].1, moves: moves)
+    drag_tool(edit dish, :pebble, walls[k].0, walls[k].1, moves: moves)
     for (from, to) in walls[max(k - 2, 0)..] {
       if dish.leaks_across(from, to) { leaky.push(k) }
     }
@@ -231,8 +256,8 @@ test "the wall in Two gaps is open at its two gaps, and nowhere else" {
 test "the picture hides the liquid under a pebble, until that very pebble is lifted" {
   (kept, lifted) = (vec2(0, 0), vec2(14, 0))
   var dish = Dish(:single, 1)
-  for place in [kept, lifted] { dish.press(:pebble, place) }
-  dish.press(:lift, lifted)
+  for place in [kept, lifted] { press(edit dish, :pebble, place) }
+  press(edit dish, :lift, lifted)
   dish.advance(0)
   expect dish.picture()[grid.cell_at(kept)] == 0 and dish.picture()[grid.cell_at(lifted)] != 0
 }
@@ -240,7 +265,7 @@ test "the picture hides the liquid under a pebble, until that very pebble is lif
 test "a press drops one pebble where it's made, and none on that one or beyond the glass" {
   var dish = Dish(:single, 1)
   place = each(vec2(0.5, 0.29), vec2(-40.2, 17.7), vec2(0, -95.9))
-  for at in [place, place + 1, vec2(98, 0)] { dish.press(:pebble, at) }
+  for at in [place, place + 1, vec2(98, 0)] { press(edit dish, :pebble, at) }
   [pebble] = dish.placed() else panic("there should be one pebble")
   expect (pebble.at - place).length() < 1
 }
@@ -252,28 +277,28 @@ test "a cut or a drop of fuel leaves the liquid under a pebble alone, even in th
   (tool, is_same_frame) = (each(Tool.cut, :fuel), each(false, true))
   var dish = straight_front(fuel: 1_000_000)
   before = copy dish.liquid.cells
-  dish.press(:pebble, in_the_front)
+  press(edit dish, :pebble, in_the_front)
   if not is_same_frame { dish.advance(0) }
-  dish.press(tool, in_the_front)
+  press(edit dish, tool, in_the_front)
   expect grid.cells_near(in_the_front, 5).all(at => dish.liquid.cells[at] == before[at])
   expect grid.cells_near(in_the_front, 9).any(at => dish.liquid.cells[at] != before[at])
 }
 
 test "a cut or a drop of fuel reaches the liquid that a pebble was just lifted from" {
   var dish = straight_front(fuel: 1_000_000)
-  dish.press(:pebble, in_the_front)
+  press(edit dish, :pebble, in_the_front)
   dish.advance(0)
-  before = dish.cell_at(in_the_front)
-  dish.press(:lift, in_the_front)
-  dish.press(each(Tool.cut, :fuel), in_the_front)
-  expect dish.cell_at(in_the_front) != before
+  before = cell_at(dish, in_the_front)
+  press(edit dish, :lift, in_the_front)
+  press(edit dish, each(Tool.cut, :fuel), in_the_front)
+  expect cell_at(dish, in_the_front) != before
 }
 
 test "a speck flashes before the liquid around it" {
   var dish = straight_front()
-  dish.press(:speck, vec2(60, 0))
-  while dish.color_at(vec2(60, 0)) == :blue { dish.advance(4) }
-  expect dish.age < 80 and dish.color_at(vec2(60, 20)) == :blue
+  press(edit dish, :speck, vec2(60, 0))
+  while cell_color(dish, vec2(60, 0)) == :blue { dish.advance(4) }
+  expect dish.age < 80 and cell_color(dish, vec2(60, 20)) == :blue
 }
 
 test "without fuel, not even a cut converts anything" {
@@ -287,27 +312,24 @@ test "a cut or a drag of fuel reaches all the cells that it passes, and no other
   (tool, reach) = each((Tool.cut, F32(9)), (:fuel, 24))
   (from, to) = (vec2(-30, 10), vec2(60, -70))
   before = Cell(5000, 3000, fuel: 100_000)
-  var dish = Dish(:single, 1)
-  dish.liquid =
-    Liquid(List.filled_by(grid.size, at => if grid.is_in_dish(at) { before } else { cell.dry }))
-
-  dish.drag(tool, from, to)
+  var dish = dish_of(poured(_ => before))
+  drag_tool(edit dish, tool, from, to)
   for at in grid.cells_near(vec2(0, 0), 100) {
     distance = grid.distance_to_line(grid.place_of(at), from, to)
     if distance < reach - 0.1 { expect dish.liquid.cells[at] != before }
     if distance >= reach { expect dish.liquid.cells[at] == before }
   }
 
-  expect dish.cell_at(from)
+  expect cell_at(dish, from)
     == if tool == :cut { Cell(120, 120, fuel: 100_000 - 2 * 4880 - 2880) } else { Cell(5000, 3000) }
 }
 
 test "the current carries the tips along, and piles no liquid up" {
   set_time_limit(120s)
   var dish = Dish(:pair, 1)
-  dish.run(1)
+  run_seconds(edit dish, 1)
   before = dish.marks()
-  dish.run(12)
+  run_seconds(edit dish, 12)
   expect dish.marks().size == 2
   expect dish.marks().any(mark => before.all(start => (mark.at - start.at).length() > 8))
   for at in grid.cells_near(vec2(0, 0), 100) {
@@ -318,7 +340,7 @@ test "the current carries the tips along, and piles no liquid up" {
 test "the eddies shift as time passes, and stop as soon as the stirring does" {
   var dish = Dish(:single, 1)
   at_first = copy dish.sites
-  dish.run(1)
+  run_seconds(edit dish, 1)
   expect dish.sites != at_first
   dish.stir(0)
   dish.advance(0)
@@ -329,9 +351,9 @@ test "in still liquid a tip stays on a small circle" {
   set_time_limit(120s)
   var dish = Dish(:pair, 1)
   dish.stir(0)
-  dish.run(3)
+  run_seconds(edit dish, 3)
   before = dish.marks()
-  dish.run(10)
+  run_seconds(edit dish, 10)
   expect dish.marks().size == 2
   expect dish.marks().all(mark => before.any(start => (mark.at - start.at).length() < 4))
 }
@@ -340,7 +362,7 @@ test "each recipe settles into the spirals that it was poured with" {
   set_time_limit(120s)
   (recipe, spirals) = each((Recipe.rings, 0), (:single, 1), (:gaps, 0), (:storm, 16))
   var dish = Dish(recipe, 1)
-  dish.run(4)
+  run_seconds(edit dish, 4)
   expect dish.marks().size == spirals
 }
 
@@ -387,19 +409,19 @@ fn Dish.full_cycles(self, least_fuel: Int, least_gap: Int = 0) -> List<Vec2> {
 test "Last drops has its tips traced until it fades, and then only where fuel is added" {
   set_time_limit(480s)
   var dish = Dish(:dregs, 1)
-  dish.run(60)
+  run_seconds(edit dish, 60)
   expect dish.readings().supply == :low and not dish.marks().is_empty()
   expect dish.corners().map(mark => mark.at) == dish.full_cycles(0)
 
   // The colors still make full cycles, though they're too dark to see.
-  dish.run(30)
+  run_seconds(edit dish, 30)
   expect dish.readings().supply == :spent and not dish.full_cycles(0).is_empty()
   expect (dish.marks().size, dish.corners().size, dish.paths().size) == (0, 0, 0)
   expect (dish.readings().clockwise, dish.readings().counterclockwise) == (0, 0)
 
-  dish.run(20)
-  dish.press(:fuel, vec2(-50, 50))
-  dish.run(7)
+  run_seconds(edit dish, 20)
+  press(edit dish, :fuel, vec2(-50, 50))
+  run_seconds(edit dish, 7)
   expect dish.corners().map(mark => mark.at) == dish.full_cycles(15_000, least_gap: 51)
   expect not dish.marks().is_empty()
   expect dish.marks().all(mark => (mark.at - vec2(-50, 50)).length() <= 60)
@@ -408,7 +430,10 @@ test "Last drops has its tips traced until it fades, and then only where fuel is
 test "with five walls, the fuel runs low when its figure reaches an eighth" {
   set_time_limit(960s)
   var dish = Dish(:pair, 1)
-  for x in -60..=60 by 30 { dish.drag(:pebble, vec2(F32(x), -104), vec2(F32(x), 104)) }
+  for x in -60..=60 by 30 {
+    drag_tool(edit dish, :pebble, vec2(F32(x), -104), vec2(F32(x), 104))
+  }
+
   dish.advance(0)
   shut_in = dish.readings().fuel_under_pebbles
   while dish.readings().supply == :plenty { dish.advance(12) }
@@ -425,17 +450,17 @@ test "a stroke that takes half a second makes a pair too" {
     dish.advance(1)
   }
 
-  dish.run(5)
+  run_seconds(edit dish, 5)
   expect dish.marks().size == 2
 }
 
 test "a spiral goes on turning around a pebble that's dropped on its tip" {
   set_time_limit(120s)
   var dish = Dish(:single, 1)
-  dish.press(:pebble, vec2(0, 0))
-  dish.run(6)
+  press(edit dish, :pebble, vec2(0, 0))
+  run_seconds(edit dish, 6)
   expect dish.marks().is_empty()
-  ring = List.filled_by(63, k => dish.color_at(shading.direction(F32(k) / 10) * 9))
+  ring = List.filled_by(63, k => cell_color(dish, shading.direction(F32(k) / 10) * 9))
   expect Form.all.all(form => ring.has(form))
 }
 
@@ -457,8 +482,8 @@ test "a dish stands up to a class that uses every tool everywhere, at full stirr
 
 test "steps that are taken one by one leave the dish as the same number at once do" {
   var singly = Dish(:pair, 1), at_once = Dish(:pair, 1)
-  singly.press(:pebble, vec2(20, 0))
-  at_once.press(:pebble, vec2(20, 0))
+  press(edit singly, :pebble, vec2(20, 0))
+  press(edit at_once, :pebble, vec2(20, 0))
   for _ in 0..70 { singly.step() }
   singly.advance(0)
   at_once.advance(70)
@@ -469,12 +494,12 @@ test "steps that are taken one by one leave the dish as the same number at once 
 test "a cell is seen to be covered as soon as a pebble lands, and clear as soon as it's lifted" {
   var dish = Dish(:single, 1)
   cells = grid.cells_near(vec2(20, 0), 9)
-  dish.press(:pebble, vec2(20, 0))
+  press(edit dish, :pebble, vec2(20, 0))
   at_once = cells.map(at => dish.spot(at).sight)
   expect at_once.has(:covered) and at_once.has(:clear)
   dish.advance(0)
   expect cells.map(at => dish.spot(at).sight) == at_once
-  dish.press(:lift, vec2(20, 0))
+  press(edit dish, :lift, vec2(20, 0))
   expect cells.all(at => dish.spot(at).sight == :clear)
 }
 
@@ -506,8 +531,8 @@ fn Dish.open_cells(self) -> List<Cell> {
 test "mixing leaves one color and no tip in any recipe, with the same totals, props and time" {
   set_time_limit(120s)
   var dish = Dish(Recipe.all[each(0..6)], 1)
-  dish.drag(:pebble, vec2(20, -110), vec2(20, 110))
-  for tool in [Tool.lamp, :speck, :cut] { dish.press(tool, vec2(-50, 20)) }
+  drag_tool(edit dish, :pebble, vec2(20, -110), vec2(20, 110))
+  for tool in [Tool.lamp, :speck, :cut] { press(edit dish, tool, vec2(-50, 20)) }
   dish.advance(8)
   (before, placed) = (dish.readings(), dish.placed())
   dish.mix()
@@ -520,19 +545,17 @@ test "mixing leaves one color and no tip in any recipe, with the same totals, pr
 test "mixing leaves the liquid under a new pebble alone, and takes in what was just uncovered" {
   (covered, uncovered) = (vec2(40, 0), vec2(-40, 0))
   var dish = Dish(:single, 1)
-  dish.press(:pebble, uncovered)
+  press(edit dish, :pebble, uncovered)
   dish.advance(0)
-  before = dish.cell_at(covered)
-  dish.press(:pebble, covered)
-  dish.press(:lift, uncovered)
+  before = cell_at(dish, covered)
+  press(edit dish, :pebble, covered)
+  press(edit dish, :lift, uncovered)
   dish.mix()
-  expect dish.cell_at(covered) == before
-  expect (dish.cell_at(uncovered).gold - dish.cell_at(vec2(0, 0)).gold).abs() <= 1
+  expect cell_at(dish, covered) == before
+  expect (cell_at(dish, uncovered).gold - cell_at(dish, vec2(0, 0)).gold).abs() <= 1
 }
 
 test "mixing leaves no tip even when the three forms are level to within a molecule a cell" {
-  var dish = Dish(:single, 1)
-
   // Of 33,397 odd molecules, gold gets 11,100, rose 11,101 and blue the rest. Shared out plainly,
   // they'd leave a single rose cell between a band of gold and one of blue.
   inside = grid.cells_near(vec2(0, 0), 100)
@@ -542,7 +565,7 @@ test "mixing leaves no tip even when the three forms are level to within a molec
       Cell(if k < 11_100 { 3334 } else { 3333 }, if 11_100 <= k < 22_201 { 3334 } else { 3333 })
   }
 
-  dish.liquid = Liquid(cells)
+  var dish = dish_of(Liquid(cells))
   dish.advance(0)
   before = dish.readings()
   dish.mix()
@@ -553,7 +576,7 @@ test "mixing leaves no tip even when the three forms are level to within a molec
 test "a mixed spiral's mark goes at once, and its path fades as any other's does" {
   set_time_limit(120s)
   var dish = Dish(:single, 1)
-  dish.run(1)
+  run_seconds(edit dish, 1)
   path = dish.paths()
   dish.mix()
   expect dish.marks().is_empty() and not path.is_empty() and dish.paths() == path
@@ -583,12 +606,6 @@ test "where blue only just leads rose, mixing leaves them a molecule apart at mo
   expect dish.open_cells().all(each => (each.rose - each.blue).abs() <= 1)
 }
 
-// Finds the tips once a frame, as the page does. A frame has one step at Normal, and three at Fast.
-fn Dish.run_to(edit self, step: Int, steps_in_a_frame: Size = 1) {
-  @advance(0)
-  while @age < step { @advance(steps_in_a_frame) }
-}
-
 // Whether the line that's drawn behind a mark runs unbroken back to this time, and no further.
 fn Dish.traces_back(self, mark: Mark, seconds: F64) -> Bool {
   pieces = @paths()
@@ -603,21 +620,20 @@ fn Dish.traces_back(self, mark: Mark, seconds: F64) -> Bool {
 test "a spiral under the light builds up its orbit, and a distant tip's path isn't joined on" {
   set_time_limit(480s)
   pace = each(Size(1), 3)
-  var dish = Dish(:single, 2)
-  dish.stir(0)
-  dish.press(:lamp, vec2(0, 0))
-  dish.run_to(61 * 60, steps_in_a_frame: pace)
+  var dish = still_spiral()
+  press(edit dish, :lamp, vec2(0, 0))
+  run_to_step(edit dish, 61 * 60, steps_in_a_frame: pace)
   expect dish.marks().size == 1 and dish.traces_back(dish.marks()[0], 16.7)
 }
 
 test "a stirred spiral keeps its path when the light is put on it" {
   set_time_limit(480s)
   var dish = Dish(:single, 2)
-  dish.run_to(5 * 60)
-  dish.press(:lamp, vec2(0, 0))
-  dish.run_to(20 * 60)
+  run_to_step(edit dish, 5 * 60)
+  press(edit dish, :lamp, vec2(0, 0))
+  run_to_step(edit dish, 20 * 60)
   expect dish.marks().size == 1 and dish.traces_back(dish.marks()[0], 0.0)
-  dish.run_to(58 * 60)
+  run_to_step(edit dish, 58 * 60)
   expect dish.marks().size == 1 and dish.traces_back(dish.marks()[0], 39.7)
 }
 
@@ -629,7 +645,7 @@ test "a tip that hard stirring moves six cells in a step keeps its path" {
   set_time_limit(960s)
   var dish = Dish(:single, 2)
   dish.stir(2.5)
-  dish.run_to(13_691)
+  run_to_step(edit dish, 13_691)
   expect dish.mark_at(vec2(-35.9, 24.9)).spin == :counterclockwise
   dish.advance(1)
   moved = dish.mark_at(vec2(-39.1, 30))

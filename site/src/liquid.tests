@@ -1,9 +1,11 @@
 import shading { Vec2, vec2 }
 
+// The surroundings of a still dish with nothing in it.
 pub fn open_sites() -> List<Site> {
   List.filled_by(grid.size, at => Site { is_open: grid.is_in_dish(at) })
 }
 
+// A liquid that has `fill` at each place inside the rim.
 pub fn poured(fill: fn(Vec2) -> Cell) -> Liquid {
   Liquid(List.filled_by(grid.size, at => if grid.is_in_dish(at) {
     fill(grid.place_of(at))

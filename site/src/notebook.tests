@@ -1,12 +1,7 @@
 import random
 import shading { Vec2, vec2 }
+import ./dish { press, still_spiral }
 import ./tools { Stroke, Tool }
-
-fn still_spiral() -> Dish {
-  var dish = Dish(:single, 2)
-  dish.stir(0)
-  dish
-}
 
 fn probing(dish: Dish, places: [Vec2]) -> Notebook {
   var notebook = Notebook()
@@ -15,15 +10,14 @@ fn probing(dish: Dish, places: [Vec2]) -> Notebook {
   notebook
 }
 
-fn Notebook.run_to(edit self, edit dish: Dish, seconds: Int) {
-  while dish.steps_taken() < seconds * 60 { @step(edit dish) }
+// Steps the dish, with the probes watching, until its clock shows this time.
+fn watch_until(edit notebook: Notebook, edit dish: Dish, seconds: Int) {
+  while dish.steps_taken() < seconds * 60 { notebook.step(edit dish) }
 }
 
 fn Notebook.panel(self) -> List<Text> {
   @probes.map(each => "{each.letter.label} {each.flashes} {each.status()}")
 }
-
-fn press(edit dish: Dish, tool: Tool, at: Vec2) { dish.apply(Stroke { tool, from: at, to: at }) }
 
 test "a probe takes the first free letter, and is refused where there's no room for it" {
   var dish = still_spiral()
@@ -44,7 +38,7 @@ test "the light more than doubles the period under it" {
   var dish = still_spiral()
   press(edit dish, :lamp, vec2(50, 0))
   var notebook = probing(dish, [vec2(-50, 0), vec2(50, 0)])
-  notebook.run_to(edit dish, 44)
+  watch_until(edit notebook, edit dish, 44)
   expect notebook.panel() == ["A 15 2.92 s", "B 7 6.10 s"]
 }
 
@@ -52,18 +46,18 @@ test "no period spans the time under a pebble" {
   set_time_limit(240s)
   var dish = still_spiral()
   var notebook = probing(dish, [vec2(40, 0)])
-  notebook.run_to(edit dish, 20)
+  watch_until(edit notebook, edit dish, 20)
   press(edit dish, :pebble, vec2(40, 0))
   notebook.glance(dish)
   expect notebook.panel() == ["A 7 Covered"]
 
-  notebook.run_to(edit dish, 30)
+  watch_until(edit notebook, edit dish, 30)
   press(edit dish, :lift, vec2(40, 0))
   notebook.glance(dish)
   expect notebook.panel() == ["A 7 Waiting"]
-  notebook.run_to(edit dish, 33)
+  watch_until(edit notebook, edit dish, 33)
   expect notebook.panel() == ["A 8 Waiting"]
-  notebook.run_to(edit dish, 36)
+  watch_until(edit notebook, edit dish, 36)
   expect notebook.panel() == ["A 9 2.90 s"]
 
   [.., eighth, ninth] = notebook.flashes else panic("there should be nine")
@@ -114,9 +108,10 @@ test "a dish that's measured stays the same as one that isn't, whatever is done 
     .all(place => { measured.counts_at(place) == plain.counts_at(place) })
 }
 
-// The cases of the ticket for Mix, whose times are good to about 0.1 seconds.
+// Where the two probes go.
 const a_and_b = [vec2(40, 0), vec2(-50, 30)]
 
+// The expected times are good to about 0.1 seconds.
 fn is_about(steps: Int?, seconds: F64) -> Bool {
   (F64(steps else return false) / 60.0 - seconds).abs() <= 0.1
 }
@@ -147,7 +142,7 @@ test "new rings grow from the specks in a mixed dish" {
   var notebook = probing(dish, a_and_b)
   dish.mix()
   expect dish.placed().map(prop => prop.kind) == [:speck, :speck]
-  notebook.run_to(edit dish, 30)
+  watch_until(edit notebook, edit dish, 30)
   expect notebook.probes.map(each => each.flashes) == [9, 8]
   expect notebook.probes.all(each => is_about(each.period, 3.0))
 }
@@ -158,7 +153,7 @@ test "the light stays over a mixed dish, and slows the liquid under it" {
   press(edit dish, :lamp, vec2(50, 0))
   var notebook = probing(dish, a_and_b)
   dish.mix()
-  notebook.run_to(edit dish, 30)
+  watch_until(edit notebook, edit dish, 30)
   expect notebook.probes.map(each => each.flashes) == [3, 6]
   expect is_about(notebook.probes[0].period, 8.4) and is_about(notebook.probes[1].period, 4.75)
 }
@@ -167,7 +162,7 @@ test "mixing doesn't revive a faded dish, until there's fuel for it to spread" {
   set_time_limit(960s)
   var dish = Dish(:dregs, 2)
   var notebook = probing(dish, [vec2(0, 70)])
-  notebook.run_to(edit dish, 130)
+  watch_until(edit notebook, edit dish, 130)
   dish.mix()
   expect dish.readings().supply == :spent
   dish.apply(Stroke { tool: :fuel, from: vec2(-60, 0), to: vec2(60, 0) })
@@ -190,7 +185,7 @@ test "a cell that mixing turns gold hasn't flashed, since no step did that" {
   press(edit dish, :pebble, vec2(-20, 0))
   dish.mix()
   var notebook = probing(dish, [])
-  notebook.run_to(edit dish, 3)
+  watch_until(edit notebook, edit dish, 3)
 
   // The liquid that was shut in has sat out the flash.
   press(edit dish, :lift, vec2(-20, 0))

@@ -1,12 +1,12 @@
 import shading { vec2 }
 import ./cell { Count }
+import ./liquid { poured }
 import ./tips { Spin }
 
 fn measure_even(fuel: Count, spins: [Spin], is_open: Bool = true) -> Readings {
-  alike = Cell(1000, 2000, fuel: fuel)
-  cells = List.filled_by(grid.size, at => if grid.is_in_dish(at) { alike } else { cell.dry })
+  liquid = poured(_ => Cell(1000, 2000, fuel: fuel))
   sites = List.filled(grid.size, Site { is_open })
-  measure(Liquid(cells), sites, spins.map(spin => Mark { at: vec2(0, 0), spin }))
+  measure(liquid, sites, spins.map(spin => Mark { at: vec2(0, 0), spin }))
 }
 
 test "each form, and each spin, is counted by itself" {

@@ -1,6 +1,6 @@
 import shading { vec2 }
 import ./cell { Form }
-import ./tools { Stroke }
+import ./dish { press, still_spiral }
 
 fn laid(from: Vec2, to: Vec2) -> Ruler { Ruler.between(from, to) else panic("it's too short") }
 
@@ -84,7 +84,7 @@ test "it ticks the fronts of One spiral from either end, and a pebble blocks it"
 
   expect laid(vec2(-200, 99), vec2(200, 99)).read(dish).wavelength == :too_few_fronts
 
-  dish.apply(Stroke { tool: :pebble, from: vec2(45, 0), to: vec2(45, 0) })
+  press(edit dish, :pebble, vec2(45, 0))
   expect outward.read(dish).wavelength == :blocked and outward.read(dish).ticks.size == 3
 }
 
@@ -95,8 +95,7 @@ test "a ruler that slants across the fronts reads long" {
 
 test "by 30 seconds, the wavelength of a still spiral has settled" {
   set_time_limit(240s)
-  var dish = Dish(:single, 2)
-  dish.stir(0)
+  var dish = still_spiral()
   dish.advance(1800)
   expect laid(vec2(10, 0), vec2(94, 0)).read(dish).wavelength.describe() == "25.0 cells"
 }

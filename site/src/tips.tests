@@ -1,9 +1,6 @@
 import math { tau }
 import shading { direction }
-
-fn open_sites() -> List<Site> {
-  List.filled_by(grid.size, at => Site { is_open: grid.is_in_dish(at) })
-}
+import ./liquid { open_sites }
 
 // Gold lies to the east of the center. With a `turn` of 1, rose comes next going clockwise.
 fn pinwheel(center: Vec2, turn: F32) -> List<Cell> {

@@ -1,12 +1,11 @@
 import math { tau }
 import shading { direction, random, vec2 }
 import test_tabs { BrowserTab }
-import ../dish { Dish }
+import ../dish { Dish, press }
 import ../grid
 import ../looking {
   colors_at, drag, form_at, form_of, is_green, look, open_paused, point_at, use_tool,
 }
-import ../tools { Stroke }
 
 with test_tabs
 
@@ -26,7 +25,7 @@ fn drop_pebbles(tab: BrowserTab, places: [Vec2]) -> Dish {
     // A press on the line between two cells might go to either of them.
     at = grid.place_of(grid.cell_at(place))
     drag(tab, at, at)
-    dish.apply(Stroke { tool: :pebble, from: at, to: at })
+    press(edit dish, :pebble, at)
   }
 
   point_at(tab, vec2(104, 104))
