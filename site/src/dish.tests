@@ -3,6 +3,7 @@ import random
 import shading { Vec2, vec2 }
 import ./cell { Count, Form }
 import ./liquid { poured }
+import ./tips { full_cycles }
 import ./tools { Tool }
 
 // A dish that holds this liquid, and nothing else.
@@ -51,6 +52,10 @@ pub fn run_to_step(edit dish: Dish, step: Int, steps_in_a_frame: Size = 1) {
   dish.advance(0)
   while dish.age < step { dish.advance(steps_in_a_frame) }
 }
+
+pub fn cells_of(dish: Dish) -> [Cell] { dish.liquid.cells }
+
+pub fn sites_of(dish: Dish) -> [Site] { dish.sites }
 
 pub fn cell_at(dish: Dish, place: Vec2) -> Cell { dish.liquid.cells[grid.cell_at(place)] }
 
@@ -384,45 +389,23 @@ test "each mark in a storm is beside three cells of three colors, and turns from
   }
 }
 
-// The corners at which three open cells have the three colors, and each has this much fuel. Two of
-// them have to differ by `least_gap` molecules of some form.
-fn Dish.full_cycles(self, least_fuel: Int, least_gap: Int = 0) -> List<Vec2> {
-  var corners = List<Vec2>()
-  for at in grid.cells_near(vec2(0, 0), 100) {
-    for way in 1..3 {
-      three = [Int(at), at + grid.around[way], at + grid.around[way + 1]]
-      if three.all(k => @sites[k].is_open and @liquid.cells[k].fuel >= least_fuel)
-          and Form.all.all(form => three.any(k => @liquid.cells[k].color() == form))
-          and Form.all.any(form => {
-            counts = three.map(k => Int(@liquid.cells[k].count(form))).sorted()
-            counts[2] - counts[0] >= least_gap
-          }) {
-        [a, b, c] = three.map(k => grid.place_of(k)) else panic("there are three")
-        corners.push((a + b + c) / 3)
-      }
-    }
-  }
-
-  corners
-}
-
 test "Last drops has its tips traced until it fades, and then only where fuel is added" {
   set_time_limit(480s)
   var dish = Dish(:dregs, 1)
   run_seconds(edit dish, 60)
   expect dish.readings().supply == :low and not dish.marks().is_empty()
-  expect dish.corners().map(mark => mark.at) == dish.full_cycles(0)
+  expect dish.corners().map(mark => mark.at) == full_cycles(dish, 0)
 
   // The colors still make full cycles, though they're too dark to see.
   run_seconds(edit dish, 30)
-  expect dish.readings().supply == :spent and not dish.full_cycles(0).is_empty()
+  expect dish.readings().supply == :spent and not full_cycles(dish, 0).is_empty()
   expect (dish.marks().size, dish.corners().size, dish.paths().size) == (0, 0, 0)
   expect (dish.readings().clockwise, dish.readings().counterclockwise) == (0, 0)
 
   run_seconds(edit dish, 20)
   press(edit dish, :fuel, vec2(-50, 50))
   run_seconds(edit dish, 7)
-  expect dish.corners().map(mark => mark.at) == dish.full_cycles(15_000, least_gap: 51)
+  expect dish.corners().map(mark => mark.at) == full_cycles(dish, 15_000, least_gap: 51)
   expect not dish.marks().is_empty()
   expect dish.marks().all(mark => (mark.at - vec2(-50, 50)).length() <= 60)
 }
@@ -524,88 +507,6 @@ test "a dish that nobody mixes runs exactly as it always has" {
   expect fingerprint == 695_918_254
 }
 
-fn Dish.open_cells(self) -> List<Cell> {
-  grid.cells_near(vec2(0, 0), 100).filter(at => @sites[at].is_open).map(at => @liquid.cells[at])
-}
-
-test "mixing leaves one color and no tip in any recipe, with the same totals, props and time" {
-  set_time_limit(120s)
-  var dish = Dish(Recipe.all[each(0..6)], 1)
-  drag_tool(edit dish, :pebble, vec2(20, -110), vec2(20, 110))
-  for tool in [Tool.lamp, :speck, :cut] { press(edit dish, tool, vec2(-50, 20)) }
-  dish.advance(8)
-  (before, placed) = (dish.readings(), dish.placed())
-  dish.mix()
-  expect dish.readings() == Readings { ..before, clockwise: 0, counterclockwise: 0 }
-  expect dish.placed() == placed and dish.steps_taken() == 8
-  expect dish.marks().is_empty() and dish.corners().is_empty()
-  expect Set.of(dish.open_cells().map(Cell.color)).size == 1
-}
-
-test "mixing leaves the liquid under a new pebble alone, and takes in what was just uncovered" {
-  (covered, uncovered) = (vec2(40, 0), vec2(-40, 0))
-  var dish = Dish(:single, 1)
-  press(edit dish, :pebble, uncovered)
-  dish.advance(0)
-  before = cell_at(dish, covered)
-  press(edit dish, :pebble, covered)
-  press(edit dish, :lift, uncovered)
-  dish.mix()
-  expect cell_at(dish, covered) == before
-  expect (cell_at(dish, uncovered).gold - cell_at(dish, vec2(0, 0)).gold).abs() <= 1
-}
-
-test "mixing leaves no tip even when the three forms are level to within a molecule a cell" {
-  // Of 33,397 odd molecules, gold gets 11,100, rose 11,101 and blue the rest. Shared out plainly,
-  // they'd leave a single rose cell between a band of gold and one of blue.
-  inside = grid.cells_near(vec2(0, 0), 100)
-  var cells = List.filled(grid.size, cell.dry)
-  for k, at in inside {
-    cells[at] =
-      Cell(if k < 11_100 { 3334 } else { 3333 }, if 11_100 <= k < 22_201 { 3334 } else { 3333 })
-  }
-
-  var dish = dish_of(Liquid(cells))
-  dish.advance(0)
-  before = dish.readings()
-  dish.mix()
-  expect dish.marks().is_empty() and dish.full_cycles(0).is_empty()
-  expect dish.readings() == Readings { ..before, clockwise: 0, counterclockwise: 0 }
-}
-
-test "a mixed spiral's mark goes at once, and its path fades as any other's does" {
-  set_time_limit(120s)
-  var dish = Dish(:single, 1)
-  run_seconds(edit dish, 1)
-  path = dish.paths()
-  dish.mix()
-  expect dish.marks().is_empty() and not path.is_empty() and dish.paths() == path
-  dish.advance(100)
-  expect dish.paths().size == path.size and dish.paths().all(piece => piece.freshness == 0.5)
-  dish.advance(100)
-  expect dish.paths().is_empty()
-}
-
-test "a fresh spiral mixes to about 1,855 gold, 3,301 rose and 4,844 blue in every cell" {
-  var dish = Dish(:single, 2)
-  dish.mix()
-  for each in dish.open_cells() {
-    expect (each.gold - 1855).abs() <= 1 and (each.rose - 3301).abs() <= 1
-    expect (each.blue - 4844).abs() <= 1 and each.fuel == full_fuel
-  }
-}
-
-test "where blue only just leads rose, mixing leaves them a molecule apart at most, and no tip" {
-  set_time_limit(120s)
-  var dish = Dish(:storm, 2)
-  dish.advance(135)
-  dish.mix()
-  expect dish.marks().is_empty()
-  expect Form.all.filter(form => dish.open_cells().any(each => each.color() == form))
-    == [:rose, :blue]
-  expect dish.open_cells().all(each => (each.rose - each.blue).abs() <= 1)
-}
-
 // Whether the line that's drawn behind a mark runs unbroken back to this time, and no further.
 fn Dish.traces_back(self, mark: Mark, seconds: F64) -> Bool {
   pieces = @paths()
@@ -650,17 +551,6 @@ test "a tip that hard stirring moves six cells in a step keeps its path" {
   dish.advance(1)
   moved = dish.mark_at(vec2(-39.1, 30))
   expect moved.spin == :counterclockwise and dish.traces_back(moved, 205.1)
-}
-
-test "a mixed dish sprouts no tip as its three forms pass each other" {
-  set_time_limit(240s)
-  var dish = Dish(:dregs, each(u32(2), 3))
-  dish.advance(851)
-  dish.mix()
-  for _ in 0..600 {
-    dish.advance(1)
-    expect dish.marks().size == 0
-  }
 }
 
 // The number is what this gave when any three colors made a tip, however nearly alike their cells.

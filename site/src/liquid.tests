@@ -17,7 +17,7 @@ pub fn poured(fill: fn(Vec2) -> Cell) -> Liquid {
 const middle = grid.size / 2
 
 // Blue, but for some gold in the middle cell.
-fn gold_drop(fuel: Count) -> Liquid {
+pub fn gold_drop(fuel: Count) -> Liquid {
   poured(place => Cell(if place.length() < 0.5 { 1600 } else { 0 }, 0, fuel: fuel))
 }
 
@@ -64,33 +64,4 @@ test "the liquid under a pebble doesn't react" {
   sites[middle].is_open = false
   liquid.react(sites, edit dice)
   expect liquid.conversions == 0
-}
-
-test "mixing spreads each form and the fuel over the open cells, and leaves the rest alone" {
-  var liquid = poured(place => if place.x > 0 { Cell(9000, 200) } else { Cell(120, 7000, fuel: 5) })
-  var sites = open_sites()
-  for at in grid.cells_along(vec2(30, -110), vec2(30, 110), 6) { sites[at].is_open = false }
-  before = copy liquid
-  liquid.mix(sites)
-
-  open = grid.cells_near(vec2(0, 0), 100).filter(at => sites[at].is_open)
-  for k in 0..4 {
-    [was, now] = [before, liquid].map(either => open.map(at => {
-      Cell { gold, rose, blue, fuel } = either.cells[at]
-      Int([gold, rose, blue, fuel][k])
-    })) else panic("there are two")
-
-    expect now.sum() == was.sum()
-    mean = was.sum() / open.size
-    expect now.all(count => mean <= count <= mean + 1)
-  }
-
-  for at, site in sites { expect site.is_open or liquid.cells[at] == before.cells[at] }
-  expect (liquid.conversions, liquid.fuel_poured) == (0, before.fuel_poured)
-}
-
-test "with no cell open, mixing changes nothing" {
-  var liquid = gold_drop(7)
-  liquid.mix(List.filled(grid.size, Site { is_open: false }))
-  expect liquid == gold_drop(7)
 }

@@ -3,7 +3,8 @@ import shading { Vec2, vec2 }
 import ./dish { press, still_spiral }
 import ./tools { Stroke, Tool }
 
-fn probing(dish: Dish, places: [Vec2]) -> Notebook {
+// A notebook with a probe at each of these places.
+pub fn probing(dish: Dish, places: [Vec2]) -> Notebook {
   var notebook = Notebook()
   notebook.start_dish()
   for place in places { expect notebook.set_probe(grid.cell_at(place), dish) is none }
@@ -11,7 +12,7 @@ fn probing(dish: Dish, places: [Vec2]) -> Notebook {
 }
 
 // Steps the dish, with the probes watching, until its clock shows this time.
-fn watch_until(edit notebook: Notebook, edit dish: Dish, seconds: Int) {
+pub fn watch_until(edit notebook: Notebook, edit dish: Dish, seconds: Int) {
   while dish.steps_taken() < seconds * 60 { notebook.step(edit dish) }
 }
 
@@ -106,94 +107,4 @@ test "a dish that's measured stays the same as one that isn't, whatever is done 
   expect grid.cells_near(vec2(0, 0), 100)
     .map(grid.place_of)
     .all(place => { measured.counts_at(place) == plain.counts_at(place) })
-}
-
-// Where the two probes go.
-const a_and_b = [vec2(40, 0), vec2(-50, 30)]
-
-// The expected times are good to about 0.1 seconds.
-fn is_about(steps: Int?, seconds: F64) -> Bool {
-  (F64(steps else return false) / 60.0 - seconds).abs() <= 0.1
-}
-
-test "a mixed dish flashes as one, more slowly than a spiral, and grows no tip" {
-  set_time_limit(240s)
-  var dish = still_spiral()
-  dish.stir(each(F32(0), 1))
-  var notebook = probing(dish, a_and_b)
-  dish.mix()
-  while dish.steps_taken() < 30 * 60 {
-    notebook.step(edit dish)
-    dish.advance(0)
-    expect dish.marks().is_empty()
-  }
-
-  for each in notebook.probes {
-    steps = notebook.flashes.filter(flash => flash.letter == each.letter).map(flash => flash.step)
-    expect steps.size == 6 and is_about(each.period, 4.75)
-    for k, seconds in [2.87, 7.48, 12.2, 16.9, 21.7, 26.4] { expect is_about(steps[k], seconds) }
-  }
-}
-
-test "new rings grow from the specks in a mixed dish" {
-  set_time_limit(240s)
-  var dish = Dish(:rings, 2)
-  dish.stir(0)
-  var notebook = probing(dish, a_and_b)
-  dish.mix()
-  expect dish.placed().map(prop => prop.kind) == [:speck, :speck]
-  watch_until(edit notebook, edit dish, 30)
-  expect notebook.probes.map(each => each.flashes) == [9, 8]
-  expect notebook.probes.all(each => is_about(each.period, 3.0))
-}
-
-test "the light stays over a mixed dish, and slows the liquid under it" {
-  set_time_limit(240s)
-  var dish = still_spiral()
-  press(edit dish, :lamp, vec2(50, 0))
-  var notebook = probing(dish, a_and_b)
-  dish.mix()
-  watch_until(edit notebook, edit dish, 30)
-  expect notebook.probes.map(each => each.flashes) == [3, 6]
-  expect is_about(notebook.probes[0].period, 8.4) and is_about(notebook.probes[1].period, 4.75)
-}
-
-test "mixing doesn't revive a faded dish, until there's fuel for it to spread" {
-  set_time_limit(960s)
-  var dish = Dish(:dregs, 2)
-  var notebook = probing(dish, [vec2(0, 70)])
-  watch_until(edit notebook, edit dish, 130)
-  dish.mix()
-  expect dish.readings().supply == :spent
-  dish.apply(Stroke { tool: :fuel, from: vec2(-60, 0), to: vec2(60, 0) })
-  notebook.glance(dish)
-  expect notebook.probes[0].status() == "Faded"
-  dish.mix()
-  notebook.glance(dish)
-  expect notebook.probes[0].status() == "Waiting"
-
-  flashes = notebook.flashes.size
-  while notebook.flashes.size == flashes and dish.seconds() < 135.0 { notebook.step(edit dish) }
-  for _ in 0..6 { notebook.step(edit dish) }
-  expect notebook.flashes.size == flashes + 1 and dish.seconds() < 135.0
-  expect grid.cells_near(vec2(0, 0), 100).all(at => dish.spot(at).color == :gold)
-}
-
-test "a cell that mixing turns gold hasn't flashed, since no step did that" {
-  set_time_limit(240s)
-  var dish = still_spiral()
-  press(edit dish, :pebble, vec2(-20, 0))
-  dish.mix()
-  var notebook = probing(dish, [])
-  watch_until(edit notebook, edit dish, 3)
-
-  // The liquid that was shut in has sat out the flash.
-  press(edit dish, :lift, vec2(-20, 0))
-  at = grid.cells_near(vec2(-20, 0), 4).first_where(near => dish.spot(near).color != :gold)
-    else panic("some of it should be another color")
-  expect notebook.set_probe(at, dish) is none
-  dish.mix()
-  notebook.glance(dish)
-  notebook.step(edit dish)
-  expect dish.spot(at).color == :gold and notebook.flashes.is_empty()
 }

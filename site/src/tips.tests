@@ -1,5 +1,6 @@
 import math { tau }
 import shading { direction }
+import ./dish { Dish, cells_of, sites_of }
 import ./liquid { open_sites }
 
 // Gold lies to the east of the center. With a `turn` of 1, rose comes next going clockwise.
@@ -88,4 +89,27 @@ test "a mark is at its corner if the three forms are level nowhere" {
   var cells = List.filled(grid.side + 1, Cell(5000, 1000))
   cells[1] = each(Cell(5000, 1000), Cell(1000, 5000))
   expect tip.place(cells) == tip.corner.place()
+}
+
+// The corners at which three open cells have the three colors, and each has this much fuel. Two of
+// them have to differ by `least_gap` molecules of some form.
+pub fn full_cycles(dish: Dish, least_fuel: Int, least_gap: Int = 0) -> List<Vec2> {
+  (cells, sites) = (cells_of(dish), sites_of(dish))
+  var corners = List<Vec2>()
+  for at in grid.cells_near(vec2(0, 0), 100) {
+    for way in 1..3 {
+      three = [Int(at), at + grid.around[way], at + grid.around[way + 1]]
+      if three.all(k => sites[k].is_open and cells[k].fuel >= least_fuel)
+          and Form.all.all(form => three.any(k => cells[k].color() == form))
+          and Form.all.any(form => {
+            counts = three.map(k => Int(cells[k].count(form))).sorted()
+            counts[2] - counts[0] >= least_gap
+          }) {
+        [a, b, c] = three.map(k => grid.place_of(k)) else panic("there are three")
+        corners.push((a + b + c) / 3)
+      }
+    }
+  }
+
+  corners
 }
