@@ -1,4 +1,5 @@
 import shading { vec2 }
+import ./dish { Dish, cell_color, press, straight_front }
 
 fn Props.put(edit self, kind: Kind, x: F32, y: F32 = 0) {
   @add(Prop { kind, at: vec2(x, y), radius: 10 })
@@ -93,4 +94,26 @@ test "lifting takes away what's touched, and leaves the rest" {
   props.put(:lamp, 40)
   props.lift(vec2(-10, 0), vec2(50, 0), 3)
   expect props.all.map(prop => prop.kind) == [:speck]
+}
+
+// How far east the gold front has come along this line.
+fn front_at(dish: Dish, y: F32) -> Int {
+  List
+      .filled_by(60, x => cell_color(dish, vec2(F32(x), y)))
+      .find_last_where(color => color == :gold)
+    else -1
+}
+
+test "a front falls behind under the lamp" {
+  var dish = straight_front()
+  press(edit dish, :lamp, vec2(5, 20))
+  dish.advance(80)
+  expect 0 < front_at(dish, 20) < front_at(dish, -20) - 4
+}
+
+test "a speck flashes before the liquid around it" {
+  var dish = straight_front()
+  press(edit dish, :speck, vec2(60, 0))
+  while cell_color(dish, vec2(60, 0)) == :blue { dish.advance(4) }
+  expect dish.steps_taken() < 80 and cell_color(dish, vec2(60, 20)) == :blue
 }

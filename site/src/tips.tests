@@ -1,6 +1,6 @@
 import math { tau }
 import shading { direction }
-import ./dish { Dish, cells_of, sites_of }
+import ./dish { Dish, cells_of, sites_of, tips_of }
 import ./liquid { open_sites }
 
 // Gold lies to the east of the center. With a `turn` of 1, rose comes next going clockwise.
@@ -112,4 +112,40 @@ pub fn full_cycles(dish: Dish, least_fuel: Int, least_gap: Int = 0) -> List<Vec2
   }
 
   corners
+}
+
+test "each mark in a storm is beside three cells of three colors, and turns from rose to gold" {
+  var dish = Dish(:storm, 3)
+  dish.advance(20)
+  expect dish.marks().size == 16 and dish.corners().size == 16
+  for k, corner in dish.corners() {
+    [gold, rose, _] = Form.all.map(form => {
+      at = grid.cells_near(corner.at, 0.58)
+          .first_where(near => cells_of(dish)[near].color() == form)
+        else panic("a color is missing")
+      grid.place_of(at) - corner.at
+    }) else panic("there are three")
+
+    mark = dish.marks()[k]
+    expect (mark.at - corner.at).length() < 1.001 and mark.spin == corner.spin
+    expect (mark.spin == :clockwise) == (rose.cross(gold) > 0)
+  }
+}
+
+// The number is a fingerprint of every tip at every step. It comes out the same without the rule of
+// 50 molecules, so that rule hides no tip of a real spiral here.
+test "unmixed, Last drops has each tip at an exact corner and spin at every step, until it fades" {
+  set_time_limit(480s)
+  var dish = Dish(:dregs, 2), fingerprint = 0
+  for _ in 0..90 * 60 {
+    dish.advance(1)
+    for tip in tips_of(dish) {
+      for number in [dish.steps_taken(), tip.corner.first, tip.corner.second, Int(tip.spin)] {
+        fingerprint = (fingerprint * 31 + number) % 1_000_000_007
+      }
+    }
+  }
+
+  expect dish.readings().supply == :spent and dish.marks().is_empty()
+  expect fingerprint == 923_141_207
 }

@@ -1,6 +1,7 @@
 import math { tau }
 import random
 import shading { direction, vec2 }
+import ./dish { Dish, press, run_to_step, still_spiral }
 
 fn mark(x: F32, spin: Spin = :clockwise) -> Mark { Mark { at: vec2(x, 0), spin } }
 
@@ -157,4 +158,50 @@ test "however tips come, go and leap, their paths are those that the rule gives"
     // A frame has no step while the dish is paused, and at most six.
     step += luck.below(7)
   }
+}
+
+// Whether the line that's drawn behind a mark runs unbroken back to this time, and no further.
+fn traces_back(dish: Dish, tip: Mark, seconds: F64) -> Bool {
+  pieces = dish.paths()
+  var first = pieces.find_last_where(
+    piece => piece.spin == tip.spin and (piece.to - tip.at).length() < 0.6
+  ) else return false
+
+  while first > 0 and pieces[first - 1].to == pieces[first].from { first -= 1 }
+  (dish.seconds() - 60.0 * F64(1 - pieces[first].freshness) - seconds).abs() <= 0.5
+}
+
+test "a spiral under the light builds up its orbit, and a distant tip's path isn't joined on" {
+  set_time_limit(480s)
+  pace = each(Size(1), 3)
+  var dish = still_spiral()
+  press(edit dish, :lamp, vec2(0, 0))
+  run_to_step(edit dish, 61 * 60, steps_in_a_frame: pace)
+  expect dish.marks().size == 1 and traces_back(dish, dish.marks()[0], 16.7)
+}
+
+test "a stirred spiral keeps its path when the light is put on it" {
+  set_time_limit(480s)
+  var dish = Dish(:single, 2)
+  run_to_step(edit dish, 5 * 60)
+  press(edit dish, :lamp, vec2(0, 0))
+  run_to_step(edit dish, 20 * 60)
+  expect dish.marks().size == 1 and traces_back(dish, dish.marks()[0], 0.0)
+  run_to_step(edit dish, 58 * 60)
+  expect dish.marks().size == 1 and traces_back(dish, dish.marks()[0], 39.7)
+}
+
+fn mark_at(dish: Dish, place: Vec2) -> Mark {
+  dish.marks().first_where(tip => (tip.at - place).length() < 0.1) else panic("no tip is there")
+}
+
+test "a tip that hard stirring moves six cells in a step keeps its path" {
+  set_time_limit(960s)
+  var dish = Dish(:single, 2)
+  dish.stir(2.5)
+  run_to_step(edit dish, 13_691)
+  expect mark_at(dish, vec2(-35.9, 24.9)).spin == :counterclockwise
+  dish.advance(1)
+  moved = mark_at(dish, vec2(-39.1, 30))
+  expect moved.spin == :counterclockwise and traces_back(dish, moved, 205.1)
 }
