@@ -68,6 +68,43 @@ test "a pebble covers a probe even while the dish is paused, and Lift leaves the
   expect probes(tab) == ["A 2 Waiting"]
 }
 
+test "within one frame, a probe is set or refused by the pebbles that came before it" {
+  set_time_limit(480s)
+  tab = open_paused(pouring: "One spiral")
+  for tool in ["Probe", "Pebble"] { use_tool(tab, tool, vec2(40, 0)) }
+  for tool in ["Pebble", "Probe"] { use_tool(tab, tool, vec2(-40, 0)) }
+  wait(100ms)
+  expect probes(tab) == ["A 0 Covered"] and refusal(tab) == "That cell is under a pebble."
+}
+
+test "where two reasons to refuse a probe apply, the page gives the first" {
+  set_time_limit(480s)
+  tab = open_paused(pouring: "One spiral")
+  set_probes(tab, [40])
+  use_tool(tab, "Pebble", vec2(40, 0))
+  wait(100ms)
+  set_probes(tab, [40])
+  expect refusal(tab) == "That cell is under a pebble."
+  set_probes(tab, [-20, -40, -60, 100])
+  expect refusal(tab) == "There can only be four probes. Remove one first."
+}
+
+test "a pebble that's dropped on a probe and lifted in one pause leaves its next flash a period" {
+  set_time_limit(480s)
+  tab = open_still_spiral()
+  set_probes(tab, [40])
+  run_to(tab, 5.0)
+  expect probes(tab) == ["A 2 3.47 s"]
+  for tool in ["Pebble", "Lift"] {
+    use_tool(tab, tool, vec2(40, 0))
+    wait(100ms)
+  }
+
+  expect probes(tab) == ["A 2 Waiting"]
+  run_to(tab, 8.0)
+  expect probes(tab) == ["A 3 2.98 s"]
+}
+
 test "the ruler gives a length and a wavelength, or says why it can't" {
   set_time_limit(480s)
   tab = open_still_spiral()

@@ -11,7 +11,7 @@ import ./looking {
   clock, colors_at, drag, ink_at, lay_ruler, look, open_dish, open_paused, open_still_spiral,
   probes, ruler, run_for, run_to, saved_rows, tip_counts, use_tool,
 }
-import ./notebook { probing, watch_until }
+import ./notebook { probing, rows_of, watch_until }
 import ./readings { Readings }
 import ./recipes { Recipe }
 import ./tips { full_cycles }
@@ -144,6 +144,48 @@ test "a mixed dish sprouts no tip as its three forms pass each other" {
   }
 }
 
+// Down the middle of the dish, from rim to rim.
+fn drag_down(edit dish: Dish, tool: Tool) {
+  drag_tool(edit dish, tool, vec2(0, -104), vec2(0, 104))
+}
+
+fn spins(dish: Dish) -> (Int, Int) {
+  (dish.readings().clockwise, dish.readings().counterclockwise)
+}
+
+test "lifting a wall after mixing starts spirals, and lifting it before starts none" {
+  set_time_limit(240s)
+  (is_lifted_first, at_once, later) = each((false, 7, 5), (true, 0, 0))
+  var dish = Dish(:single, 2)
+  drag_down(edit dish, :pebble)
+  if is_lifted_first { drag_down(edit dish, :lift) }
+  dish.mix()
+  if not is_lifted_first { drag_down(edit dish, :lift) }
+  dish.advance(0)
+  expect spins(dish) == (at_once, at_once)
+  dish.advance(1200)
+  expect spins(dish) == (later, later)
+}
+
+test "a stirred dish that's cut, lit, mixed, specked and fueled comes to exact totals" {
+  set_time_limit(240s)
+  var dish = Dish(:gaps, 2)
+  dish.stir(2.5)
+  dish.advance(600)
+  drag_tool(edit dish, :cut, vec2(20, -40), vec2(60, 40))
+  press(edit dish, :lamp, vec2(-50, 30))
+  dish.advance(300)
+  expect spins(dish) == (4, 4)
+
+  dish.mix()
+  press(edit dish, :speck, vec2(40, 0))
+  drag_tool(edit dish, :fuel, vec2(0, -50), vec2(60, -50))
+  dish.advance(600)
+  Readings { gold, rose, blue, conversions: converted, .. } = dish.readings()
+  expect (gold, rose, blue) == (150_780_647, 134_527_728, 48_661_625)
+  expect converted == 6_601_561_332 and spins(dish) == (2, 2)
+}
+
 // What the probes see afterward.
 
 // Where the two probes go.
@@ -183,6 +225,19 @@ test "new rings grow from the specks in a mixed dish" {
   watch_until(edit notebook, edit dish, 30)
   expect notebook.probes.map(each => each.flashes) == [9, 8]
   expect notebook.probes.all(each => is_about(each.period, 3.0))
+}
+
+test "a speck that's dropped on a wall in a mixed dish sends rings out on both sides" {
+  set_time_limit(240s)
+  has_speck = each(true, false)
+  var dish = still_spiral()
+  dish.mix()
+  drag_down(edit dish, :pebble)
+  if has_speck { press(edit dish, :speck, vec2(0, 0)) }
+  var notebook = probing(dish, [vec2(-30, 0), vec2(30, 0)])
+  watch_until(edit notebook, edit dish, 30)
+  expect rows_of(notebook)
+    == if has_speck { ["A 8 3.45 s", "B 8 3.30 s"] } else { ["A 6 4.73 s", "B 6 4.75 s"] }
 }
 
 test "the light stays over a mixed dish, and slows the liquid under it" {

@@ -16,8 +16,9 @@ pub fn watch_until(edit notebook: Notebook, edit dish: Dish, seconds: Int) {
   while dish.steps_taken() < seconds * 60 { notebook.step(edit dish) }
 }
 
-fn Notebook.panel(self) -> List<Text> {
-  @probes.map(each => "{each.letter.label} {each.flashes} {each.status()}")
+// Each probe as the panel lists it.
+pub fn rows_of(notebook: Notebook) -> List<Text> {
+  notebook.probes.map(each => "{each.letter.label} {each.flashes} {each.status()}")
 }
 
 test "a probe takes the first free letter, and is refused where there's no room for it" {
@@ -40,7 +41,7 @@ test "the light more than doubles the period under it" {
   press(edit dish, :lamp, vec2(50, 0))
   var notebook = probing(dish, [vec2(-50, 0), vec2(50, 0)])
   watch_until(edit notebook, edit dish, 44)
-  expect notebook.panel() == ["A 15 2.92 s", "B 7 6.10 s"]
+  expect rows_of(notebook) == ["A 15 2.92 s", "B 7 6.10 s"]
 }
 
 test "no period spans the time under a pebble" {
@@ -50,16 +51,16 @@ test "no period spans the time under a pebble" {
   watch_until(edit notebook, edit dish, 20)
   press(edit dish, :pebble, vec2(40, 0))
   notebook.glance(dish)
-  expect notebook.panel() == ["A 7 Covered"]
+  expect rows_of(notebook) == ["A 7 Covered"]
 
   watch_until(edit notebook, edit dish, 30)
   press(edit dish, :lift, vec2(40, 0))
   notebook.glance(dish)
-  expect notebook.panel() == ["A 7 Waiting"]
+  expect rows_of(notebook) == ["A 7 Waiting"]
   watch_until(edit notebook, edit dish, 33)
-  expect notebook.panel() == ["A 8 Waiting"]
+  expect rows_of(notebook) == ["A 8 Waiting"]
   watch_until(edit notebook, edit dish, 36)
-  expect notebook.panel() == ["A 9 2.90 s"]
+  expect rows_of(notebook) == ["A 9 2.90 s"]
 
   [.., eighth, ninth] = notebook.flashes else panic("there should be nine")
   expect (eighth.step - 1914).abs() <= 6 and eighth.period is none

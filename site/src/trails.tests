@@ -82,6 +82,14 @@ test "when two tips go at once, the older path takes the nearest new tip, and th
   expect trails.spans() == [(17, 30), (0, 10)]
 }
 
+test "paths of the same age choose in the order that their tips were found" {
+  (first, second) = each((F32(0), F32(20)), (20, 0))
+  var trails = Trails()
+  trails.follow([mark(first), mark(second)], 0)
+  trails.follow([mark(12)], 1)
+  expect trails.spans() == [(first, 12)]
+}
+
 test "a path that's been passed on keeps its age, and the one that it replaces fades" {
   var trails = Trails()
   trails.follow([mark(-20)], 0)
