@@ -1,6 +1,6 @@
 import shading { Vec2, vec2 }
 import test_tabs { BrowserTab, TestColor, css, open_tab, wait }
-import ./dish { Dish }
+import ./dish { Dish, run_steps }
 import ./grid
 import ./looking {
   brightness_at, color_at, conversions, drag, form_at, ink_at, is_green, is_in_view, is_stone, look,
@@ -44,7 +44,7 @@ test "each tip is marked in the ink of its spin, and leaves a path" {
   look(tab)
 
   var dish = Dish(:pair, 1)
-  for _ in 0..92 { dish.advance(1) }
+  for _ in 0..92 { run_steps(edit dish, 1) }
   expect dish.marks().size == 2
   for mark in dish.marks() {
     expect ink_at(tab, mark.at) == mark.spin
@@ -81,7 +81,7 @@ test "a mark's arrows point the way that its spiral turns" {
 
   // Going clockwise, the arrow on the right points down, so its long tail is above it.
   var dish = Dish(:pair, 1)
-  dish.advance(0)
+  dish.find_tips()
   for mark in dish.marks() {
     (above, below) = (mark.at + vec2(5.18, -1.86), mark.at + vec2(5.18, 1.86))
     (tail, ahead) = if mark.spin == :clockwise { (above, below) } else { (below, above) }
@@ -174,7 +174,7 @@ test "the panel counts the molecules, the fuel and the tips" {
   shown = conversions(tab)
   var dish = Dish(:pair, 1)
   dish.stir(2)
-  while dish.readings().conversions < shown { dish.advance(1) }
+  while dish.readings().conversions < shown { run_steps(edit dish, 1) }
   expect 2.75 <= dish.seconds() <= 3.0
 
   Readings { gold, rose, blue, .. } = dish.readings()
@@ -278,7 +278,7 @@ test "the lens shows a tip eight times as far out, with a cell of each color aro
   set_time_limit(480s)
   tab = open_paused(1400, 900)
   var dish = Dish(:pair, 1)
-  dish.advance(0)
+  dish.find_tips()
   tip = dish.corners()[0]
   center = tip.at - vec2(1, 0.5)
   use_tool(tab, "Lens", center)
@@ -296,7 +296,7 @@ test "the lens marks a tip only while the tips are traced, and the panel counts 
   set_time_limit(480s)
   tab = open_paused(1400, 900, pouring: "One spiral")
   var dish = Dish(:single, 1)
-  dish.advance(0)
+  dish.find_tips()
   tip = dish.corners()[0]
   use_tool(tab, "Lens", tip.at)
 
@@ -319,7 +319,7 @@ test "the lens shows three colors round a tip, even where two forms in a cell ar
   tab.click("Pause")
   wait(300ms)
   var dish = Dish(:pair, 1)
-  dish.advance(24)
+  run_steps(edit dish, 24)
   expect conversions(tab) == dish.readings().conversions
 
   tip = dish.corners()[0]
@@ -387,7 +387,7 @@ test "when the lens moves, the chart shows the new cell and nothing of the last,
   tab.click("Pause")
   wait(300ms)
   var dish = Dish(:pair, 1)
-  dish.advance(24)
+  run_steps(edit dish, 24)
   expect conversions(tab) == dish.readings().conversions
   expect tab.attribute(css("polyline.gold"), "points")?.has(' ') == true
 

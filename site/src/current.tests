@@ -19,7 +19,7 @@ test "the eddies shift as time passes, and stop as soon as the stirring does" {
   run_seconds(edit dish, 1)
   expect sites_of(dish) != at_first
   dish.stir(0)
-  dish.advance(0)
+  dish.find_tips()
   expect sites_of(dish).all(site => site.swirl == 0)
 }
 

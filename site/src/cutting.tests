@@ -1,7 +1,7 @@
 // The tests of cutting a front.
 import shading { vec2 }
 import ./cell { Cell }
-import ./dish { cell_at, cells_of, dish_of, drag_tool, run_seconds, straight_front }
+import ./dish { cell_at, cells_of, dish_of, drag_tool, run_seconds, run_steps, straight_front }
 import ./grid
 import ./liquid { poured }
 import ./tools { Stroke, Tool }
@@ -30,7 +30,7 @@ test "a stroke that takes half a second makes a pair too" {
   var dish = straight_front()
   for k in -15..15 {
     dish.apply(Stroke { tool: :cut, from: vec2(F32(k * way), 0), to: vec2(F32((k + 1) * way), 0) })
-    dish.advance(1)
+    run_steps(edit dish, 1)
   }
 
   run_seconds(edit dish, 5)

@@ -40,10 +40,10 @@ pub unique type Dish {
     @liquid.fuel_poured == old @liquid.fuel_poured
       and fuel_in(@liquid.cells) <= fuel_in(old @liquid.cells)
   }
-  // Only time, a cut, a drop of fuel or mixing changes the liquid.
-  claim every method except [step, advance, apply, cut, add_fuel, mix] {
-    identical(@liquid, old @liquid)
-  }
+  // Only a step, a cut, a drop of fuel or mixing changes the liquid.
+  claim every method except [step, apply, cut, add_fuel, mix] { identical(@liquid, old @liquid) }
+  // Time passes only in a step.
+  claim every method except [step] { @age == old @age }
 
 spec fn keeps_shut_in(props: [Prop], before: Liquid, after: Liquid) -> Bool {
   every at in 0..grid.size { leave_open(props, at) or after.cells[at] == before.cells[at] }
@@ -64,8 +64,7 @@ spec fn is_mark_of(mark: Mark, tip: Tip, cells: [Cell], sites: [Site]) -> Bool {
     and tips.is_tip(cells, sites, tip)
 }
 
-// Takes one step, for a caller that has to see each of them. The tips are left as they were, so
-// follow the last with `advance`.
+// Lets a sixtieth of a second pass. The tips are left as they were, until `find_tips` is called.
 export fn Dish.step(edit self) {
   claim @age == old @age + 1
   claim identical(@props, old @props) and is_survey_of(@props.all, @sites)
@@ -84,8 +83,9 @@ export fn Dish.step(edit self) {
   if @age % steps_per_second == 0 { @survey() }
 }
 
-// The tips are found once, at the end, so a caller should take just a few steps at a time.
-export fn Dish.advance(edit self, steps: Size) {
+// Brings the tips, their marks and their paths up to date, after any steps and strokes. A path can
+// only follow a tip that hasn't gone far, so call this every few steps.
+export fn Dish.find_tips(edit self) {
   // The tips are those of the liquid and the pebbles as they are now, with one mark for each.
   claim is_survey_of(@props.all, @sites)
   claim @found == tips.find(@liquid.cells, @sites)
@@ -94,19 +94,7 @@ export fn Dish.advance(edit self, steps: Size) {
   // Each mark has its own tip's spin and place, so it's beside a corner with a full cycle.
   claim every k, mark in @marks() { is_mark_of(mark, @found[k], @liquid.cells, @sites) }
 
-  // As time passes, all that converts is one reaction in each step.
-  claim Liquid.react.calls.size == steps and Liquid.quench never called and Liquid.new never called
-  claim Liquid.mix never called
-  claim are_totals_paid_for(old @liquid.cells, @liquid.cells)
-
   if @needs_survey { @survey() }
-  for _ in 0..steps {
-    invariant identical(@props, old @props) and is_survey_of(@props.all, @sites)
-    invariant keeps_shut_in(@props.all, old @liquid, @liquid)
-
-    @step()
-  }
-
   @found = tips.find(@liquid.cells, @sites)
   @trails.follow(@found.map(tip => Mark { at: tip.place(@liquid.cells), spin: tip.spin }), @age)
 }
@@ -136,7 +124,7 @@ export fn Dish.mix(edit self) {
   if @needs_survey { @survey() }
   prove every at in 0..grid.size { grid.is_in_dish(at) or not @sites[at].is_open }
   @liquid.mix(@sites)
-  @advance(0)
+  @find_tips()
 }
 
 export fn Dish.apply(edit self, stroke: Stroke) {

@@ -20,7 +20,7 @@ pub fn straight_front(fuel: Count = full_fuel) -> Dish {
     Cell(if -4 < x < 0 { 9000 } else { 120 }, if -16 < x <= -4 { 9000 } else { 120 }, fuel: fuel)
   }))
 
-  dish.advance(10)
+  run_steps(edit dish, 10)
   dish
 }
 
@@ -43,14 +43,20 @@ pub fn drag_tool(edit dish: Dish, tool: Tool, from: Vec2, to: Vec2, moves: Int =
   }
 }
 
+// Takes these steps and then finds the tips, as a frame of the page does.
+pub fn run_steps(edit dish: Dish, steps: Size) {
+  for _ in 0..steps { dish.step() }
+  dish.find_tips()
+}
+
 pub fn run_seconds(edit dish: Dish, seconds: Int) {
-  for _ in 0..seconds * 15 { dish.advance(4) }
+  for _ in 0..seconds * 15 { run_steps(edit dish, 4) }
 }
 
 // Finds the tips once a frame, as the page does. A frame has one step at Normal, and three at Fast.
 pub fn run_to_step(edit dish: Dish, step: Int, steps_in_a_frame: Size = 1) {
-  dish.advance(0)
-  while dish.age < step { dish.advance(steps_in_a_frame) }
+  dish.find_tips()
+  while dish.age < step { run_steps(edit dish, steps_in_a_frame) }
 }
 
 pub fn cells_of(dish: Dish) -> [Cell] { dish.liquid.cells }
@@ -68,7 +74,7 @@ test "passing waves take a place through the colors in order" {
   var dish = Dish(:pair, 1), changes = 0
   for _ in 0..140 {
     before = cell_color(dish, vec2(-60, 20))
-    dish.advance(4)
+    run_steps(edit dish, 4)
     after = cell_color(dish, vec2(-60, 20))
     expect after == before or after.prey() == before
     if after != before { changes += 1 }
@@ -85,7 +91,7 @@ test "a dish stands up to a class that uses every tool everywhere, at full stirr
     [from, to] = List.filled_by(2, _ => vec2(F32(luck.float()), F32(luck.float())) * 300 - 150)
       else panic("there are two")
     dish.apply(Stroke { tool: Tool.all[luck.below(Tool.all.size)], from, to })
-    dish.advance(3)
+    run_steps(edit dish, 3)
   }
 
   for at, each in dish.liquid.cells {
@@ -93,15 +99,14 @@ test "a dish stands up to a class that uses every tool everywhere, at full stirr
   }
 }
 
-test "steps that are taken one by one leave the dish as the same number at once do" {
-  var singly = Dish(:pair, 1), at_once = Dish(:pair, 1)
-  press(edit singly, :pebble, vec2(20, 0))
-  press(edit at_once, :pebble, vec2(20, 0))
-  for _ in 0..70 { singly.step() }
-  singly.advance(0)
-  at_once.advance(70)
-  expect singly.liquid == at_once.liquid and singly.marks() == at_once.marks()
-  expect singly.steps_taken() == 70
+test "finding the tips at every step leaves the dish as finding them once at the end does" {
+  var often = Dish(:pair, 1), once = Dish(:pair, 1)
+  press(edit often, :pebble, vec2(20, 0))
+  press(edit once, :pebble, vec2(20, 0))
+  run_to_step(edit often, 70)
+  run_steps(edit once, 70)
+  expect often.liquid == once.liquid and often.marks() == once.marks()
+  expect often.steps_taken() == 70 and once.steps_taken() == 70
 }
 
 // The number is a fingerprint of every cell, so a single molecule out of place changes it.
@@ -112,7 +117,7 @@ test "after a stroke of each tool, an unmixed storm has an exact count of everyt
     [from, to] = List.filled_by(2, _ => vec2(F32(luck.float()), F32(luck.float())) * 120 - 60)
       else panic("there are two")
     dish.apply(Stroke { tool, from, to })
-    dish.advance(15)
+    run_steps(edit dish, 15)
   }
 
   var fingerprint = 0

@@ -1,6 +1,6 @@
 // The tests of a dish that runs out of fuel. readings.tests has the figures and their warnings.
 import shading { vec2 }
-import ./dish { Dish, drag_tool, press, run_seconds }
+import ./dish { Dish, drag_tool, press, run_seconds, run_steps }
 import ./tips { full_cycles }
 
 test "Last drops has its tips traced until it fades, and then only where fuel is added" {
@@ -31,9 +31,9 @@ test "with five walls, the fuel runs low when its figure reaches an eighth" {
     drag_tool(edit dish, :pebble, vec2(F32(x), -104), vec2(F32(x), 104))
   }
 
-  dish.advance(0)
+  dish.find_tips()
   shut_in = dish.readings().fuel_under_pebbles
-  while dish.readings().supply == :plenty { dish.advance(12) }
+  while dish.readings().supply == :plenty { run_steps(edit dish, 12) }
   expect 12.45 < dish.readings().fuel_percent() < 12.5
   expect shut_in > 0 and dish.readings().fuel_under_pebbles == shut_in
 }

@@ -1,7 +1,7 @@
 import random
 import test_tabs { BrowserTab, TestColor, css, wait }
 import ./cell { Form }
-import ./dish { Dish }
+import ./dish { Dish, run_steps }
 import ./grid
 import ./looking {
   charted, color_at, colors_at, drag, is_stone, look, open_paused, pixel_of, point_at, use_tool,
@@ -107,7 +107,7 @@ test "the lens follows a drag, and so does the chart" {
   expect lines[0].size >= 15
   for k in 0..lines[0].size {
     for form in Form.all { expect lines[Int(form)][k] == height_for(dish, to, form) }
-    dish.advance(4)
+    run_steps(edit dish, 4)
   }
 }
 

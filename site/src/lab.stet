@@ -79,21 +79,21 @@ task play {
 
   // A stroke can wipe out a tip or cover it, so no frame is drawn until the tips are found again.
   claim before scene.draw {
-    after Dish.apply returned _ { Dish.advance returned _ }
+    after Dish.apply returned _ { Dish.find_tips returned _ }
   }
 
   // Nor is the fuel counted by where the pebbles were before the stroke.
   claim before Dish.readings {
-    after Dish.apply returned _ { Dish.advance returned _ }
+    after Dish.apply returned _ { Dish.find_tips returned _ }
   }
 
   // A step can move the tips too.
   claim before scene.draw {
-    after Notebook.step returned _ { Dish.advance returned _ }
+    after Notebook.step returned _ { Dish.find_tips returned _ }
   }
 
-  // Time passes only in the notebook's steps, so the probes see every one.
-  claim before Dish.advance(_, steps) { steps == 0 }
+  // Every step is taken through the notebook, so the probes miss none.
+  claim never uses Dish.step except [Notebook.step]
 
   @watched = History()
   @notebook.start_dish()
@@ -121,7 +121,7 @@ task play {
       for _ in 0..steps { @notebook.step(edit dish) }
     }
 
-    dish.advance(0)
+    dish.find_tips()
     @notebook.glance(dish)
     @seconds = dish.seconds()
     along_ruler = hand.ruler?.read(dish)

@@ -3,7 +3,8 @@ import shading { vec2 }
 import test_tabs { BrowserTab, css, wait }
 import ./cell { Cell, Form, full_fuel }
 import ./dish {
-  Dish, cell_at, cells_of, dish_of, drag_tool, press, run_seconds, sites_of, still_spiral,
+  Dish, cell_at, cells_of, dish_of, drag_tool, press, run_seconds, run_steps, sites_of,
+  still_spiral,
 }
 import ./grid
 import ./liquid { Liquid, Site, gold_drop, open_sites, poured }
@@ -60,7 +61,7 @@ test "mixing leaves one color and no tip in any recipe, with the same totals, pr
   var dish = Dish(Recipe.all[each(0..6)], 1)
   drag_tool(edit dish, :pebble, vec2(20, -110), vec2(20, 110))
   for tool in [Tool.lamp, :speck, :cut] { press(edit dish, tool, vec2(-50, 20)) }
-  dish.advance(8)
+  run_steps(edit dish, 8)
   (before, placed) = (dish.readings(), dish.placed())
   dish.mix()
   expect dish.readings() == Readings { ..before, clockwise: 0, counterclockwise: 0 }
@@ -73,7 +74,7 @@ test "mixing leaves the liquid under a new pebble alone, and takes in what was j
   (covered, uncovered) = (vec2(40, 0), vec2(-40, 0))
   var dish = Dish(:single, 1)
   press(edit dish, :pebble, uncovered)
-  dish.advance(0)
+  dish.find_tips()
   before = cell_at(dish, covered)
   press(edit dish, :pebble, covered)
   press(edit dish, :lift, uncovered)
@@ -102,7 +103,7 @@ test "mixing leaves no tip even when the three forms are level to within a molec
   }
 
   var dish = dish_of(Liquid(cells))
-  dish.advance(0)
+  dish.find_tips()
   before = dish.readings()
   dish.mix()
   expect dish.marks().is_empty() and full_cycles(dish, 0).is_empty()
@@ -112,7 +113,7 @@ test "mixing leaves no tip even when the three forms are level to within a molec
 test "where blue only just leads rose, mixing leaves them a molecule apart at most, and no tip" {
   set_time_limit(120s)
   var dish = Dish(:storm, 2)
-  dish.advance(135)
+  run_steps(edit dish, 135)
   dish.mix()
   expect dish.marks().is_empty()
   expect Form.all.filter(form => open_cells(dish).any(each => each.color() == form))
@@ -127,19 +128,19 @@ test "a mixed spiral's mark goes at once, and its path fades as any other's does
   path = dish.paths()
   dish.mix()
   expect dish.marks().is_empty() and not path.is_empty() and dish.paths() == path
-  dish.advance(100)
+  run_steps(edit dish, 100)
   expect dish.paths().size == path.size and dish.paths().all(piece => piece.freshness == 0.5)
-  dish.advance(100)
+  run_steps(edit dish, 100)
   expect dish.paths().is_empty()
 }
 
 test "a mixed dish sprouts no tip as its three forms pass each other" {
   set_time_limit(240s)
   var dish = Dish(:dregs, each(u32(2), 3))
-  dish.advance(851)
+  run_steps(edit dish, 851)
   dish.mix()
   for _ in 0..600 {
-    dish.advance(1)
+    run_steps(edit dish, 1)
     expect dish.marks().size == 0
   }
 }
@@ -161,9 +162,9 @@ test "lifting a wall after mixing starts spirals, and lifting it before starts n
   if is_lifted_first { drag_down(edit dish, :lift) }
   dish.mix()
   if not is_lifted_first { drag_down(edit dish, :lift) }
-  dish.advance(0)
+  dish.find_tips()
   expect spins(dish) == (at_once, at_once)
-  dish.advance(1200)
+  run_steps(edit dish, 1200)
   expect spins(dish) == (later, later)
 }
 
@@ -171,16 +172,16 @@ test "a stirred dish that's cut, lit, mixed, specked and fueled comes to exact t
   set_time_limit(240s)
   var dish = Dish(:gaps, 2)
   dish.stir(2.5)
-  dish.advance(600)
+  run_steps(edit dish, 600)
   drag_tool(edit dish, :cut, vec2(20, -40), vec2(60, 40))
   press(edit dish, :lamp, vec2(-50, 30))
-  dish.advance(300)
+  run_steps(edit dish, 300)
   expect spins(dish) == (4, 4)
 
   dish.mix()
   press(edit dish, :speck, vec2(40, 0))
   drag_tool(edit dish, :fuel, vec2(0, -50), vec2(60, -50))
-  dish.advance(600)
+  run_steps(edit dish, 600)
   Readings { gold, rose, blue, conversions: converted, .. } = dish.readings()
   expect (gold, rose, blue) == (150_780_647, 134_527_728, 48_661_625)
   expect converted == 6_601_561_332 and spins(dish) == (2, 2)
@@ -204,7 +205,7 @@ test "a mixed dish flashes as one, more slowly than a spiral, and grows no tip" 
   dish.mix()
   while dish.steps_taken() < 30 * 60 {
     notebook.step(edit dish)
-    dish.advance(0)
+    dish.find_tips()
     expect dish.marks().is_empty()
   }
 

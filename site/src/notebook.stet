@@ -100,7 +100,7 @@ pub fn Notebook.step(edit self, edit dish: Dish) {
 
   // It takes the one step however many probes there are, and nothing else is done to it.
   claim Dish.step.calls.size == 1
-  claim Dish.advance never called and Dish.apply never called and Dish.stir never called
+  claim Dish.find_tips never called and Dish.apply never called and Dish.stir never called
   claim Dish.mix never called
 
   claim @probes == (old @probes).map(was => {

@@ -1,6 +1,6 @@
 import random
 import shading { Vec2, vec2 }
-import ./dish { press, still_spiral }
+import ./dish { press, run_steps, still_spiral }
 import ./tools { Stroke, Tool }
 
 // A notebook with a probe at each of these places.
@@ -97,9 +97,9 @@ test "a dish that's measured stays the same as one that isn't, whatever is done 
     if luck.below(20) == 0 { notebook.remove_probe(Letter.all[luck.below(4)]) }
 
     steps = luck.below(7)
-    plain.advance(steps)
+    run_steps(edit plain, steps)
     for _ in 0..steps { notebook.step(edit measured) }
-    measured.advance(0)
+    measured.find_tips()
     notebook.glance(measured)
     expect measured.readings() == plain.readings() and measured.picture() == plain.picture()
   }

@@ -3,7 +3,8 @@ import math { tau }
 import shading { Vec2, vec2 }
 import ./cell { Form }
 import ./dish {
-  Dish, cell_at, cell_color, cells_of, drag_tool, press, run_seconds, sites_of, straight_front,
+  Dish, cell_at, cell_color, cells_of, drag_tool, press, run_seconds, run_steps, sites_of,
+  straight_front,
 }
 import ./grid
 import ./tools { Stroke, Tool }
@@ -23,7 +24,7 @@ test "the picture hides the liquid under a pebble, until that very pebble is lif
   var dish = Dish(:single, 1)
   for place in [kept, lifted] { press(edit dish, :pebble, place) }
   press(edit dish, :lift, lifted)
-  dish.advance(0)
+  dish.find_tips()
   expect dish.picture()[grid.cell_at(kept)] == 0 and dish.picture()[grid.cell_at(lifted)] != 0
 }
 
@@ -33,7 +34,7 @@ test "a cell is seen to be covered as soon as a pebble lands, and clear as soon 
   press(edit dish, :pebble, vec2(20, 0))
   at_once = cells.map(at => dish.spot(at).sight)
   expect at_once.has(:covered) and at_once.has(:clear)
-  dish.advance(0)
+  dish.find_tips()
   expect cells.map(at => dish.spot(at).sight) == at_once
   press(edit dish, :lift, vec2(20, 0))
   expect cells.all(at => dish.spot(at).sight == :clear)
@@ -47,7 +48,7 @@ test "a cut or a drop of fuel leaves the liquid under a pebble alone, even in th
   var dish = straight_front(fuel: 1_000_000)
   before = copy cells_of(dish)
   press(edit dish, :pebble, in_the_front)
-  if not is_same_frame { dish.advance(0) }
+  if not is_same_frame { dish.find_tips() }
   press(edit dish, tool, in_the_front)
   expect grid.cells_near(in_the_front, 5).all(at => cells_of(dish)[at] == before[at])
   expect grid.cells_near(in_the_front, 9).any(at => cells_of(dish)[at] != before[at])
@@ -56,7 +57,7 @@ test "a cut or a drop of fuel leaves the liquid under a pebble alone, even in th
 test "a cut or a drop of fuel reaches the liquid that a pebble was just lifted from" {
   var dish = straight_front(fuel: 1_000_000)
   press(edit dish, :pebble, in_the_front)
-  dish.advance(0)
+  dish.find_tips()
   before = cell_at(dish, in_the_front)
   press(edit dish, :lift, in_the_front)
   press(edit dish, each(Tool.cut, :fuel), in_the_front)
@@ -77,7 +78,7 @@ test "a spiral goes on turning around a pebble that's dropped on its tip" {
 
 // Whether two open neighbors lie on opposite sides of a border, so that molecules can hop across.
 fn leaks(edit dish: Dish, is_inside: fn(Vec2) -> Bool) -> Bool {
-  dish.advance(0)
+  dish.find_tips()
   sites = sites_of(dish)
   for at, site in sites {
     if not site.is_open or not is_inside(grid.place_of(at)) { continue }
@@ -99,7 +100,7 @@ test "a quick drag lays a wall of pebbles that a front can't cross, until it's l
   wall = Stroke { tool: :pebble, from: vec2(8, -200), to: vec2(8, 200) }
   dish.apply(wall)
   if is_lifted { dish.apply(Stroke { ..wall, tool: :lift }) }
-  dish.advance(90)
+  run_steps(edit dish, 90)
 
   // The liquid far from the front is getting ready to flash too, so compare with that.
   far_gold = cell_at(dish, vec2(60, 0)).gold

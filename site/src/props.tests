@@ -1,5 +1,5 @@
 import shading { vec2 }
-import ./dish { Dish, cell_color, press, straight_front }
+import ./dish { Dish, cell_color, press, run_steps, straight_front }
 
 fn Props.put(edit self, kind: Kind, x: F32, y: F32 = 0) {
   @add(Prop { kind, at: vec2(x, y), radius: 10 })
@@ -107,13 +107,13 @@ fn front_at(dish: Dish, y: F32) -> Int {
 test "a front falls behind under the lamp" {
   var dish = straight_front()
   press(edit dish, :lamp, vec2(5, 20))
-  dish.advance(80)
+  run_steps(edit dish, 80)
   expect 0 < front_at(dish, 20) < front_at(dish, -20) - 4
 }
 
 test "a speck flashes before the liquid around it" {
   var dish = straight_front()
   press(edit dish, :speck, vec2(60, 0))
-  while cell_color(dish, vec2(60, 0)) == :blue { dish.advance(4) }
+  while cell_color(dish, vec2(60, 0)) == :blue { run_steps(edit dish, 4) }
   expect dish.steps_taken() < 80 and cell_color(dish, vec2(60, 20)) == :blue
 }

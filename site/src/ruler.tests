@@ -1,6 +1,6 @@
 import shading { vec2 }
 import ./cell { Form }
-import ./dish { press, still_spiral }
+import ./dish { press, run_steps, still_spiral }
 
 fn laid(from: Vec2, to: Vec2) -> Ruler { Ruler.between(from, to) else panic("it's too short") }
 
@@ -96,6 +96,6 @@ test "a ruler that slants across the fronts reads long" {
 test "by 30 seconds, the wavelength of a still spiral has settled" {
   set_time_limit(240s)
   var dish = still_spiral()
-  dish.advance(1800)
+  run_steps(edit dish, 1800)
   expect laid(vec2(10, 0), vec2(94, 0)).read(dish).wavelength.describe() == "25.0 cells"
 }

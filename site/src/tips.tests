@@ -1,6 +1,6 @@
 import math { tau }
 import shading { direction }
-import ./dish { Dish, cells_of, sites_of, tips_of }
+import ./dish { Dish, cells_of, run_steps, sites_of, tips_of }
 import ./liquid { open_sites }
 
 // Gold lies to the east of the center. With a `turn` of 1, rose comes next going clockwise.
@@ -116,7 +116,7 @@ pub fn full_cycles(dish: Dish, least_fuel: Int, least_gap: Int = 0) -> List<Vec2
 
 test "each mark in a storm is beside three cells of three colors, and turns from rose to gold" {
   var dish = Dish(:storm, 3)
-  dish.advance(20)
+  run_steps(edit dish, 20)
   expect dish.marks().size == 16 and dish.corners().size == 16
   for k, corner in dish.corners() {
     [gold, rose, _] = Form.all.map(form => {
@@ -138,7 +138,7 @@ test "unmixed, Last drops has each tip at an exact corner and spin at every step
   set_time_limit(480s)
   var dish = Dish(:dregs, 2), fingerprint = 0
   for _ in 0..90 * 60 {
-    dish.advance(1)
+    run_steps(edit dish, 1)
     for tip in tips_of(dish) {
       for number in [dish.steps_taken(), tip.corner.first, tip.corner.second, Int(tip.spin)] {
         fingerprint = (fingerprint * 31 + number) % 1_000_000_007

@@ -1,7 +1,7 @@
 import math { tau }
 import random
 import shading { direction, vec2 }
-import ./dish { Dish, press, run_to_step, still_spiral }
+import ./dish { Dish, press, run_steps, run_to_step, still_spiral }
 
 fn mark(x: F32, spin: Spin = :clockwise) -> Mark { Mark { at: vec2(x, 0), spin } }
 
@@ -209,7 +209,7 @@ test "a tip that hard stirring moves six cells in a step keeps its path" {
   dish.stir(2.5)
   run_to_step(edit dish, 13_691)
   expect mark_at(dish, vec2(-35.9, 24.9)).spin == :counterclockwise
-  dish.advance(1)
+  run_steps(edit dish, 1)
   moved = mark_at(dish, vec2(-39.1, 30))
   expect moved.spin == :counterclockwise and traces_back(dish, moved, 205.1)
 }

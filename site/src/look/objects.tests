@@ -30,7 +30,7 @@ fn drop_pebbles(tab: BrowserTab, places: [Vec2]) -> Dish {
 
   point_at(tab, vec2(104, 104))
   look(tab)
-  dish.advance(0)
+  dish.find_tips()
   dish
 }
 
