@@ -4,9 +4,9 @@ import ./cell { Cell }
 import ./dish { cell_at, cells_of, dish_of, drag_tool, run_seconds, run_steps, straight_front }
 import ./grid
 import ./liquid { poured }
-import ./tools { Stroke, Tool }
+import ./tools { Effect, Stroke }
 
-const across_the_front = Stroke { tool: :cut, from: vec2(-20, 0), to: vec2(20, 0) }
+const across_the_front = Stroke { effect: :cut, from: vec2(-20, 0), to: vec2(20, 0) }
 
 test "a stroke breaks a front into a pair of spirals that turn opposite ways, and last" {
   set_time_limit(120s)
@@ -29,7 +29,7 @@ test "a stroke that takes half a second makes a pair too" {
   way = each(1, -1)
   var dish = straight_front()
   for k in -15..15 {
-    dish.apply(Stroke { tool: :cut, from: vec2(F32(k * way), 0), to: vec2(F32((k + 1) * way), 0) })
+    drag_tool(edit dish, :cut, vec2(F32(k * way), 0), vec2(F32((k + 1) * way), 0))
     run_steps(edit dish, 1)
   }
 
@@ -45,11 +45,11 @@ test "without fuel, not even a cut converts anything" {
 }
 
 test "a cut or a drag of fuel reaches all the cells that it passes, and no others" {
-  (tool, reach) = each((Tool.cut, F32(9)), (:fuel, 24))
+  (effect, reach) = each((Effect.cut, F32(9)), (:fuel, 24))
   (from, to) = (vec2(-30, 10), vec2(60, -70))
   before = Cell(5000, 3000, fuel: 100_000)
   var dish = dish_of(poured(_ => before))
-  drag_tool(edit dish, tool, from, to)
+  drag_tool(edit dish, effect, from, to)
   for at in grid.cells_near(vec2(0, 0), 100) {
     distance = grid.distance_to_line(grid.place_of(at), from, to)
     if distance < reach - 0.1 { expect cells_of(dish)[at] != before }
@@ -57,5 +57,9 @@ test "a cut or a drag of fuel reaches all the cells that it passes, and no other
   }
 
   expect cell_at(dish, from)
-    == if tool == :cut { Cell(120, 120, fuel: 100_000 - 2 * 4880 - 2880) } else { Cell(5000, 3000) }
+    == if effect == :cut {
+      Cell(120, 120, fuel: 100_000 - 2 * 4880 - 2880)
+    } else {
+      Cell(5000, 3000)
+    }
 }

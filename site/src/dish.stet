@@ -129,34 +129,30 @@ export fn Dish.mix(edit self) {
 
 export fn Dish.apply(edit self, stroke: Stroke) {
   // Only the Fuel tool adds fuel, only a cut converts, and the other tools change no cell.
-  claim stroke.tool == :fuel or @liquid.fuel_poured == old @liquid.fuel_poured
-  claim stroke.tool == :cut or @liquid.conversions == old @liquid.conversions
+  claim stroke.effect == :fuel or @liquid.fuel_poured == old @liquid.fuel_poured
+  claim stroke.effect == :cut or @liquid.conversions == old @liquid.conversions
   claim every at, before in old @liquid.cells {
-    match stroke.tool {
+    match stroke.effect {
       :cut => is_cut(before, @liquid.cells[at])
       :fuel => is_refueled(before, @liquid.cells[at])
       else => @liquid.cells[at] == before
     }
   }
 
-  claim if stroke.tool == :pebble { has_wall(@props.all, stroke.from, stroke.to) }
-  claim if stroke.tool is :cut | :fuel | :lens { identical(@props, old @props) }
+  claim if stroke.effect == :pebble { has_wall(@props.all, stroke.from, stroke.to) }
+  claim if stroke.effect is :cut | :fuel { identical(@props, old @props) }
 
-  // Measuring changes nothing, not even when the current is next worked out.
-  claim if stroke.tool is :probe | :ruler { identical(self, old self) }
-
-  match stroke.tool {
+  match stroke.effect {
     :cut => @cut(stroke)
-    :lamp => @put(:lamp, stroke.to, stroke.tool.reach)
+    :lamp => @put(:lamp, stroke.to, stroke.effect.reach)
     :pebble => {
-      @props.lay_wall(stroke.from, stroke.to, stroke.tool.reach)
+      @props.lay_wall(stroke.from, stroke.to, stroke.effect.reach)
       @needs_survey = true
     }
-    :speck => @put(:speck, stroke.to, stroke.tool.reach)
+    :speck => @put(:speck, stroke.to, stroke.effect.reach)
     :fuel => @add_fuel(stroke)
-    :lens | :probe | :ruler => {}
     :lift => {
-      @props.lift(stroke.from, stroke.to, stroke.tool.reach)
+      @props.lift(stroke.from, stroke.to, stroke.effect.reach)
       @needs_survey = true
     }
   }
@@ -179,7 +175,7 @@ fn Dish.add_fuel(edit self, stroke: Stroke) {
 
   for at in @liquid_under(stroke) {
     distance = grid.distance_to_line(grid.place_of(at), stroke.from, stroke.to)
-    share = shading.smoothstep(stroke.tool.reach, 0, distance)
+    share = shading.smoothstep(stroke.effect.reach, 0, distance)
     @liquid.refuel(at, (share * full_fuel).to_int_clamped(0, full_fuel))
   }
 }
@@ -192,7 +188,7 @@ fn Dish.put(edit self, kind: Kind, at: Vec2, radius: F32) {
 fn Dish.liquid_under(edit self, stroke: Stroke) -> List<grid.Index> {
   // An earlier stroke in this frame may have dropped a pebble, or lifted one.
   if @needs_survey { @survey() }
-  grid.cells_along(stroke.from, stroke.to, stroke.tool.reach).filter(at => @sites[at].is_open)
+  grid.cells_along(stroke.from, stroke.to, stroke.effect.reach).filter(at => @sites[at].is_open)
 }
 
 export fn Dish.seconds(self) -> F64 { F64(@age) / steps_per_second }

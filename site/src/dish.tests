@@ -4,7 +4,7 @@ import random
 import shading { Vec2, vec2 }
 import ./cell { Count, Form }
 import ./liquid { poured }
-import ./tools { Tool }
+import ./tools { Effect, Tool }
 
 // A dish that holds this liquid, and nothing else.
 pub fn dish_of(take liquid: Liquid) -> Dish {
@@ -31,15 +31,15 @@ pub fn still_spiral() -> Dish {
   dish
 }
 
-pub fn press(edit dish: Dish, tool: Tool, at: Vec2) {
-  dish.apply(Stroke { tool, from: at, to: at })
+pub fn press(edit dish: Dish, effect: Effect, at: Vec2) {
+  dish.apply(Stroke { effect, from: at, to: at })
 }
 
 // Moves the pointer from one place to another in this many strokes.
-pub fn drag_tool(edit dish: Dish, tool: Tool, from: Vec2, to: Vec2, moves: Int = 1) {
+pub fn drag_tool(edit dish: Dish, effect: Effect, from: Vec2, to: Vec2, moves: Int = 1) {
   places = List.filled_by(moves + 1, k => from.mix(to, F32(k) / F32(moves)))
   for k in 0..moves {
-    dish.apply(Stroke { tool, from: places[k], to: places[k + 1] })
+    dish.apply(Stroke { effect, from: places[k], to: places[k + 1] })
   }
 }
 
@@ -90,7 +90,8 @@ test "a dish stands up to a class that uses every tool everywhere, at full stirr
   for _ in 0..200 {
     [from, to] = List.filled_by(2, _ => vec2(F32(luck.float()), F32(luck.float())) * 300 - 150)
       else panic("there are two")
-    dish.apply(Stroke { tool: Tool.all[luck.below(Tool.all.size)], from, to })
+    tool = Tool.all[luck.below(Tool.all.size)]
+    if tool.effect is some(effect) { dish.apply(Stroke { effect, from, to }) }
     run_steps(edit dish, 3)
   }
 
@@ -116,7 +117,7 @@ test "after a stroke of each tool, an unmixed storm has an exact count of everyt
   for tool in Tool.all {
     [from, to] = List.filled_by(2, _ => vec2(F32(luck.float()), F32(luck.float())) * 120 - 60)
       else panic("there are two")
-    dish.apply(Stroke { tool, from, to })
+    if tool.effect is some(effect) { dish.apply(Stroke { effect, from, to }) }
     run_steps(edit dish, 15)
   }
 

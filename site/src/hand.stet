@@ -28,8 +28,9 @@ data Grip { start: Vec2, at: Vec2 }
 // Several students can have a finger on the dish at once, so each pointer has its own entry.
 var held = Map<Int, Grip>()
 
-// These wait in one line, since it matters whether a stroke came before a mixing or after it.
-pub type Deed = stroke(Stroke) | mix
+// These wait in one line, since their order matters. A pebble that comes first can refuse a probe,
+// or keep some liquid out of a mixing.
+pub type Deed = stroke(Stroke) | set_probe(grid.Index) | mix
 var deeds: List<Deed> = []
 
 pub fn pick_up(chosen: Tool) {
@@ -49,19 +50,15 @@ pub fn press(event: PointerEvent) {
   at = place_of(event)
   @held[event.id] = Grip { start: at, at }
   move(event)
-  if @tool == :probe {
-    @deeds.push(:stroke(Stroke { tool: :probe, from: at, to: at }))
-  }
+  if @tool == :probe { @deeds.push(:set_probe(grid.cell_at(at))) }
 }
 
 pub fn move(event: PointerEvent) {
   to = place_of(event)
   @hovering = to
   Grip { start, at: from } = @held.get(event.id) else return
-
-  // A probe is set by the press alone.
-  if @tool != :probe { @deeds.push(:stroke(Stroke { tool: @tool, from, to })) }
   @held[event.id] = Grip { start, at: to }
+  if @tool.effect is some(effect) { @deeds.push(:stroke(Stroke { effect, from, to })) }
   if @tool == :lens and grid.Inside.of(to) is some(place) { @lens_at = place }
   if @tool == :ruler { stretch(event.id, start, to) }
 }

@@ -106,10 +106,8 @@ task play {
     last_frame = now
     for deed in hand.take_deeds() {
       match deed {
-        :stroke(stroke) => {
-          dish.apply(stroke)
-          if stroke.tool == :probe { set_probe(grid.cell_at(stroke.to), dish) }
-        }
+        :stroke(stroke) => dish.apply(stroke)
+        :set_probe(at) => set_probe(at, dish)
         :mix => dish.mix()
       }
     }

@@ -16,7 +16,7 @@ import ./notebook { probing, rows_of, watch_until }
 import ./readings { Readings }
 import ./recipes { Recipe }
 import ./tips { full_cycles }
-import ./tools { Stroke, Tool }
+import ./tools { Effect, Stroke }
 
 // What it does to the liquid.
 
@@ -60,7 +60,7 @@ test "mixing leaves one color and no tip in any recipe, with the same totals, pr
   set_time_limit(120s)
   var dish = Dish(Recipe.all[each(0..6)], 1)
   drag_tool(edit dish, :pebble, vec2(20, -110), vec2(20, 110))
-  for tool in [Tool.lamp, :speck, :cut] { press(edit dish, tool, vec2(-50, 20)) }
+  for effect in [Effect.lamp, :speck, :cut] { press(edit dish, effect, vec2(-50, 20)) }
   run_steps(edit dish, 8)
   (before, placed) = (dish.readings(), dish.placed())
   dish.mix()
@@ -146,8 +146,8 @@ test "a mixed dish sprouts no tip as its three forms pass each other" {
 }
 
 // Down the middle of the dish, from rim to rim.
-fn drag_down(edit dish: Dish, tool: Tool) {
-  drag_tool(edit dish, tool, vec2(0, -104), vec2(0, 104))
+fn drag_down(edit dish: Dish, effect: Effect) {
+  drag_tool(edit dish, effect, vec2(0, -104), vec2(0, 104))
 }
 
 fn spins(dish: Dish) -> (Int, Int) {
@@ -259,7 +259,7 @@ test "mixing doesn't revive a faded dish, until there's fuel for it to spread" {
   watch_until(edit notebook, edit dish, 130)
   dish.mix()
   expect dish.readings().supply == :spent
-  dish.apply(Stroke { tool: :fuel, from: vec2(-60, 0), to: vec2(60, 0) })
+  dish.apply(Stroke { effect: :fuel, from: vec2(-60, 0), to: vec2(60, 0) })
   notebook.glance(dish)
   expect notebook.probes[0].status() == "Faded"
   dish.mix()

@@ -90,9 +90,12 @@ test "a dish that's measured stays the same as one that isn't, whatever is done 
       3,
       _ => vec2(F32(luck.float()), F32(luck.float())) * 160 - 80,
     ) else panic("there are three")
-    stroke = Stroke { tool: Tool.all[luck.below(Tool.all.size)], from, to: from.mix(to, 0.1) }
-    plain.apply(stroke)
-    measured.apply(stroke)
+    if Tool.all[luck.below(Tool.all.size)].effect is some(effect) {
+      stroke = Stroke { effect, from, to: from.mix(to, 0.1) }
+      plain.apply(stroke)
+      measured.apply(stroke)
+    }
+
     _ = notebook.set_probe(grid.cell_at(probed), measured)
     if luck.below(20) == 0 { notebook.remove_probe(Letter.all[luck.below(4)]) }
 

@@ -7,7 +7,7 @@ import ./dish {
   straight_front,
 }
 import ./grid
-import ./tools { Stroke, Tool }
+import ./tools { Effect, Stroke }
 
 // Single pebbles.
 
@@ -44,12 +44,12 @@ test "a cell is seen to be covered as soon as a pebble lands, and clear as soon 
 const in_the_front = vec2(0, 0)
 
 test "a cut or a drop of fuel leaves the liquid under a pebble alone, even in the same frame" {
-  (tool, is_same_frame) = (each(Tool.cut, :fuel), each(false, true))
+  (effect, is_same_frame) = (each(Effect.cut, :fuel), each(false, true))
   var dish = straight_front(fuel: 1_000_000)
   before = copy cells_of(dish)
   press(edit dish, :pebble, in_the_front)
   if not is_same_frame { dish.find_tips() }
-  press(edit dish, tool, in_the_front)
+  press(edit dish, effect, in_the_front)
   expect grid.cells_near(in_the_front, 5).all(at => cells_of(dish)[at] == before[at])
   expect grid.cells_near(in_the_front, 9).any(at => cells_of(dish)[at] != before[at])
 }
@@ -60,7 +60,7 @@ test "a cut or a drop of fuel reaches the liquid that a pebble was just lifted f
   dish.find_tips()
   before = cell_at(dish, in_the_front)
   press(edit dish, :lift, in_the_front)
-  press(edit dish, each(Tool.cut, :fuel), in_the_front)
+  press(edit dish, each(Effect.cut, :fuel), in_the_front)
   expect cell_at(dish, in_the_front) != before
 }
 
@@ -97,9 +97,9 @@ fn leaks_across(edit dish: Dish, from: Vec2, to: Vec2) -> Bool {
 test "a quick drag lays a wall of pebbles that a front can't cross, until it's lifted" {
   is_lifted = each(false, true)
   var dish = straight_front()
-  wall = Stroke { tool: :pebble, from: vec2(8, -200), to: vec2(8, 200) }
+  wall = Stroke { effect: :pebble, from: vec2(8, -200), to: vec2(8, 200) }
   dish.apply(wall)
-  if is_lifted { dish.apply(Stroke { ..wall, tool: :lift }) }
+  if is_lifted { dish.apply(Stroke { ..wall, effect: :lift }) }
   run_steps(edit dish, 90)
 
   // The liquid far from the front is getting ready to flash too, so compare with that.

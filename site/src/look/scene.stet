@@ -66,7 +66,7 @@ pub fn draw(canvas: HTMLCanvasElement, dish: Dish, overlay: Overlay) {
     if overlay.tool == :lens {
       lens.draw(edit pass, overlay.lens_at, picture, corners, seconds, blur)
     } else if overlay.pointer is some(at) {
-      marks.draw_reach(edit pass, at, overlay.tool.reach, blur)
+      marks.draw_reach(edit pass, at, overlay.tool.reach(), blur)
     }
   })
 }
