@@ -33,6 +33,7 @@ pub var stirring = 100
 
 var recipe = Recipe.pair
 var pourings: u32 = 1
+var next_reading_ms = 0.0
 var screen: HTMLCanvasElement? = none
 
 pub fn draw_on(canvas: HTMLCanvasElement) { @screen = canvas }
@@ -54,10 +55,6 @@ pub fn pour(chosen: Recipe) {
 }
 
 pub fn remove_probe(letter: Letter) { @notebook.remove_probe(letter) }
-
-fn set_probe(at: grid.Index, dish: Dish) {
-  if @notebook.set_probe(at, dish) is some(refusal) { toasts.show(refusal.reason, kind: :warning) }
-}
 
 // A browser may take its GPU away, as after a long sleep, and then have none for a while.
 task find_gpu {
@@ -95,53 +92,78 @@ task play {
   // Every step is taken through the notebook, so the probes miss none.
   claim never uses Dish.step except [Notebook.step]
 
-  @watched = History()
-  @notebook.start_dish()
-  var dish = Dish(@recipe, @pourings)
-  var pacer = Pacer {}, next_reading = 0.0
+  var dish = start_dish(), pacer = Pacer {}
   var last_frame = await Window.next_frame()
   loop {
     now = await Window.next_frame()
     steps = pacer.steps_for(now - last_frame, @speed)
     last_frame = now
-    for deed in hand.take_deeds() {
-      match deed {
-        :stroke(stroke) => dish.apply(stroke)
-        :set_probe(at) => set_probe(at, dish)
-        :mix => dish.mix()
-      }
-    }
-
+    do_deeds(edit dish)
     if @has_gpu != true { continue }
 
-    dish.stir(F32(@stirring) / 100)
-    if not @is_paused {
-      for _ in 0..steps { @notebook.step(edit dish) }
-    }
-
-    dish.find_tips()
-    @notebook.glance(dish)
-    @seconds = dish.seconds()
+    run_dish(edit dish, if @is_paused { 0 } else { steps })
     along_ruler = hand.ruler?.read(dish)
-    if now >= next_reading or along_ruler?.ruler != @ruled?.ruler { @ruled = along_ruler }
-    if now >= next_reading {
-      @readings = dish.readings()
-      next_reading = now + reading_interval_ms
-    }
-
-    cell = grid.cell_at(hand.lens_at)
-    if @watched.is_due(cell, dish.seconds()) {
-      @watched.record(cell, dish.seconds(), dish.counts_at(hand.lens_at))
-    }
-
-    graphics.resize_to_display(canvas)
-    scene.draw(canvas, dish, Overlay {
-      pointer: hand.hovering,
-      tool: hand.tool,
-      lens_at: hand.lens_at,
-      shows_tips: @shows_tips,
-      probes: @notebook.probes,
-      ruler: along_ruler,
-    })
+    refresh_panel(dish, along_ruler, now)
+    sample_chart(dish)
+    draw(canvas, dish, along_ruler)
   }
+}
+
+fn start_dish() -> Dish {
+  @watched = History()
+  @next_reading_ms = 0.0
+  @notebook.start_dish()
+  Dish(@recipe, @pourings)
+}
+
+fn do_deeds(edit dish: Dish) {
+  for deed in hand.take_deeds() {
+    match deed {
+      :stroke(stroke) => dish.apply(stroke)
+      :set_probe(at) => set_probe(at, dish)
+      :mix => dish.mix()
+    }
+  }
+}
+
+fn set_probe(at: grid.Index, dish: Dish) {
+  if @notebook.set_probe(at, dish) is some(refusal) { toasts.show(refusal.reason, kind: :warning) }
+}
+
+// Even with no steps to take, the tips and the probes have to catch up with the deeds.
+fn run_dish(edit dish: Dish, steps: Size) {
+  dish.stir(F32(@stirring) / 100)
+  for _ in 0..steps { @notebook.step(edit dish) }
+  dish.find_tips()
+  @notebook.glance(dish)
+}
+
+// The clock shows every frame, and so does a ruler that has moved. The rest wait their turn.
+fn refresh_panel(dish: Dish, along_ruler: ruler.Reading?, now_ms: F64) {
+  @seconds = dish.seconds()
+  is_due = now_ms >= @next_reading_ms
+  if is_due or along_ruler?.ruler != @ruled?.ruler { @ruled = along_ruler }
+  if is_due {
+    @readings = dish.readings()
+    @next_reading_ms = now_ms + reading_interval_ms
+  }
+}
+
+fn sample_chart(dish: Dish) {
+  cell = grid.cell_at(hand.lens_at)
+  if @watched.is_due(cell, dish.seconds()) {
+    @watched.record(cell, dish.seconds(), dish.counts_at(hand.lens_at))
+  }
+}
+
+fn draw(canvas: HTMLCanvasElement, dish: Dish, take along_ruler: ruler.Reading?) {
+  graphics.resize_to_display(canvas)
+  scene.draw(canvas, dish, Overlay {
+    pointer: hand.hovering,
+    tool: hand.tool,
+    lens_at: hand.lens_at,
+    shows_tips: @shows_tips,
+    probes: @notebook.probes,
+    ruler: along_ruler,
+  })
 }
