@@ -3,11 +3,11 @@ import browser
 import site
 import widgets/toasts
 import ./controls
-import ./gauges { Gauges }
 import ./hand
 import ./help { Help }
 import ./lab
-import ./measures { Measures }
+import ./measures
+import ./panel { Panel }
 
 const config = site.Config { wasm: ["site/src/dish"] }
 
@@ -26,12 +26,7 @@ view Page() {
       <controls.Settings/>
       <controls.Recipes/>
     </aside>
-    <aside id="readings" class="readings" aria-label="Readings">
-      if lab.readings is some(readings) {
-        <Measures/>
-        <Gauges readings={readings} watched={lab.watched}/>
-      }
-    </aside>
+    <Panel/>
     <toasts.ToastList/>
   </main>
 }

@@ -1,20 +1,15 @@
-// The panel of readings.
+// The panel's figures for the whole dish, and its chart of one cell.
 import icons { Icon }
 import ./cell { Form, molecules_at_first }
 import ./grid
 import ./history { History, height, seconds_shown, width }
 import ./readings { Readings }
 
-pub view Gauges(readings: Readings, watched: History) {
+pub view Gauges(readings: Readings) {
   <Molecules readings={readings}/>
   <Fuel readings={readings}/>
   <Tips readings={readings}/>
-  <Chart watched={watched}/>
 }
-
-// The chart comes last, so this scrolls the panel past its end. That does nothing in a layout where
-// the panel scrolls with the page, and so it never moves the dish.
-pub fn show_chart() { Window.scroll("readings", 0, 1_000_000) }
 
 view Molecules(readings: Readings) {
   <section id="molecules">
@@ -81,7 +76,7 @@ view Tips(readings: Readings) {
   </section>
 }
 
-view Chart(watched: History) {
+pub view Chart(watched: History) {
   <section id="chart">
     <h2>"One cell"</h2>
     <svg

@@ -1,10 +1,9 @@
 // The pointers that are on the dish, and what's been done to it since the last frame.
 import browser
 import shading { Vec2, vec2 }
-import ./gauges
 import ./grid
 import ./look/camera
-import ./measures
+import ./panel
 import ./ruler { Ruler }
 import ./tools { Stroke, Tool }
 
@@ -35,8 +34,7 @@ var deeds: List<Deed> = []
 
 pub fn pick_up(chosen: Tool) {
   @tool = chosen
-  if chosen == :lens { gauges.show_chart() }
-  if chosen is :probe | :ruler { measures.show() }
+  panel.show_readings_of(chosen)
 }
 
 fn place_of(event: PointerEvent) -> Vec2 {

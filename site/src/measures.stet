@@ -17,10 +17,6 @@ pub view Measures() {
   <Ruler/>
 }
 
-// These come first in the panel. As with the chart, scrolling it does nothing in a layout where it
-// scrolls with the page.
-pub fn show() { Window.scroll("readings", 0, 0) }
-
 fn save_readings() {
   Files.download(File([sheet.of(lab.notebook.flashes)], "flashes.csv"))
 }
