@@ -159,10 +159,10 @@ pub spec fn takes_leading_color(before: [Cell], after: [Cell], sites: [Site]) ->
 
   every form: Form {
     rival = max(
-      held_before(before, sites, grid.size, form.prey()),
-      held_before(before, sites, grid.size, form.prey().prey()),
+      held_up_to(before, sites, grid.size, form.prey()),
+      held_up_to(before, sites, grid.size, form.prey().prey()),
     )
-    if held_before(before, sites, grid.size, form) >= rival + open_before(sites, grid.size) {
+    if held_up_to(before, sites, grid.size, form) >= rival + open_up_to(sites, grid.size) {
       every at in 0..grid.size {
         if sites[at].is_open { after[at].color() == form }
       }
@@ -181,11 +181,11 @@ pub fn Liquid.mix(edit self, sites: [Site]) {
 
   var pool = Pool()
   for at in 0..grid.size {
-    invariant pool.cells == open_before(sites, at)
-    invariant pool.gold == held_before(@cells, sites, at, :gold)
-    invariant pool.rose == held_before(@cells, sites, at, :rose)
-    invariant pool.blue == held_before(@cells, sites, at, :blue)
-    invariant pool.fuel == fuel_before(@cells, sites, at)
+    invariant pool.cells == open_up_to(sites, at)
+    invariant pool.gold == held_up_to(@cells, sites, at, :gold)
+    invariant pool.rose == held_up_to(@cells, sites, at, :rose)
+    invariant pool.blue == held_up_to(@cells, sites, at, :blue)
+    invariant pool.fuel == fuel_up_to(@cells, sites, at)
     invariant if pool.cells == 0 { pool == Pool() }
 
     if sites[at].is_open { pool.add(@cells[at]) }
@@ -193,7 +193,7 @@ pub fn Liquid.mix(edit self, sites: [Site]) {
 
   var served = 0
   for at in 0..grid.size {
-    invariant served == open_before(sites, at)
+    invariant served == open_up_to(sites, at)
     invariant @cells.size == grid.size and every k in 0..grid.size {
       if k < at and sites[k].is_open {
         pool.is_fair(@cells[k]) and @cells[k].color() != pool.missing_color() and every form: Form {
@@ -206,18 +206,18 @@ pub fn Liquid.mix(edit self, sites: [Site]) {
 
     invariant count_in(@cells, :gold)
       == count_in(old @cells, :gold)
-        + pool.gold_before(served)
-        - held_before(old @cells, sites, at, :gold)
+        + pool.gold_for_first(served)
+        - held_up_to(old @cells, sites, at, :gold)
     invariant count_in(@cells, :rose)
       == count_in(old @cells, :rose)
-        + pool.rose_before(served)
-        - held_before(old @cells, sites, at, :rose)
+        + pool.rose_for_first(served)
+        - held_up_to(old @cells, sites, at, :rose)
     invariant count_in(@cells, :blue)
       == count_in(old @cells, :blue)
-        + pool.blue_before(served)
-        - held_before(old @cells, sites, at, :blue)
+        + pool.blue_for_first(served)
+        - held_up_to(old @cells, sites, at, :blue)
     invariant fuel_in(@cells)
-      == fuel_in(old @cells) + pool.fuel_before(served) - fuel_before(old @cells, sites, at)
+      == fuel_in(old @cells) + pool.fuel_for_first(served) - fuel_up_to(old @cells, sites, at)
 
     if not sites[at].is_open { continue }
     @cells[at] = pool.portion(served)
@@ -225,20 +225,20 @@ pub fn Liquid.mix(edit self, sites: [Site]) {
   }
 }
 
-// How many of the cells before this one are open, and what those hold.
-spec fn open_before(sites: [Site], end: Int) -> Int {
+// How many of the cells numbered below `end` are open, and what those hold.
+spec fn open_up_to(sites: [Site], end: Int) -> Int {
   require 0 <= end <= sites.size
 
   sites[..end].count(site => site.is_open)
 }
 
-spec fn held_before(cells: [Cell], sites: [Site], end: Int, form: Form) -> Int {
+spec fn held_up_to(cells: [Cell], sites: [Site], end: Int, form: Form) -> Int {
   require 0 <= end <= cells.size <= sites.size
 
   range_list(0, end).sum(at => if sites[at].is_open { Int(cells[at].count(form)) } else { 0 })
 }
 
-spec fn fuel_before(cells: [Cell], sites: [Site], end: Int) -> Int {
+spec fn fuel_up_to(cells: [Cell], sites: [Site], end: Int) -> Int {
   require 0 <= end <= cells.size <= sites.size
 
   range_list(0, end).sum(at => if sites[at].is_open { Int(cells[at].fuel) } else { 0 })

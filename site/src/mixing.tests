@@ -1,4 +1,4 @@
-// The tests of Mix, from the liquid outward. cell.tests has the sums that share a pool out.
+// The tests of Mix, from the liquid outward. pool.tests has the sums that share a pool out.
 import shading { vec2 }
 import test_tabs { BrowserTab, css, wait }
 import ./cell { Cell, Form, full_fuel }
