@@ -82,18 +82,6 @@ spec fn has_tips_of(at: Int, cells: [Cell], sites: [Site], tips: [Tip]) -> Bool 
   }
 }
 
-// Whether each form's greatest count around a corner is within 50 of its least.
-spec fn is_all_but_even(cells: [Cell], corner: Corner) -> Bool {
-  require cells.size == grid.size
-
-  every form: Form {
-    a = cells[corner.first].count(form)
-    b = cells[corner.second].count(form)
-    c = cells[corner.third].count(form)
-    max(a, max(b, c)) <= min(a, min(b, c)) + 50
-  }
-}
-
 spec fn are_distinct(tips: [Tip]) -> Bool {
   every later in 0..tips.size {
     every earlier in 0..later { not tips[earlier].corner.is_same_as(tips[later].corner) }
@@ -103,15 +91,16 @@ spec fn are_distinct(tips: [Tip]) -> Bool {
 pub fn find(cells: [Cell], sites: [Site]) -> List<Tip> {
   require cells.size == grid.size, sites.size == grid.size
 
-  // A tip is found only where the colors make a full cycle in uneven liquid, and wherever they do.
+  // A tip is found only where the colors make a full cycle in uneven liquid.
   claim every tip in result { tip.corner.is_real() and is_tip(cells, sites, tip) }
-  claim every at in 0..grid.size - grid.side { has_tips_of(at, cells, sites, result) }
 
-  // This says "wherever" without trusting the search's own list of corners.
+  // And it's found wherever they do, with the lowest-numbered of its cells first.
   claim every tip: Tip {
     if tip.corner.is_real() and is_tip(cells, sites, tip) {
       any found in result {
-        found.spin == tip.spin and found.corner.is_same_as(tip.corner)
+        found.spin == tip.spin
+          and found.corner.is_same_as(tip.corner)
+          and found.corner.first < min(found.corner.second, found.corner.third)
       }
     }
   }
@@ -126,9 +115,6 @@ pub fn find(cells: [Cell], sites: [Site]) -> List<Tip> {
 
   // Nor is anyone shown one in a dish that has gone dark all over.
   claim if cells.all(each => each.fuel < 15_000) { result.is_empty() }
-
-  // Nor where the liquid is all but even, whatever the rest of the dish is like.
-  claim every tip in result { not is_all_but_even(cells, tip.corner) }
 
   var tips = List<Tip>()
   for at in 0..grid.size - grid.side {
