@@ -20,7 +20,7 @@ test "the eddies shift as time passes, and stop as soon as the stirring does" {
   expect sites_of(dish) != at_first
   dish.stir(0)
   dish.find_tips()
-  expect sites_of(dish).all(site => site.swirl == 0)
+  expect sites_of(dish).all(site => site.stream_height == 0)
 }
 
 test "in still liquid a tip stays on a small circle" {

@@ -6,7 +6,7 @@ import ./liquid {
   Liquid, Site, are_totals_paid_for, count_in, fuel_in, have_same_totals, is_mixed,
   takes_leading_color,
 }
-import ./props { Kind, Prop, Props, has_wall, is_survey_of, leave_open }
+import ./props { Kind, Prop, Props, has_wall, is_survey_of, is_left_open }
 import ./readings { Readings, measure, open_fuel }
 import ./recipes { Recipe }
 import ./spot { Spot }
@@ -46,7 +46,9 @@ pub unique type Dish {
   claim every method except [step] { @age == old @age }
 
 spec fn keeps_shut_in(props: [Prop], before: Liquid, after: Liquid) -> Bool {
-  every at in 0..grid.size { leave_open(props, at) or after.cells[at] == before.cells[at] }
+  every at in 0..grid.size {
+    is_left_open(props, at) or after.cells[at] == before.cells[at]
+  }
 }
 
 export fn Dish.new(recipe: Recipe, seed: u32) -> Dish {
@@ -198,7 +200,7 @@ export fn Dish.steps_taken(self) -> Int { @age }
 // A survey would bring the current up to date too, which would change the waves. So if one is due,
 // this asks the pebbles themselves.
 export fn Dish.spot(self, at: grid.Index) -> Spot {
-  claim result == spot.of(@liquid.cells[at], leave_open(@props.all, at))
+  claim result == spot.of(@liquid.cells[at], is_left_open(@props.all, at))
 
   is_open = if @needs_survey { @props.is_open_at(at) } else { @sites[at].is_open }
   spot.of(@liquid.cells[at], is_open)

@@ -76,7 +76,7 @@ view Tips(readings: Readings) {
   </section>
 }
 
-pub view Chart(watched: History) {
+pub view Chart(history: History) {
   <section id="chart">
     <h2>"One cell"</h2>
     <svg
@@ -86,11 +86,11 @@ pub view Chart(watched: History) {
     >
       <Scales/>
       for form in Form.all {
-        <polyline class={form.name} points={watched.points(form)}/>
+        <polyline class={form.name} points={history.points(form)}/>
       }
     </svg>
     <small class="muted">
-      if watched.cell() is some(at) {
+      if history.cell() is some(at) {
         place = grid.place_of(at)
         "The cell at ({F64(place.x).to_fixed(1)}, {F64(place.y).to_fixed(1)}). "
       }

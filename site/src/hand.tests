@@ -6,6 +6,7 @@ import ./grid
 import ./looking {
   charted, color_at, colors_at, drag, is_stone, look, open_paused, pixel_of, point_at, use_tool,
 }
+import ./sunflower { golden_angle }
 
 with test_tabs
 
@@ -156,7 +157,7 @@ fn chart(tab: BrowserTab) -> (Text, List<List<Text>>) {
 // Some colors from all over the dish, which change if the lens moves.
 fn glimpse(tab: BrowserTab) -> List<TestColor> {
   look(tab)
-  colors_at(tab, List.filled_by(16, k => shading.direction(F32(k) * 2.4) * F32(k * 6)))
+  colors_at(tab, List.filled_by(16, k => shading.direction(F32(k) * golden_angle) * F32(k * 6)))
 }
 
 test "a press beyond the rim leaves the lens and the chart alone, until it's dragged into the dish" {

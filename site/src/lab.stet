@@ -21,8 +21,8 @@ const reading_interval_ms = 200.0
 pub var readings: Readings? = none
 pub var seconds = 0.0
 pub var notebook = Notebook()
-pub var ruled: ruler.Reading? = none
-pub var watched = History()
+pub var ruler_reading: ruler.Reading? = none
+pub var chart_history = History()
 pub var has_gpu: Bool? = none
 pub var is_paused = false
 pub var speed = Speed.normal
@@ -110,7 +110,7 @@ task play {
 }
 
 fn start_dish() -> Dish {
-  @watched = History()
+  @chart_history = History()
   @next_reading_ms = 0.0
   @notebook.start_dish()
   Dish(@recipe, @pourings)
@@ -142,7 +142,7 @@ fn run_dish(edit dish: Dish, steps: Size) {
 fn refresh_panel(dish: Dish, along_ruler: ruler.Reading?, now_ms: F64) {
   @seconds = dish.seconds()
   is_due = now_ms >= @next_reading_ms
-  if is_due or along_ruler?.ruler != @ruled?.ruler { @ruled = along_ruler }
+  if is_due or along_ruler?.ruler != @ruler_reading?.ruler { @ruler_reading = along_ruler }
   if is_due {
     @readings = dish.readings()
     @next_reading_ms = now_ms + reading_interval_ms
@@ -151,8 +151,8 @@ fn refresh_panel(dish: Dish, along_ruler: ruler.Reading?, now_ms: F64) {
 
 fn sample_chart(dish: Dish) {
   cell = grid.cell_at(hand.lens_at)
-  if @watched.is_due(cell, dish.seconds()) {
-    @watched.record(cell, dish.seconds(), dish.counts_at(hand.lens_at))
+  if @chart_history.is_due(cell, dish.seconds()) {
+    @chart_history.record(cell, dish.seconds(), dish.counts_at(hand.lens_at))
   }
 }
 

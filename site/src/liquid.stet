@@ -19,9 +19,9 @@ pub type Liquid {
   claim every method except [refuel] { @fuel_poured == old @fuel_poured }
 
 // What a cell's surroundings are like. A cell that isn't open is beyond the rim or under a pebble.
-// `pace` scales the reaction. The current runs along the contours of `swirl`, as wind does along
-// those of a weather map, so it brings a cell as much as it takes away.
-pub data Site { is_open: Bool, pace: F32 = 1.0, swirl: i16 = 0 }
+// `pace` scales the reaction. The current runs along the contours of `stream_height`, as wind does
+// along those of a weather map, so it brings a cell as much as it takes away.
+pub data Site { is_open: Bool, pace: F32 = 1.0, stream_height: i16 = 0 }
 
 pub spec fn fuel_in(cells: [Cell]) -> Int { cells.sum(each => each.fuel) }
 
@@ -122,7 +122,8 @@ pub fn Liquid.hop(edit self, sites: [Site], edit dice: u32) {
 
       next = at + around[way]
       if not sites[next].is_open { continue }
-      flow = i32(sites[at + around[way - 1]].swirl) - sites[at + around[way + 1]].swirl
+      flow =
+        i32(sites[at + around[way - 1]].stream_height) - sites[at + around[way + 1]].stream_height
       hops = hops_between(before[at], before[next], flow, roll(edit dice))
       @cells.edit_two(at, next, (edit from, edit to) => exchange(edit from, edit to, hops))
     }

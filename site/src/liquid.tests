@@ -39,7 +39,7 @@ test "fuel spreads to the neighbors too" {
 test "a current carries more molecules downstream than up" {
   var liquid = gold_drop(0), sites = open_sites(), dice: u32 = 1
   for at in 0..grid.size {
-    sites[at].swirl = i16((middle / grid.side - at / grid.side).clamp(-9, 9) * 1024)
+    sites[at].stream_height = i16((middle / grid.side - at / grid.side).clamp(-9, 9) * 1024)
   }
 
   liquid.hop(sites, edit dice)

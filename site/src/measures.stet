@@ -68,9 +68,9 @@ view Ruler() {
   <section id="ruler">
     <header>
       <h2>"Ruler"</h2>
-      if lab.ruled is not none { <Remove name="the ruler" on.click={hand.remove_ruler()}/> }
+      if lab.ruler_reading is not none { <Remove name="the ruler" on.click={hand.remove_ruler()}/> }
     </header>
-    if lab.ruled is some(reading) {
+    if lab.ruler_reading is some(reading) {
       <dl>
         <div><dt>"Length"</dt><dd>"{F64(reading.ruler.length()).to_fixed(1)} cells"</dd></div>
         <div><dt>"Wavelength"</dt><dd>{reading.wavelength.describe()}</dd></div>

@@ -9,7 +9,7 @@ pub view Panel() {
     if lab.readings is some(readings) {
       <Measures/>
       <Gauges readings={readings}/>
-      <Chart watched={lab.watched}/>
+      <Chart history={lab.chart_history}/>
     }
   </aside>
 }

@@ -177,13 +177,13 @@ spec fn Prop.closes(self, cell: Int) -> Bool {
   @kind == :pebble and any near in grid.cells_near(@at, @radius) { near == cell }
 }
 
-// Whether a cell is inside the rim, and not under a pebble.
-pub spec fn leave_open(props: [Prop], cell: grid.Index) -> Bool {
+// Whether a cell is inside the rim, and under none of these props' pebbles.
+pub spec fn is_left_open(props: [Prop], cell: grid.Index) -> Bool {
   grid.is_in_dish(cell) and every prop in props { not prop.closes(cell) }
 }
 
 pub fn Props.is_open_at(self, cell: grid.Index) -> Bool {
-  claim result == leave_open(@all, cell)
+  claim result == is_left_open(@all, cell)
 
   grid.is_in_dish(cell)
     and not @all.any(
@@ -193,7 +193,7 @@ pub fn Props.is_open_at(self, cell: grid.Index) -> Bool {
 
 pub spec fn is_survey_of(props: [Prop], sites: [Site]) -> Bool {
   sites.size == grid.size
-    and every at in 0..grid.size { sites[at].is_open == leave_open(props, at) }
+    and every at in 0..grid.size { sites[at].is_open == is_left_open(props, at) }
 }
 
 // Works out each cell's surroundings, with the current as it is at this time.
@@ -210,7 +210,8 @@ pub fn Props.survey(self, seconds: F32, stirring: F32 = 1.0) -> List<Site> {
   for at, steps in steps_to_a_pebble(sites) {
     if not sites[at].is_open { continue }
     exposure = saturate(F32(steps - 1) / (sheltered - 1))
-    sites[at].swirl = current.swirl_at(grid.place_of(at), seconds, exposure * stirring)
+    sites[at].stream_height =
+      current.stream_height_at(grid.place_of(at), seconds, exposure * stirring)
   }
 
   sites

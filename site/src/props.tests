@@ -37,9 +37,9 @@ test "no current runs into a pebble or the rim" {
   var props = Props()
   props.put(:pebble, 20, y: -30)
   sites = props.survey(0)
-  expect sites.any(site => site.swirl > 1000)
+  expect sites.any(site => site.stream_height > 1000)
   for at in grid.cells_near(vec2(0, 0), 100) {
-    if around.any(step => not sites[at + step].is_open) { expect sites[at].swirl == 0 }
+    if around.any(step => not sites[at + step].is_open) { expect sites[at].stream_height == 0 }
   }
 }
 

@@ -6,9 +6,10 @@ import ./grid
 import ./liquid { Liquid }
 import ./props { Prop, Props }
 import ./reaction { survivors }
+import ./sunflower { golden_angle }
 
-// This is about the distance that a spiral keeps between its fronts.
-const wavelength: F32 = 31
+// Fronts are poured this far apart. A spiral then settles to about 25 cells between them.
+const poured_wavelength: F32 = 31
 
 pub table Recipe | label: Str {
   pair           | "A pair"
@@ -40,7 +41,7 @@ const storm_spirals = 16
 // The spirals are spread out like a sunflower's seeds, and then jostled.
 fn storm_source(k: Int, seed: u32) -> Source {
   luck = Int(seed) * 100 + k * 2
-  place = direction(F32(k) * 2.4) * (sqrt((F32(k) + 0.5) / storm_spirals) * 76)
+  place = direction(F32(k) * golden_angle) * (sqrt((F32(k) + 0.5) / storm_spirals) * 76)
   Source {
     at: place + direction(random(luck) * tau) * 5,
     arms: if random(luck + 1) < 0.5 { 1 } else { -1 },
@@ -87,7 +88,7 @@ fn phase_at(place: Vec2, sources: [Source]) -> F32 {
     nearest = min(nearest, offset.length())
   }
 
-  fract(turns - nearest / wavelength)
+  fract(turns - nearest / poured_wavelength)
 }
 
 // A cell as it is at this phase of a passing wave.

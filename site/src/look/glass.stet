@@ -14,24 +14,25 @@ pub const inside: F32 = grid.radius + 0.4
 const outside: F32 = grid.radius + 3
 const sheen = rgb(0.7, 0.82, 1)
 
-// `mixes` has the liquid, and `glow` its light, blurred. `blur` is the width of a pixel.
-pub fn color_at(mixes: Texture, glow: Texture, place: Vec2, blur: F32) -> Rgb {
+// `share_map` has the liquid's shares of the forms at each place, and `glow` has its light,
+// blurred. `blur` is the width of a pixel.
+pub fn color_at(share_map: Texture, glow: Texture, place: Vec2, blur: F32) -> Rgb {
   distance = place.length()
-  if distance < inside - blur { return liquid_at(mixes, glow, place, blur) }
+  if distance < inside - blur { return liquid_at(share_map, glow, place, blur) }
   if distance > outside + blur { return bench_at(glow, place) }
 
-  liquid_at(mixes, glow, place, blur)
+  liquid_at(share_map, glow, place, blur)
     .mix(rim_at(glow, place), smoothstep(-blur, blur, distance - inside))
     .mix(bench_at(glow, place), smoothstep(-blur, blur, distance - outside))
 }
 
 // The liquid dims where it climbs the wall, and its surface reflects a little of the room.
-fn liquid_at(mixes: Texture, glow: Texture, place: Vec2, blur: F32) -> Rgb {
+fn liquid_at(share_map: Texture, glow: Texture, place: Vec2, blur: F32) -> Rgb {
   from_wall = max(inside - place.length(), 0)
   shade = 1 - 0.2 * exp(-from_wall * 0.6) - 0.3 * exp(-from_wall * 0.05)
   reflection = smoothstep(0.8, 1, place.normalize_or_zero().dot(toward_light))
     * smoothstep(2, 3, from_wall) * exp(-from_wall * 0.25)
-  (waves.color_at(mixes, place, blur) + read_at(glow, place).rgb() * 0.05) * shade
+  (waves.color_at(share_map, place, blur) + read_at(glow, place).rgb() * 0.05) * shade
     + sheen * (reflection * 0.3)
 }
 

@@ -4,6 +4,7 @@ import graphics { RenderPass }
 import shading { Quad, Rgb, Rgba, Vec2, direction, exp, rgb, saturate, smoothstep, sqrt, vec2 }
 import ../cell { Form }
 import ../grid
+import ../sunflower { golden_angle }
 import ../swatch
 import ../trails { Mark }
 import ./marks
@@ -67,19 +68,20 @@ fn frame_at(offset: Vec2) -> Rgb {
 
 fn cells_at(picture: gpu.Buffer<u32>, place: Vec2, seconds: F32, blur: F32) -> Rgb {
   cell = grid.cell_at(place)
-  mix = Rgba.from_bytes(picture.items()[cell])
+  shares = Rgba.from_bytes(picture.items()[cell])
   offset = place - grid.place_of(cell)
   from_wall = 0.5 - max(offset.abs().x, offset.abs().dot(vec2(0.5, 0.866)))
   within = smoothstep(0.015, 0.015 + blur * 1.5, from_wall)
-  if mix.r + mix.g + mix.b == 0 { return shading.gray(0.04) * within }
+  if shares.r + shares.g + shares.b == 0 { return shading.gray(0.04) * within }
 
-  // The dots are shuffled in each cell, so that the forms look mixed.
+  // The dots are shuffled in each cell, so that the forms look jumbled.
   var color = paint(swatch.color(picture.items()[cell])) * 0.18
   for dot in 0..dots {
     jiggle = direction(seconds * (4 + F32(dot % 5)) + F32(dot + cell % 7)) * 0.02
-    at = direction(F32(dot + cell % 11) * 2.4) * (sqrt((F32(dot) + 0.4) / dots) * 0.41) + jiggle
+    at = direction(F32(dot + cell % 11) * golden_angle) * (sqrt((F32(dot) + 0.4) / dots) * 0.41)
+      + jiggle
     rank = (F32((dot * 7 + cell) % dots) + 0.5) / dots
-    form = if rank < mix.r { gold } else if rank < mix.r + mix.g { rose } else { blue }
+    form = if rank < shares.r { gold } else if rank < shares.r + shares.g { rose } else { blue }
     color = color.mix(form, smoothstep(blur, -blur, (offset - at).length() - 0.055))
   }
 

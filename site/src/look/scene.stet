@@ -8,6 +8,7 @@ import ../grid
 import ../probe { Probe }
 import ../props { Prop }
 import ../ruler { Reading }
+import ../sunflower { golden_angle }
 import ../tools { Tool }
 import ../trails { Segment }
 import ./camera
@@ -38,8 +39,8 @@ pub fn draw(canvas: HTMLCanvasElement, dish: Dish, overlay: Overlay) {
   shown = camera.fitting(F32(frame.width), F32(frame.height))
   blur = shown.size.y / F32(frame.height)
   picture = gpu.Buffer.of(dish.picture())
-  mixes = render_mixes(edit frame, picture)
-  glow = render_glow(edit frame, mixes)
+  share_map = render_share_map(edit frame, picture)
+  glow = render_glow(edit frame, share_map)
   (tips, corners, segments) = if overlay.shows_tips {
     (dish.marks(), dish.corners(), dish.paths())
   } else {
@@ -53,7 +54,7 @@ pub fn draw(canvas: HTMLCanvasElement, dish: Dish, overlay: Overlay) {
 
   frame.render_to_screen(glass.bench, (edit pass) => {
     pass.camera = shown
-    pass.fill(pixel => dish_at(mixes, glow, lamp, pixel.position_2d(), blur))
+    pass.fill(pixel => dish_at(share_map, glow, lamp, pixel.position_2d(), blur))
     if overlay.shows_tips {
       pass.fill_with_alpha(:premultiplied, pixel => paths.load(pixel.column(), pixel.row()))
     }
@@ -71,8 +72,8 @@ pub fn draw(canvas: HTMLCanvasElement, dish: Dish, overlay: Overlay) {
   })
 }
 
-fn dish_at(mixes: Texture, glow: Texture, lamp: Prop?, place: Vec2, blur: F32) -> Rgb {
-  var color = glass.color_at(mixes, glow, place, blur)
+fn dish_at(share_map: Texture, glow: Texture, lamp: Prop?, place: Vec2, blur: F32) -> Rgb {
+  var color = glass.color_at(share_map, glow, place, blur)
   if lamp is some(lit) { color = objects.lit_by(lit, color, place) }
 
   // This lets the brightest colors fade gently toward white.
@@ -80,17 +81,17 @@ fn dish_at(mixes: Texture, glow: Texture, lamp: Prop?, place: Vec2, blur: F32) -
 }
 
 // Turns the honeycomb into an ordinary texture, which later passes can sample anywhere.
-fn render_mixes(edit frame: Frame, picture: gpu.Buffer<u32>) -> Texture {
+fn render_share_map(edit frame: Frame, picture: gpu.Buffer<u32>) -> Texture {
   frame.render_to_texture(512, 512, transparent, (edit pass) => {
     pass.camera = camera.fitting(1, 1)
     pass.fill_with_alpha(:replace, pixel => waves.blend_cells(picture, pixel.position_2d()))
   })
 }
 
-fn render_glow(edit frame: Frame, mixes: Texture) -> Texture {
+fn render_glow(edit frame: Frame, share_map: Texture) -> Texture {
   frame.render_to_texture(128, 128, transparent, (edit pass) => {
     pass.camera = camera.fitting(1, 1)
-    pass.fill(pixel => glow_at(mixes, pixel.position_2d()))
+    pass.fill(pixel => glow_at(share_map, pixel.position_2d()))
   })
 }
 
@@ -104,14 +105,11 @@ fn render_paths(edit frame: Frame, segments: [Segment], shown: Camera2d, blur: F
 const glow_samples = 48
 const glow_radius: F32 = 8
 
-// Turning by this much each time spreads samples evenly around a point.
-const golden_angle: F32 = 2.4
-
-fn glow_at(mixes: Texture, place: Vec2) -> Rgb {
+fn glow_at(share_map: Texture, place: Vec2) -> Rgb {
   var sum = black
   for k in 0..glow_samples {
     offset = direction(F32(k) * golden_angle) * (F32(k) / glow_samples * glow_radius)
-    sum += waves.tint(waves.read_at(mixes, place + offset))
+    sum += waves.tint(waves.read_at(share_map, place + offset))
   }
 
   sum / glow_samples

@@ -15,8 +15,8 @@ const ghost = rgb(0.22, 0.28, 0.5)
 const spent = rgb(0.009, 0.012, 0.026)
 const teal = rgb(0.0, 0.17, 0.5)
 
-// The mix of forms at a place, blended from the cells around it. r, g and b are the shares of gold,
-// rose and blue, and a is the vigor.
+// The shares of the forms at a place, blended from the cells around it. r, g and b are those of
+// gold, rose and blue, and a is the vigor.
 pub fn blend_cells(picture: gpu.Buffer<u32>, place: Vec2) -> Rgba {
   sum = weigh_cells(picture, place)
   sum / max(sum.r + sum.g + sum.b, 0.0001)
@@ -52,16 +52,16 @@ pub fn read_at(texture: Texture, place: Vec2) -> Rgba {
 }
 
 // The colors drain away to a cold ghost of themselves as the fuel runs low.
-pub fn tint(mix: Rgba) -> Rgb {
-  fresh = fresh_tint(mix)
-  drained = (ghost * (fresh.r + fresh.b)).mix(fresh, smoothstep(0.1, 0.75, mix.a))
-  spent.mix(drained, 0.03 + 0.97 * smoothstep(0, 0.7, mix.a))
+pub fn tint(shares: Rgba) -> Rgb {
+  fresh = fresh_tint(shares)
+  drained = (ghost * (fresh.r + fresh.b)).mix(fresh, smoothstep(0.1, 0.75, shares.a))
+  spent.mix(drained, 0.03 + 0.97 * smoothstep(0, 0.7, shares.a))
 }
 
 // Each color is brightest where it's fresh. The edge of a gold front is kept sharp, and the others
 // are left soft.
-fn fresh_tint(mix: Rgba) -> Rgb {
-  (gold, rose, blue) = (mix.r, mix.g, mix.b)
+fn fresh_tint(shares: Rgba) -> Rgb {
+  (gold, rose, blue) = (shares.r, shares.g, shares.b)
   resting = midnight + teal * smoothstep(0.012, 0.45, gold).pow(0.7)
   cooling = crimson.mix(plum, sqrt(saturate((blue - gold) * 1.9))).mix(coral, saturate(gold * 2))
   flashing = amber.mix(white_hot, smoothstep(-0.45, 0.5, blue - rose))
@@ -75,17 +75,17 @@ pub const toward_light = vec2(-0.6, -0.8)
 
 // The fronts are shaded as if they stood a little above the resting liquid. `blur` is the width of
 // a pixel.
-pub fn color_at(mixes: Texture, place: Vec2, blur: F32) -> Rgb {
-  mix = read_at(mixes, place)
-  across = read_at(mixes, place + vec2(0.5, 0)) - read_at(mixes, place - vec2(0.5, 0))
-  down = read_at(mixes, place + vec2(0, 0.5)) - read_at(mixes, place - vec2(0, 0.5))
+pub fn color_at(share_map: Texture, place: Vec2, blur: F32) -> Rgb {
+  shares = read_at(share_map, place)
+  across = read_at(share_map, place + vec2(0.5, 0)) - read_at(share_map, place - vec2(0.5, 0))
+  down = read_at(share_map, place + vec2(0, 0.5)) - read_at(share_map, place - vec2(0, 0.5))
   slope = vec2(across.b, down.b)
-  tint(mix) * (1 + slope.dot(toward_light) * 1.3 + contour(mix, slope.length(), blur) * 0.45)
+  tint(shares) * (1 + slope.dot(toward_light) * 1.3 + contour(shares, slope.length(), blur) * 0.45)
 }
 
 // Fine lines follow the blue as it returns, like the bands in an agate.
-fn contour(mix: Rgba, steepness: F32, blur: F32) -> F32 {
-  from_line = abs(fract(mix.b * 7) - 0.5) / max(steepness * 7, 0.001)
+fn contour(shares: Rgba, steepness: F32, blur: F32) -> F32 {
+  from_line = abs(fract(shares.b * 7) - 0.5) / max(steepness * 7, 0.001)
   smoothstep(0.05 + blur, 0, from_line) * smoothstep(0.005, 0.04, steepness)
-    * smoothstep(0.06, 0.03, mix.r)
+    * smoothstep(0.06, 0.03, shares.r)
 }
