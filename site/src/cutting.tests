@@ -1,9 +1,11 @@
 // The tests of cutting a front.
 import shading { vec2 }
+import test_tabs { wait }
 import ./cell { Cell }
 import ./dish { cell_at, cells_of, dish_of, drag_tool, run_seconds, run_steps, straight_front }
 import ./grid
 import ./liquid { poured }
+import ./looking { drag, open_dish, run_to, tip_counts }
 import ./tools { Effect, Stroke }
 
 const across_the_front = Stroke { effect: :cut, from: vec2(-20, 0), to: vec2(20, 0) }
@@ -62,4 +64,18 @@ test "a cut or a drag of fuel reaches all the cells that it passes, and no other
     } else {
       Cell(5000, 3000)
     }
+}
+
+test "the first lesson in README.md ends with two spirals" with test_tabs {
+  set_time_limit(480s)
+  tab = open_dish()
+  wait(1s)
+  for label in ["Pause", "Rings"] { tab.click(label) }
+  wait(300ms)
+  expect tip_counts(tab) == ["0", "0"]
+
+  lower_speck = vec2(42, 34)
+  drag(tab, lower_speck, lower_speck - vec2(0, 36))
+  run_to(tab, 10.0, speed: "Normal")
+  expect tip_counts(tab) == ["1", "1"]
 }
