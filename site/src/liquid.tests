@@ -1,4 +1,4 @@
-import shading { Vec2, vec2 }
+import shading { Vec2 }
 
 // The surroundings of a still dish with nothing in it.
 pub fn open_sites() -> List<Site> {

@@ -1,5 +1,5 @@
 import shading { vec2 }
-import test_tabs { BrowserTab, css, wait }
+import test_tabs { css, wait }
 import ./looking {
   clock, drag, lay_ruler, open_dish, open_paused, open_still_spiral, pixel_of, point_at, probes,
   refusal, ruler, run_to, saved_rows, set_probes, use_tool,
